@@ -1,0 +1,26 @@
+# Notes
+
+## Open questions for the owner
+SPEC.md leaves these open. Each has the answer that the program gives today.
+
+1. **How hard should thinning be?** What it removes can't be brought back. Today a camera keeps its
+   best frame of every 10 minutes after 30 days, of every hour after 180 days, and of every 6 hours
+   after 730 days. So a film that's made from old frames, with intervals near those lengths or
+   shorter, can have gaps that it wouldn't have had earlier.
+2. **How does a jump in brightness weigh against one in time of day?** Today one point of
+   brightness, out of 100, costs as much as 10 minutes.
+3. **Which frames are usable?** Today, those with a brightness of 10 to 90 and a clarity of at least
+   50, unless the editor asks for other limits.
+4. **Does the jump across a gap count?** Today it does, since a viewer sees those two frames one
+   after the other.
+5. **May a saved sequence be deleted, and may every partner see every sequence?** Today any editor
+   may delete one, which ends its protection, and all partners see them all.
+
+## Rules that must always hold
+1. No other choice of one usable frame for each interval is smoother than the one that I'm given.
+2. My sequence always runs forward in time.
+3. Each interval gives me one usable frame of its own, or is reported as a gap because it has none.
+4. Thinning never removes a frame from a saved sequence.
+5. A saved sequence downloads the same pictures, under the same numbers, until it's deleted.
+6. Thinning only takes old frames, and never the best one of its stretch of the day.
+7. Only a camera adds to its own archive, and only editors change cameras and sequences.
