@@ -1,0 +1,3 @@
+# Steady Seasons
+
+An HTTP archive of webcam pictures, which selects smooth time-lapse sequences from them.
