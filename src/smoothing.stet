@@ -4,7 +4,7 @@
 // shot, and a backward pass retraces the best of those that reach the last group.
 part proofs/smoothing
 
-import ./shots { Shot, jump_cost }
+import ./shots { MinuteOfDay, Score, Shot, brightness_jump, jump_cost, max_score, time_jump }
 
 // The sum of the jumps between neighbors.
 pub spec fn total_cost(sequence: [Shot]) -> Int {
@@ -42,10 +42,23 @@ pub fn smoothest(groups: [List<Shot>]) -> Choice {
   Choice { shots, cost }
 }
 
-// A shot, with the lowest cost of any sequence that ends at it.
-data Arrival { shot: Shot, cost: Int }
+// A shot, with the lowest cost of any sequence that ends at it. `minute` keeps a division out of
+// the inner loop.
+data Arrival { shot: Shot, cost: Int, minute: MinuteOfDay } where minute == shot.minute_of_day()
 
-fn Arrival.cost_to(self, next: Shot) -> Int { @cost + jump_cost(@shot, next) }
+fn Arrival.new(shot: Shot, cost: Int) -> Arrival {
+  Arrival { shot, cost, minute: shot.minute_of_day() }
+}
+
+fn Arrival.cost_to(self, next: Shot) -> Int {
+  claim result == @cost + jump_cost(@shot, next)
+
+  @cost_to_brightness(next.brightness) + time_jump(@minute, next.minute_of_day())
+}
+
+fn Arrival.cost_to_brightness(self, brightness: Score) -> Int {
+  @cost + brightness_jump(@shot.brightness, brightness)
+}
 
 spec fn leads_to(before: Arrival, after: Arrival) -> Bool {
   after.cost == before.cost + jump_cost(before.shot, after.shot)
@@ -73,7 +86,7 @@ fn reach_all(groups: [List<Shot>]) -> List<List<Arrival>> {
   claim every first in result[0] { first.cost == 0 }
   claim every i in 1..result.size { follows(result[i - 1], result[i]) }
 
-  var layers: List<List<Arrival>> = [groups[0].map(shot => Arrival { shot, cost: 0 })]
+  var layers: List<List<Arrival>> = [groups[0].map(shot => Arrival(shot, 0))]
   for at in 1..groups.size {
     invariant layers.size == at
     invariant every i in 0..at { is_layer_of(groups[i], layers[i]) }
@@ -86,11 +99,71 @@ fn reach_all(groups: [List<Shot>]) -> List<List<Arrival>> {
   layers
 }
 
+// Comparing every pair of shots would take minutes when an interval is months long. So each shot
+// is compared only with a shortlist for its brightness, which has at most 1,440 arrivals.
 fn reach(previous: [Arrival], group: [Shot]) -> List<Arrival> {
   proved require previous.size > 0
   claim is_layer_of(group, result) and follows(previous, result)
 
-  group.map(shot => Arrival { shot, cost: best_before(previous, shot).cost_to(shot) })
+  by_minute = previous.sorted_by(arrival => arrival.minute)
+  var shortlists = List.filled(max_score + 1, List<Arrival>()), layer = List<Arrival>()
+  for done, shot in group {
+    invariant shortlists.size == max_score + 1
+    invariant every level in 0..=max_score {
+      shortlists[level].size == 0 or is_shortlist(shortlists[level], by_minute, level)
+    }
+
+    invariant is_layer_of(group[..done], layer) and follows(previous, layer)
+
+    if shortlists[shot.brightness].is_empty() {
+      shortlists[shot.brightness] = shortlist(by_minute, shot.brightness)
+    }
+
+    best = best_before(shortlists[shot.brightness], shot)
+    arrival = Arrival(shot, best.cost_to(shot))
+    proof shortlist_has_the_best(previous, by_minute, shortlists[shot.brightness], arrival)
+    layer.push(arrival)
+  }
+
+  layer
+}
+
+// Whether `a` is as good a way as `b` to reach any shot of that brightness.
+spec fn stands_in_for(a: Arrival, b: Arrival, brightness: Score) -> Bool {
+  a.minute == b.minute
+    and a.cost + brightness_jump(a.shot.brightness, brightness)
+      <= b.cost + brightness_jump(b.shot.brightness, brightness)
+}
+
+spec fn is_shortlist(kept: [Arrival], all: [Arrival], brightness: Score) -> Bool {
+  (every a in kept { all.has(a) }) and every b in all {
+    any a in kept { stands_in_for(a, b, brightness) }
+  }
+}
+
+// Of each run of arrivals that share a minute, keeps the best way to reach that brightness.
+fn shortlist(by_minute: [Arrival], brightness: Score) -> List<Arrival> {
+  claim is_shortlist(result, by_minute, brightness)
+  claim if by_minute.size > 0 { result.size > 0 }
+
+  var kept = List<Arrival>()
+  for done, arrival in by_minute {
+    invariant every a in kept { by_minute.has(a) }
+    invariant every b in by_minute[..done] {
+      any a in kept { stands_in_for(a, b, brightness) }
+    }
+
+    invariant done == 0 or kept.size > 0
+
+    last = kept.size - 1
+    if kept.is_empty() or kept[last].minute != arrival.minute {
+      kept.push(arrival)
+    } else if arrival.cost_to_brightness(brightness) < kept[last].cost_to_brightness(brightness) {
+      kept[last] = arrival
+    }
+  }
+
+  kept
 }
 
 fn best_before(previous: [Arrival], shot: Shot) -> Arrival {

@@ -41,3 +41,19 @@ proof fn no_sequence_is_cheaper(
     prove follows(layers[at - 1], layers[at])
   }
 }
+
+// The cheapest way from a shortlist is the cheapest from the whole layer.
+proof fn shortlist_has_the_best(
+  previous: [Arrival],
+  sorted: [Arrival],
+  kept: [Arrival],
+  arrival: Arrival,
+) {
+  require is_permutation(previous, sorted), is_shortlist(kept, sorted, arrival.shot.brightness)
+  require is_cheapest_from(kept, arrival)
+  claim is_cheapest_from(previous, arrival)
+
+  prove is_cheapest_from(sorted, arrival)
+  prove every a in previous { sorted.has(a) }
+  prove every a in sorted { previous.has(a) }
+}
