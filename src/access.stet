@@ -1,8 +1,11 @@
-// Who is calling. Editors and partners have tokens that the operator lists in the settings.
+// Who is calling. Editors and partners have tokens that the operator lists in the settings, and
+// each camera has a key that an editor issues.
+import codec
 import settings
 import server/auth
 import server/config
 import server/http
+import ./state { database }
 
 pub const editor_role = 1
 const no_role = 0
@@ -10,6 +13,9 @@ const no_role = 0
 // A handler takes one of these first, to say who may call it.
 pub type Editor = http.Staff<Text>
 pub type EditorOrPartner = http.SignedIn<Text>
+
+// This goes with `caller_kinds: ["camera"]`. No route without that option accepts a camera's key.
+pub type CameraCaller = http.SignedIn<Text>
 
 pub type Tokens { editors: config.Tokens, partners: config.Tokens }
 
@@ -34,5 +40,13 @@ pub fn sign_in(tokens: Tokens, request: http.SignInRequest) -> auth.SignIn<Text>
     return auth.by_proof_lookup(proof, partner => :found("partner:{partner.id}", no_role))
   }
 
-  :unknown
+  camera = auth.by_hash(request.bearer(), hash => {
+    (id, _) = database.state().cameras.find(it => it.key_hash, codec.hex(hash)) else return :unknown
+    :found("camera:{id}", no_role)
+  })
+
+  auth.restrict_to_routes_of_kind("camera", camera)
 }
+
+// Returns none if the caller isn't a camera.
+pub fn camera_of(caller_id: Str) -> Str? { caller_id.strip_prefix("camera:") }

@@ -4,15 +4,24 @@
 import cores
 import settings
 import system
+import server/attachments
 import server/config
 import server/http
 import server/saved_state
 import ./access
 import ./cameras
+import ./frames
 import ./state { database }
+
+// A camera that sends a megabyte every minute stays far under these, once its frames are thinned.
+const camera_quota = attachments.Options {
+  max_bytes_per_owner: 1 << 40,
+  max_files_per_owner: 1_000_000,
+}
 
 fn add_routes(edit router: http.Router<Text>) {
   cameras.add_routes(edit router)
+  frames.add_routes(edit router)
   router.health("/healthz", () => true)
 }
 
@@ -29,7 +38,7 @@ fn main() {
 
   // Check the settings first, since opening the data may upgrade it, and that can't be undone.
   http_config.validate(host)
-  with saved_state.Store = database.open() {
+  with saved_state.Store = database.open(saved_state.Options { files: camera_quota }) {
     cores.each(config.core_count(port), _ => {
       http.serve(
         host,

@@ -1,6 +1,9 @@
 // These tests run the real server on a simulated network, disk and clock.
-import server/scenarios { anonymous, kill, start }
-import ./clients { bearer, editor, partner }
+import tasks
+import server/scenarios { anonymous, kill, power_loss, start, wait }
+import ./clients { bearer, editor, new_camera, partner, picture_of, upload, upload_path }
+import ./samples { shot }
+import ./shots { Shot }
 
 with scenarios
 
@@ -27,5 +30,84 @@ test "only an editor registers a camera" {
     expect partner().post("/cameras", body).status() == 403
     expect anonymous().post("/cameras", body).status() == 401
     expect bearer("eve", "a-guess-0123456789").post("/cameras", body).status() == 401
+  })
+}
+
+test "a new key ends the old one, even in the middle of an upload" {
+  with_server(() => {
+    (camera, noon) = (new_camera("gullfoss"), shot("2027-02-01T12:00", 50))
+    replies = tasks.map_index(2, i => {
+      if i == 0 { return upload(camera.with_slow_body(10s), noon) }
+      wait(5s)
+      editor().post("/cameras/gullfoss/key", "")
+    })
+
+    expect replies[0].status() == 401 and upload(camera, noon).status() == 401
+    expect upload(bearer("gullfoss", replies[1].text_at("key")), noon).status() == 201
+  })
+}
+
+// ## Frames
+
+test "frames outlast a power cut, and are listed by camera in order of time" {
+  with_server(() => {
+    camera = new_camera("gullfoss")
+    for day in [3, 1, 4, 2] {
+      expect upload(camera, shot("2027-02-0{day}T12:00", day)).status() == 201
+    }
+
+    expect upload(new_camera("gullfoss-2"), shot("2027-02-02T13:00", 99)).status() == 201
+
+    power_loss()
+    start([])
+    path = "/cameras/gullfoss/frames?from=2027-02-02T12:00:00Z&to=2027-02-04T12:00:00Z&limit=1"
+    first = editor().get(path)
+    expect first.int_at("items.0.brightness") == 2
+    second = editor().get("{path}&cursor={first.text_at("next")}")
+    expect second.int_at("items.0.brightness") == 3 and second.json_at("next") == "null"
+
+    picture = editor().get("/cameras/gullfoss/frames/2027-02-03T12:00:00Z")
+    expect picture.bytes() == picture_of(shot("2027-02-03T12:00", 3))
+    expect picture.header("content-type") == "image/jpeg"
+  })
+}
+
+test "a frame can be sent again, but not replaced" {
+  with_server(() => {
+    (camera, noon) = (new_camera("gullfoss"), shot("2027-02-01T12:00", 50))
+    statuses = simulate(only: [], () => tasks.map_index(2, _ => upload(camera, noon).status()))
+    expect statuses.sorted() == [200, 201]
+    expect upload(camera, Shot { ..noon, clarity: 1 }).status() == 409
+    other_picture = picture_of(shot("2020-01-01T00:00", 0))
+    expect camera.call_with_bytes("POST", upload_path(noon), other_picture).status() == 409
+  })
+}
+
+test "a frame needs a picture, scores in range and a time that has come" {
+  with_server(() => {
+    (camera, noon) = (new_camera("gullfoss"), shot("2027-02-01T12:00", 50))
+    expect camera.call_with_bytes("POST", upload_path(noon), "<html>not a picture</html>").status()
+      == 415
+    for (good, bad) in [("=50", "=101"), ("=80", "=-1"), ("02-01", "02-30"), ("&clarity=80", "")] {
+      expect camera.call_with_bytes("POST", upload_path(noon).replace(good, bad), picture_of(noon))
+          .status()
+        == 400
+    }
+
+    // A scene begins just after 09:00 on this day.
+    expect upload(camera, shot("2027-03-01T10:05", 50)).text_at("error") == "future_frame"
+    expect editor().get("/cameras/gullfoss/frames").int_at("items.size") == 0
+    expect upload(camera, shot("2027-03-01T09:55", 50)).status() == 201
+  })
+}
+
+test "only cameras upload, and only editors browse the archive" {
+  with_server(() => {
+    (camera, noon) = (new_camera("gullfoss"), shot("2027-02-01T12:00", 50))
+    for caller in [editor(), partner(), anonymous()] { expect upload(caller, noon).status() == 401 }
+    expect upload(camera, noon).status() == 201
+    expect camera.get("/cameras").status() == 401
+    expect partner().get("/cameras/gullfoss/frames").status() == 403
+    expect partner().get("/cameras/gullfoss/frames/{noon.taken_at}").status() == 403
   })
 }

@@ -1,4 +1,5 @@
 // What a camera says about a frame, and what it costs to cut from one frame to another.
+import json { Json }
 
 pub const max_score = 100
 pub const minutes_per_day = 1_440
@@ -11,6 +12,7 @@ pub type MinuteOfDay = Int where 0 <= it < minutes_per_day
 
 // A frame without its picture, which is all that selecting and thinning look at.
 pub data Shot { taken_at: Moment, brightness: Score, clarity: Score }
+pub Shot is Json
 
 // This is in UTC, which is Iceland's time all year.
 pub fn Shot.minute_of_day(self) -> MinuteOfDay {

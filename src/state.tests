@@ -1,9 +1,14 @@
 // These tests break each rule in `State.rules` on purpose. The routes never do, so nothing else
 // would notice if a rule were weakened or removed.
+import ./samples { at }
+
+fn sample_frame() -> Frame {
+  Frame { brightness: 50, clarity: 80, picture: attachments.fake_file(), format: :jpeg }
+}
 
 fn sample_state() -> State {
   var state = State {}
-  state.cameras.insert("gullfoss", Camera { title: "Gullfoss" })
+  state.cameras.insert("gullfoss", Camera { title: "Gullfoss", key_hash: "" })
   state
 }
 
@@ -21,4 +26,14 @@ test "only editors change cameras" {
   expect broken_rule("editor:edda", state => state.cameras.remove("gullfoss")) is none
   expect broken_rule(each("partner:pall", ""), state => state.cameras.remove("gullfoss"))
     == "only editors change cameras"
+}
+
+fn add_frame(edit state: State) {
+  state.frames.insert(("gullfoss", at("2026-05-01T12:00")), sample_frame())
+}
+
+test "only a camera adds its own frames" {
+  expect broken_rule("camera:gullfoss", add_frame) is none
+  expect broken_rule(each("camera:dettifoss", "editor:gullfoss", ""), add_frame)
+    == "only a camera adds its own frames"
 }

@@ -1,0 +1,101 @@
+// The routes that take frames from cameras, and show them to editors.
+import error
+import server/attachments
+import server/http { Request }
+import server/verbs { Verbs }
+import ./access { CameraCaller, Editor }
+import ./paging { Page, PageSize }
+import ./shots { Score, Shot }
+import ./state { Frame, PictureFormat, database }
+
+const max_picture_bytes = 20 << 20
+
+// How fast a camera's clock may be.
+const max_clock_lead = 1h
+
+pub fn add_routes(edit router: http.Router<Text>) {
+  uploads = http.Options {
+    caller_kinds: ["camera"],
+    max_body: max_picture_bytes,
+    stream_body: true,
+    time_limit: 30m,
+  }
+
+  router.with(uploads, group => group.write_stream("POST /frames", upload))
+  router.read("GET /cameras/:id/frames", list)
+  router.stream("GET /cameras/:id/frames/:taken_at", show_picture)
+}
+
+data Reading is http.Query { taken_at: Moment, brightness: Score, clarity: Score }
+
+// The body is the picture. A camera that got no reply can send the same frame again.
+fn upload(caller: CameraCaller, edit out: http.Stream, request: Request, reading: Reading) {
+  Reading { taken_at, brightness, clarity } = reading
+  attachments.receive_only(
+    [:jpeg, :png, :webp],
+    request,
+    caller,
+    database.upload_folder(),
+    max_picture_bytes,
+    edit out,
+    database,
+    (_, tx) => {
+      error.check(
+        taken_at <= tx.now + max_clock_lead,
+        "taken_at is in the future",
+        code: "future_frame",
+      )
+      tx.caller_id
+    },
+    (state, tx, picture, file_type) => {
+      camera = access.camera_of(tx.user_id) else panic("only cameras reach this route")
+      shot = Shot { taken_at, brightness, clarity }
+      if state.frames.get((camera, taken_at)) is some(earlier) {
+        is_repeat = earlier.shot(taken_at) == shot and earlier.picture.sha256 == picture.sha256
+        if is_repeat { return http.json_of(200, shot) }
+        fail error.conflict("another frame has that time", code: "frame_exists")
+      }
+
+      format = format_of(file_type)
+      state.frames.insert((camera, taken_at), Frame { brightness, clarity, picture, format })
+      http.json_of(201, shot)
+    },
+  )
+}
+
+fn format_of(file_type: attachments.FileType) -> PictureFormat {
+  match file_type {
+    :jpeg => :jpeg
+    :png => :png
+    :webp => :webp
+    else => panic("no other type is accepted")
+  }
+}
+
+data FrameQuery is http.Query {
+  from: Moment?,
+  to: Moment?,
+  cursor: Text = "",
+  limit: PageSize = 100,
+}
+
+fn list(_: Editor, request: Request, id: Str, query: FrameQuery) -> Page<Shot> {
+  database.read(request, state => {
+    _ = error.found(state.cameras.get(id))
+    var rows = state.frames.all().under(id)
+    if query.from is some(from) { rows = rows.from((id, from)) }
+    if query.to is some(to) { rows = rows.before((id, to)) }
+    Page.of(rows.page(query.cursor, query.limit, ((_, taken_at), frame) => frame.shot(taken_at)))
+  })
+}
+
+fn show_picture(_: Editor, edit out: http.Stream, request: Request, id: Str, taken_at: Moment) {
+  frame = error.found(database.state().frames.get((id, taken_at)))
+  attachments.show(
+    request,
+    database.upload_folder(),
+    frame.picture,
+    frame.format.media_type,
+    edit out,
+  )
+}
