@@ -11,6 +11,7 @@ import server/saved_state
 import ./access
 import ./cameras
 import ./frames
+import ./sequences
 import ./state { database }
 
 // A camera that sends a megabyte every minute stays far under these, once its frames are thinned.
@@ -22,6 +23,7 @@ const camera_quota = attachments.Options {
 fn add_routes(edit router: http.Router<Text>) {
   cameras.add_routes(edit router)
   frames.add_routes(edit router)
+  sequences.add_routes(edit router)
   router.health("/healthz", () => true)
 }
 

@@ -1,6 +1,6 @@
 // These tests run the real server on a simulated network, disk and clock.
 import tasks
-import server/scenarios { anonymous, kill, power_loss, start, wait }
+import server/scenarios { TestClient, anonymous, kill, power_loss, start, wait }
 import ./clients { bearer, editor, new_camera, partner, picture_of, upload, upload_path }
 import ./samples { shot }
 import ./shots { Shot }
@@ -109,5 +109,58 @@ test "only cameras upload, and only editors browse the archive" {
     expect camera.get("/cameras").status() == 401
     expect partner().get("/cameras/gullfoss/frames").status() == 403
     expect partner().get("/cameras/gullfoss/frames/{noon.taken_at}").status() == 403
+  })
+}
+
+// ## Sequences
+
+// Four days, of which the second is foggy and the third has a choice.
+const four_days: List<Shot> = [
+  shot("2026-01-01T12:00", 50),
+  shot("2026-01-02T12:00", 50, clarity: 20),
+  shot("2026-01-03T12:00", 80, clarity: 99),
+  shot("2026-01-03T12:05", 52),
+  shot("2026-01-04T12:05", 53),
+]
+
+fn camera_with(id: Str, archive: [Shot]) -> TestClient {
+  camera = new_camera(id)
+  for frame in archive { expect upload(camera, frame).status() == 201 }
+  camera
+}
+
+const preview_path =
+  "/cameras/gullfoss/preview?from=2026-01-01T00:00:00Z&to=2026-01-05T00:00:00Z&frame_count=4"
+
+test "a preview numbers the smoothest frames, and reports a foggy day as a gap" {
+  with_server(() => {
+    _ = camera_with("gullfoss", four_days)
+    _ = camera_with("gullfoss-2", [shot("2026-01-02T12:00", 50)])
+    preview = editor().get(preview_path)
+    expect preview.int_at("cost") == 35 and preview.int_at("frames.size") == 3
+    expect preview.json_at("frames.1")
+      == `{"number":2,"interval":3,"taken_at":"2026-01-03T12:05:00.000Z","brightness":52,"clarity":80}`
+    expect preview.json_at("gaps")
+      == `[{"interval":2,"from":"2026-01-02T00:00:00.000Z","to":"2026-01-03T00:00:00.000Z"}]`
+
+    expect editor().get("{preview_path}&min_clarity=20").int_at("gaps.size") == 0
+    expect editor().get("{preview_path}&min_brightness=51&max_brightness=52").int_at("gaps.size")
+      == 3
+  })
+}
+
+test "a preview needs an editor, a camera, a period and a count" {
+  with_server(() => {
+    expect editor().get(preview_path).status() == 404
+    _ = new_camera("gullfoss")
+    expect partner().get(preview_path).status() == 403
+    for (good, bad) in [
+      ("01-05", "01-01"),
+      ("=4", "=0"),
+      ("=4", "=10001"),
+      ("=4", "=4&min_brightness=91"),
+    ] {
+      expect editor().get(preview_path.replace(good, bad)).status() == 400
+    }
   })
 }

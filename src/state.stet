@@ -4,6 +4,7 @@ import server/attachments
 import server/saved_state { Tx }
 import server/store
 import ./access { editor_role }
+import ./periods { Period }
 import ./shots { Score, Shot }
 
 pub type CameraId = Text
@@ -48,6 +49,25 @@ pub type State {
 pub State is store.Tables
 
 pub const database = saved_state.Database<State>.new()
+
+// Whether the camera has a frame with that time and those scores.
+pub spec fn State.holds(self, camera: Str, shot: Shot) -> Bool {
+  @frames.row((camera, shot.taken_at)) is some(frame)
+    and frame.brightness == shot.brightness
+    and frame.clarity == shot.clarity
+}
+
+pub fn State.shots_in(self, camera: Str, period: Period) -> List<Shot> {
+  // A selection sees all of this camera's frames in the period, and nothing else.
+  claim every shot: Shot {
+    result.has(shot) == (period.has(shot.taken_at) and @holds(camera, shot))
+  }
+
+  rows =
+    @frames.all().under(camera).from((camera, period.from)).before((camera, period.to)).to_list()
+  prove every row in rows { row.0.0 == camera and period.has(row.0.1) }
+  rows.map((((_, taken_at), frame)) => frame.shot(taken_at))
+}
 
 pub State is saved_state.Stored {
   keeps_files = true
