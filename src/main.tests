@@ -164,3 +164,56 @@ test "a preview needs an editor, a camera, a period and a count" {
     }
   })
 }
+
+const four_days_body = `{"title":"New year","camera":"gullfoss","frame_count":4,`
+  + `"from":"2026-01-01T00:00:00Z","to":"2026-01-05T00:00:00Z"}`
+
+fn save_four_days() -> Text { editor().post("/sequences", four_days_body).text_at("id") }
+
+fn expect_downloads(id: Str, expected: [Shot]) {
+  for i, frame in expected {
+    picture = partner().get("/sequences/{id}/frames/{i + 1}")
+    expect picture.status() == 200 and picture.bytes() == picture_of(frame)
+    expect picture.header("content-disposition").contains("0000{i + 1}.jpg")
+  }
+
+  for number in [0, expected.size + 1] {
+    expect partner().get("/sequences/{id}/frames/{number}").status() == 404
+  }
+}
+
+test "a partner downloads what was saved, even after better frames and a power cut" {
+  with_server(() => {
+    camera = camera_with("gullfoss", four_days)
+    (preview, id) = (editor().get(preview_path), save_four_days())
+    expect upload(camera, shot("2026-01-02T12:01", 51)).status() == 201
+    power_loss()
+    start([])
+
+    saved = partner().get("/sequences/{id}")
+    for field in ["cost", "frames", "gaps"] {
+      expect saved.json_at(field) == preview.json_at(field)
+    }
+
+    expect saved.int_at("selected_count") == 3 and saved.int_at("gap_count") == 1
+    expect partner().get("/sequences").text_at("items.0.id") == id
+    expect_downloads(id, [four_days[0], four_days[3], four_days[4]])
+  })
+}
+
+test "only an editor saves or deletes a sequence, and a stranger or a camera sees none" {
+  with_server(() => {
+    camera = camera_with("gullfoss", four_days)
+    path = "/sequences/{save_four_days()}"
+    expect partner().post("/sequences", four_days_body).status() == 403
+    expect partner().delete(path).status() == 403
+    for caller in [anonymous(), camera] {
+      for hidden in ["/sequences", path, "{path}/frames/1"] {
+        expect caller.get(hidden).status() == 401
+      }
+    }
+
+    expect editor().delete(path).status() == 204 and editor().delete(path).status() == 404
+    expect partner().get(path).status() == 404 and partner().get("{path}/frames/1").status() == 404
+  })
+}

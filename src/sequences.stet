@@ -1,19 +1,29 @@
-// The routes by which editors select sequences.
+// The routes by which editors select and save sequences, and partners download them.
 import error
-import server/http { Request }
+import format { Flat }
+import json { Json }
+import server/attachments
+import server/http { Request, Response }
 import server/verbs { Verbs }
-import ./access { Editor }
+import ./access { Editor, EditorOrPartner }
 import ./manifest { Manifest }
+import ./paging { Page, PageQuery }
 import ./periods { FrameCount, Period }
 import ./selection { Limits, Plan, Selection, usual_limits }
 import ./shots { Score }
-import ./state { database }
+import ./state { Sequence, Title, database }
 
 pub fn add_routes(edit router: http.Router<Text>) {
   // Selecting from a camera's largest archive takes a few seconds.
   router.with(http.Options { time_limit: 60s }, group => {
     group.read("GET /cameras/:id/preview", preview)
+    group.write("POST /sequences", save)
   })
+
+  router.write("DELETE /sequences/:id", delete)
+  router.read("GET /sequences", list)
+  router.read("GET /sequences/:id", show)
+  router.stream("GET /sequences/:id/frames/:number", download)
 }
 
 data PlanInput {
@@ -26,6 +36,7 @@ data PlanInput {
 }
 
 PlanInput is http.Query
+PlanInput is Json
 
 fn PlanInput.plan(self) -> Plan {
   PlanInput { from, to, frame_count, min_brightness, max_brightness, min_clarity } = self
@@ -53,4 +64,92 @@ fn preview(_: Editor, request: Request, id: Str, input: PlanInput) -> Manifest {
   plan = input.plan()
   chosen = select(request, id, plan)
   Manifest(plan.period, chosen.shots, chosen.gaps, chosen.cost)
+}
+
+data Summary {
+  id: Text,
+  title: Text,
+  camera: Text,
+  from: Moment,
+  to: Moment,
+  frame_count: Int,
+  limits: Flat<Limits>,
+  selected_count: Int,
+  gap_count: Int,
+  saved_at: Moment,
+}
+
+Summary is Json
+
+fn Summary.new(id: Str, sequence: Sequence) -> Summary {
+  Plan { period, limits } = sequence.plan
+  Summary {
+    id,
+    title: sequence.title,
+    camera: sequence.camera,
+    from: period.from,
+    to: period.to,
+    frame_count: period.intervals,
+    limits: Flat(limits),
+    selected_count: period.intervals - sequence.gaps.size,
+    gap_count: sequence.gaps.size,
+    saved_at: sequence.saved_at,
+  }
+}
+
+data NewSequence is Json { title: Title, camera: Text, input: Flat<PlanInput> }
+
+fn save(editor: Editor, request: Request, new: NewSequence) -> Response {
+  plan = new.input.value.plan()
+  Selection { shots, gaps, cost, .. } = select(request, new.camera, plan)
+  database.write(request, editor, (state, tx) => {
+    id = tx.new_id()
+    sequence = Sequence { title: new.title, camera: new.camera, plan, gaps, cost, saved_at: tx.now }
+    state.save_sequence(id, sequence, shots)
+    http.json_of(201, Summary(id, sequence))
+  })
+}
+
+fn delete(editor: Editor, request: Request, id: Str) -> Response {
+  database.write(request, editor, (state, _) => {
+    state.delete_sequence(id)
+    http.empty(204)
+  })
+}
+
+fn list(_: EditorOrPartner, request: Request, query: PageQuery) -> Page<Summary> {
+  database.read(request, state => {
+    Page.of(
+      state.sequences.all().page(query.cursor, query.limit, (id, sequence) => Summary(id, sequence))
+    )
+  })
+}
+
+data SequenceView is Json { summary: Flat<Summary>, manifest: Flat<Manifest> }
+
+fn show(_: EditorOrPartner, request: Request, id: Str) -> SequenceView {
+  database.read(request, state => {
+    sequence = error.found(state.sequences.get(id))
+    shots =
+      state.picks.all().under(id).values().map(pick => state.frame_of(pick).shot(pick.frame.1))
+    SequenceView {
+      summary: Flat(Summary(id, sequence)),
+      manifest: Flat(Manifest(sequence.plan.period, shots, sequence.gaps, sequence.cost)),
+    }
+  })
+}
+
+// The picture is named by its number, as in 00042.jpg.
+fn download(_: EditorOrPartner, edit out: http.Stream, request: Request, id: Str, number: Int) {
+  frame =
+    database.read(request, state => state.frame_of(error.found(state.picks.get((id, number)))))
+  name = "{number.zero_pad(5)}.{frame.format.extension}"
+  attachments.send(
+    request,
+    database.upload_folder(),
+    frame.picture,
+    frame.format.media_type,
+    name,
+    edit out,
+  )
 }

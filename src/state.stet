@@ -5,6 +5,7 @@ import server/saved_state { Tx }
 import server/store
 import ./access { editor_role }
 import ./periods { Period }
+import ./selection { Plan }
 import ./shots { Score, Shot }
 
 pub type CameraId = Text
@@ -41,9 +42,31 @@ pub fn Frame.shot(self, taken_at: Moment) -> Shot {
   Shot { taken_at, brightness: @brightness, clarity: @clarity }
 }
 
+// A saved selection. Its frames are its picks.
+pub data Sequence {
+  title: Title,
+  camera: Text,
+  plan: Plan,
+  gaps: List<Int>,
+  cost: Int,
+  saved_at: Moment,
+}
+
+// A sequence's id, and a frame's number in it, from 1.
+pub type PickKey = (Text, Int)
+
+pub data Pick { frame: FrameKey }
+pub data PickIndexes { frame: store.Index<FrameKey> }
+
+pub PickIndexes is store.Indexes<PickKey, Pick> {
+  fn add_keys(edit self, _key: PickKey, pick: Pick) { @frame.add(pick.frame) }
+}
+
 pub type State {
   pub cameras: store.Table<Text, Camera, store.InMemory, CameraIndexes> = store.Table(),
   pub frames: store.Table<FrameKey, Frame> = store.Table(),
+  pub sequences: store.Table<Text, Sequence> = store.Table(),
+  pub picks: store.Table<PickKey, Pick, store.InMemory, PickIndexes> = store.Table(),
 }
 
 pub State is store.Tables
@@ -69,6 +92,30 @@ pub fn State.shots_in(self, camera: Str, period: Period) -> List<Shot> {
   rows.map((((_, taken_at), frame)) => frame.shot(taken_at))
 }
 
+// Selecting takes too long to do in a change, so a chosen frame may have gone by now.
+pub fn State.save_sequence(edit self, id: Str, take sequence: Sequence, shots: [Shot]) {
+  for i, shot in shots {
+    key = (sequence.camera, shot.taken_at)
+    if not (@frames.get(key) is some(frame) and frame.shot(shot.taken_at) == shot) {
+      fail error.conflict("a chosen frame was just thinned, so ask again", code: "frame_thinned")
+    }
+
+    @picks.insert((id, i + 1), Pick { frame: key })
+  }
+
+  @sequences.insert(id, sequence)
+}
+
+pub fn State.delete_sequence(edit self, id: Str) {
+  _ = error.found(@sequences.get(id))
+  @sequences.remove(id)
+  _ = @picks.remove_range(:under(id))
+}
+
+pub fn State.frame_of(self, pick: Pick) -> Frame {
+  @frames.get(pick.frame) else panic("the rules keep every frame that's in a saved sequence")
+}
+
 pub State is saved_state.Stored {
   keeps_files = true
 
@@ -81,15 +128,32 @@ pub State is saved_state.Stored {
 
   fn rules(before: State, after: State, edit tx: Tx) {
     // A new table won't compile until it's listed here.
-    State { cameras, frames } = after
+    State { cameras, frames, sequences, picks } = after
 
-    only_editors = tx.role >= editor_role or cameras.all_changes(before.cameras, (_, _, _) => false)
-    tx.guard_rule("only editors change cameras", only_editors)
+    only_editors = tx.role >= editor_role
+      or (cameras.all_changes(before.cameras, (_, _, _) => false)
+        and sequences.all_changes(before.sequences, (_, _, _) => false))
+    tx.guard_rule("only editors change cameras and sequences", only_editors)
 
     only_own_frames = frames.all_changes(before.frames, ((camera, _), old_frame, _) => {
       old_frame is not none or access.camera_of(tx.user_id) == camera
     })
 
     tx.guard_rule("only a camera adds its own frames", only_own_frames)
+
+    picks_exist = picks.all_new_values(before.picks, pick => pick.frame, key => frames.has(key))
+    tx.guard_rule("a sequence is saved only with frames that are there", picks_exist)
+
+    picks_are_fixed = picks.all_changes(
+      before.picks,
+      ((id, _), _, _) => before.sequences.has(id) != sequences.has(id),
+    )
+    tx.guard_rule("a saved sequence keeps its frames and their numbers", picks_are_fixed)
+
+    saved_frames_stay = frames.all_changes(before.frames, (key, _, frame) => {
+      frame is not none or picks.count_by(it => it.frame, key) == 0
+    })
+
+    tx.guard_rule("a frame in a saved sequence is never removed", saved_frames_stay)
   }
 }

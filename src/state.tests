@@ -1,14 +1,26 @@
 // These tests break each rule in `State.rules` on purpose. The routes never do, so nothing else
 // would notice if a rule were weakened or removed.
-import ./samples { at }
+import ./samples { at, shot }
 
 fn sample_frame() -> Frame {
   Frame { brightness: 50, clarity: 80, picture: attachments.fake_file(), format: :jpeg }
 }
 
+const saved_shot = shot("2026-01-01T12:00", 50)
+const saved_key: FrameKey = ("gullfoss", saved_shot.taken_at)
+
+fn sample_sequence() -> Sequence {
+  period = Period { from: at("2026-01-01T00:00"), to: at("2026-01-02T00:00"), intervals: 1 }
+  plan = Plan { period, limits: selection.usual_limits }
+  Sequence { title: "A day", camera: "gullfoss", plan, gaps: [], cost: 0, saved_at: period.to }
+}
+
+// One camera, with a frame that's in the sequence "film".
 fn sample_state() -> State {
   var state = State {}
   state.cameras.insert("gullfoss", Camera { title: "Gullfoss", key_hash: "" })
+  state.frames.insert(saved_key, sample_frame())
+  state.save_sequence("film", sample_sequence(), [saved_shot])
   state
 }
 
@@ -22,10 +34,12 @@ fn broken_rule(caller: Str, make_edit: fn(edit State)) -> Text? {
   tx.broken_rule.map(rule => "{rule.text()}")
 }
 
-test "only editors change cameras" {
+test "only editors change cameras and sequences" {
   expect broken_rule("editor:edda", state => state.cameras.remove("gullfoss")) is none
   expect broken_rule(each("partner:pall", ""), state => state.cameras.remove("gullfoss"))
-    == "only editors change cameras"
+    == "only editors change cameras and sequences"
+  expect broken_rule("", state => state.sequences.remove("film"))
+    == "only editors change cameras and sequences"
 }
 
 fn add_frame(edit state: State) {
@@ -36,4 +50,35 @@ test "only a camera adds its own frames" {
   expect broken_rule("camera:gullfoss", add_frame) is none
   expect broken_rule(each("camera:dettifoss", "editor:gullfoss", ""), add_frame)
     == "only a camera adds its own frames"
+}
+
+test "a sequence is saved only with frames that are there" {
+  broken = broken_rule("editor:edda", state => {
+    state.sequences.insert("other", sample_sequence())
+    state.picks.insert(("other", 1), Pick { frame: ("gullfoss", at("2026-01-01T13:00")) })
+  })
+
+  expect broken == "a sequence is saved only with frames that are there"
+}
+
+test "saving is refused if a chosen frame has gone, or come back with other scores" {
+  var state = sample_state()
+  chosen = each(shot("2026-01-01T13:00", 50), Shot { ..saved_shot, brightness: 51 })
+  expect state.save_sequence("other", sample_sequence(), [chosen]) fails error.Error {
+    status: 409,
+    ..,
+  }
+}
+
+test "a saved sequence keeps its frames and their numbers" {
+  rule = "a saved sequence keeps its frames and their numbers"
+  expect broken_rule("editor:edda", state => state.picks.remove(("film", 1))) == rule
+  expect broken_rule("editor:edda", state => state.picks.insert(("film", 2), Pick {
+    frame: saved_key,
+  })) == rule
+}
+
+test "a frame in a saved sequence is never removed" {
+  expect broken_rule("", state => state.frames.remove(saved_key))
+    == "a frame in a saved sequence is never removed"
 }
