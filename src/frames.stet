@@ -6,7 +6,7 @@ import server/verbs { Verbs }
 import ./access { CameraCaller, Editor }
 import ./paging { Page, PageSize }
 import ./shots { Score, Shot }
-import ./state { Frame, PictureFormat, database }
+import ./state { Frame, PictureFormat, database, grace_period }
 
 const max_picture_bytes = 20 << 20
 
@@ -57,7 +57,15 @@ fn upload(caller: CameraCaller, edit out: http.Stream, request: Request, reading
       }
 
       format = format_of(file_type)
-      state.frames.insert((camera, taken_at), Frame { brightness, clarity, picture, format })
+      review_at = tx.now + grace_period
+      state.frames.insert((camera, taken_at), Frame {
+        brightness,
+        clarity,
+        picture,
+        format,
+        review_at,
+      })
+
       http.json_of(201, shot)
     },
   )

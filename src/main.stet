@@ -13,6 +13,7 @@ import ./cameras
 import ./frames
 import ./sequences
 import ./state { database }
+import ./thinning
 
 // A camera that sends a megabyte every minute stays far under these, once its frames are thinned.
 const camera_quota = attachments.Options {
@@ -24,6 +25,7 @@ fn add_routes(edit router: http.Router<Text>) {
   cameras.add_routes(edit router)
   frames.add_routes(edit router)
   sequences.add_routes(edit router)
+  thinning.add_job(edit router)
   router.health("/healthz", () => true)
 }
 

@@ -1,4 +1,5 @@
 // These tests run the real server on a simulated network, disk and clock.
+import json
 import tasks
 import server/scenarios { TestClient, anonymous, kill, power_loss, start, wait }
 import ./clients { bearer, editor, new_camera, partner, picture_of, upload, upload_path }
@@ -215,5 +216,64 @@ test "only an editor saves or deletes a sequence, and a stranger or a camera see
 
     expect editor().delete(path).status() == 204 and editor().delete(path).status() == 404
     expect partner().get(path).status() == 404 and partner().get("{path}/frames/1").status() == 404
+  })
+}
+
+// ## Thinning
+
+data Listed is json.Json { items: List<Shot> }
+
+fn archived(camera: Str) -> List<Shot> {
+  json.decode<Listed>(editor().get("/cameras/{camera}/frames").body).items
+}
+
+test "frames are thinned in three stages, even if the server was down at the time" {
+  with_server(() => {
+    frames = [
+      shot("2027-02-28T12:00", 50, 60),
+      shot("2027-02-28T12:05", 50, 70),
+      shot("2027-02-28T12:30", 50, 80),
+      shot("2027-02-28T15:00", 50, 90),
+      shot("2027-02-28T23:00", 0, 0),
+    ]
+
+    _ = camera_with("gullfoss", frames)
+    _ = camera_with("dettifoss", frames[..1])
+    for (days, removed) in [(29, 0), (2, 1), (147, 1), (3, 2), (547, 2), (3, 3)] {
+      skip_days(days)
+      expect archived("gullfoss") == frames[removed..] and archived("dettifoss") == frames[..1]
+    }
+  })
+}
+
+// Stopping the server keeps the simulation of a long time cheap.
+fn skip_days(days: Int) {
+  kill()
+  wait(24h * days)
+  start([])
+  wait(1m)
+}
+
+test "a frame is safe until the last sequence that has it is deleted" {
+  with_server(() => {
+    _ = camera_with("gullfoss", four_days)
+    (first, second) = (save_four_days(), save_four_days())
+    expect editor().delete("/sequences/{first}").status() == 204
+    skip_days(1_000)
+    expect_downloads(second, [four_days[0], four_days[3], four_days[4]])
+
+    expect editor().delete("/sequences/{second}").status() == 204
+    skip_days(7)
+    expect archived("gullfoss") == four_days.filter(frame => frame != four_days[3])
+  })
+}
+
+test "an old archive that's uploaded today is left whole for 30 days" {
+  with_server(() => {
+    _ = camera_with("gullfoss", four_days)
+    skip_days(29)
+    expect archived("gullfoss") == four_days
+    wait(24h)
+    expect archived("gullfoss").size == 4
   })
 }

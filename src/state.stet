@@ -36,6 +36,16 @@ pub data Frame {
   clarity: Score,
   picture: attachments.File,
   format: PictureFormat,
+  review_at: Moment?,  // When thinning next looks at it, or none once it's kept for good.
+}
+
+// A frame is safe from thinning for this long after it's taken, and after it's uploaded.
+pub const grace_period = 24h * 30
+
+pub data FrameIndexes { review: store.Due }
+
+pub FrameIndexes is store.Indexes<FrameKey, Frame> {
+  fn add_keys(edit self, _key: FrameKey, frame: Frame) { @review.add(frame.review_at) }
 }
 
 pub fn Frame.shot(self, taken_at: Moment) -> Shot {
@@ -64,7 +74,7 @@ pub PickIndexes is store.Indexes<PickKey, Pick> {
 
 pub type State {
   pub cameras: store.Table<Text, Camera, store.InMemory, CameraIndexes> = store.Table(),
-  pub frames: store.Table<FrameKey, Frame> = store.Table(),
+  pub frames: store.Table<FrameKey, Frame, store.InMemory, FrameIndexes> = store.Table(),
   pub sequences: store.Table<Text, Sequence> = store.Table(),
   pub picks: store.Table<PickKey, Pick, store.InMemory, PickIndexes> = store.Table(),
 }
@@ -155,5 +165,15 @@ pub State is saved_state.Stored {
     })
 
     tx.guard_rule("a frame in a saved sequence is never removed", saved_frames_stay)
+
+    frames_are_fixed = frames.all_changes(before.frames, ((_, taken_at), old_frame, new_frame) => {
+      match (old_frame, new_frame) {
+        (none, _) => true
+        (some(earlier), some(later)) => later == Frame { ..earlier, review_at: later.review_at }
+        (some(_), none) => tx.now - taken_at >= grace_period
+      }
+    })
+
+    tx.guard_rule("a frame is never altered, and only an old one is removed", frames_are_fixed)
   }
 }

@@ -3,7 +3,13 @@
 import ./samples { at, shot }
 
 fn sample_frame() -> Frame {
-  Frame { brightness: 50, clarity: 80, picture: attachments.fake_file(), format: :jpeg }
+  Frame {
+    brightness: 50,
+    clarity: 80,
+    picture: attachments.fake_file(),
+    format: :jpeg,
+    review_at: none,
+  }
 }
 
 const saved_shot = shot("2026-01-01T12:00", 50)
@@ -28,7 +34,7 @@ fn sample_state() -> State {
 fn broken_rule(caller: Str, make_edit: fn(edit State)) -> Text? {
   before = sample_state()
   role = if caller.starts_with("editor:") { editor_role } else { 0 }
-  var after = copy before, tx = saved_state.fake_tx(caller, Moment.epoch(), role)
+  var after = copy before, tx = saved_state.fake_tx(caller, at("2026-01-31T11:59"), role)
   make_edit(edit after)
   saved_state.run_rules(before, after, edit tx)
   tx.broken_rule.map(rule => "{rule.text()}")
@@ -81,4 +87,18 @@ test "a saved sequence keeps its frames and their numbers" {
 test "a frame in a saved sequence is never removed" {
   expect broken_rule("", state => state.frames.remove(saved_key))
     == "a frame in a saved sequence is never removed"
+}
+
+test "a frame is never altered, and only an old one is removed" {
+  rule = "a frame is never altered, and only an old one is removed"
+  altered = Frame { ..sample_frame(), picture: attachments.fake_file("other") }
+  expect broken_rule("camera:gullfoss", state => state.frames.put(saved_key, altered)) == rule
+
+  // The frame is a minute short of 30 days old.
+  too_soon = broken_rule("editor:edda", state => {
+    state.delete_sequence("film")
+    state.frames.remove(saved_key)
+  })
+
+  expect too_soon == rule
 }

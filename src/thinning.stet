@@ -1,0 +1,105 @@
+// Thins old frames. Time is cut into slots, which grow as frames age, and a frame goes once its
+// slot has a better one, unless it's in a saved sequence.
+import server/http
+import server/jobs
+import ./periods { Period }
+import ./selection { usual_limits }
+import ./shots { Shot }
+import ./state { Frame, FrameKey, State, database, grace_period }
+
+const day = 24h
+
+// A frame that's kept only for a sequence is looked at this often, in case that has been deleted.
+const saved_review_interval = day * 7
+
+// Each slot is a whole number of the one before, so a slot's best frame outlives earlier stages.
+table Stage | age: Duration | slot: Duration {
+  month     | grace_period  | 10m
+  half_year | day * 180     | 1h
+  two_years | day * 730     | 6h
+}
+
+pub fn add_job(edit router: http.Router<Text>) {
+  router.background(() => {
+    jobs.when_due(
+      database,
+      state => state.frames.times(it => it.review),
+      (state, tx, key) => review(edit state, key, tx.now),
+    )
+  })
+}
+
+// Removes the frame, or sets the time of its next review.
+fn review(edit state: State, key: FrameKey, now: Moment) {
+  // A frame goes only if the camera keeps another from the same quarter of that day, which is
+  // usable if this one was.
+  claim if old state.frames.row(key) is some(removed) and state.frames.row(key) is none {
+    any kept: Shot {
+      state.holds(key.0, kept) and can_replace(kept, removed.shot(key.1))
+    }
+  }
+
+  (camera, taken_at) = key
+  frame = state.frames.get(key) else panic("a frame that's due is there")
+  better = better_neighbor(state, camera, frame.shot(taken_at), now)
+  if better is none {
+    state.frames.put(key, Frame { ..frame, review_at: next_stage_at(taken_at, now) })
+  } else if state.picks.count_by(it => it.frame, key) > 0 {
+    state.frames.put(key, Frame { ..frame, review_at: now + saved_review_interval })
+  } else {
+    state.frames.remove(key)
+    prove better is some(kept) and state.holds(key.0, kept) and can_replace(kept, frame.shot(key.1))
+  }
+}
+
+spec fn can_replace(kept: Shot, removed: Shot) -> Bool {
+  kept.taken_at.round_down(6h) == removed.taken_at.round_down(6h)
+    and (usual_limits.allow(kept) or not usual_limits.allow(removed))
+}
+
+// Returns a better shot from the same slot, or none if `shot` is the best or too young to thin.
+fn better_neighbor(state: State, camera: Str, shot: Shot, now: Moment) -> Shot? {
+  claim if result is some(kept) {
+    state.holds(camera, kept)
+      and kept != shot
+      and can_replace(kept, shot)
+      and now - shot.taken_at >= grace_period
+  }
+
+  slot = try slot_of(shot.taken_at, now)
+
+  // Stopping at the first keeps a crowded slot from taking quadratic time.
+  for row in state.frames.all().under(camera).from((camera, slot.from)).before((camera, slot.to)) {
+    other = row.value().shot(row.key().1)
+    prove row.key().0 == camera and slot.has(row.key().1)
+    prove state.holds(camera, other)
+    if is_better(other, shot) { return other }
+  }
+
+  none
+}
+
+fn slot_of(taken_at: Moment, now: Moment) -> Period? {
+  claim if result is some(slot) {
+    now - taken_at >= grace_period and every time: Moment {
+      if slot.has(time) { time.round_down(6h) == taken_at.round_down(6h) }
+    }
+  }
+
+  stage = try Stage.all.last_where(each => now - taken_at >= each.age)
+  (from, to) = (taken_at.round_down(stage.slot), (taken_at + stage.slot).round_down(stage.slot))
+  Period { from, to, intervals: 1 }
+}
+
+fn next_stage_at(taken_at: Moment, now: Moment) -> Moment? {
+  stage = try Stage.all.first_where(each => now - taken_at < each.age)
+  taken_at + stage.age
+}
+
+// A usable shot beats any other, however sharp the glare is. Then the clearer wins, and then the
+// earlier.
+fn is_better(a: Shot, b: Shot) -> Bool {
+  if usual_limits.allow(a) != usual_limits.allow(b) { return usual_limits.allow(a) }
+  if a.clarity != b.clarity { return a.clarity > b.clarity }
+  a.taken_at < b.taken_at
+}

@@ -1,0 +1,69 @@
+import random
+import server/attachments
+import ./samples { at, shot }
+import ./state { Pick }
+
+fn state_with(archive: [Shot]) -> State {
+  var state = State {}
+  for Shot { taken_at, brightness, clarity } in archive {
+    frame = Frame {
+      brightness,
+      clarity,
+      picture: attachments.fake_file(),
+      format: :jpeg,
+      review_at: taken_at,
+    }
+
+    state.frames.insert(("gullfoss", taken_at), frame)
+  }
+
+  state
+}
+
+test "slots grow at 30, 180 and 730 days" {
+  taken_at = at("2026-01-01T13:47")
+  edges: List<(Int, Duration?, Duration)> = [(30, none, 10m), (180, 10m, 1h), (730, 1h, 6h)]
+  for (days, before, after) in edges {
+    edge = taken_at + 24h * days
+    expect slot_of(taken_at, edge - 1us).map(slot => slot.to - slot.from) == before
+    expect slot_of(taken_at, edge).map(slot => slot.to - slot.from) == after
+    expect next_stage_at(taken_at, edge - 1us) == edge
+  }
+
+  expect next_stage_at(taken_at, taken_at + 24h * 730) is none
+}
+
+test "a usable frame beats sharper glare" {
+  (glare, usable) = (shot("2026-01-01T12:00", 99, 100), shot("2026-01-01T12:01", 50, 60))
+  expect is_better(usable, glare) and not is_better(glare, usable)
+}
+
+test "in any order, reviews leave just the saved frames and the best of each slot" (seed: u64) {
+  var rng = random.new(seed), archive = List<Shot>()
+  (days, slot_seconds) = [(31, 600), (181, 3_600), (731, 21_600)][rng.below(3)]
+  var taken_at = at("2026-01-01T05:00")
+  for _ in 0..30 {
+    taken_at += 1m * (1 + rng.below(7))
+    archive.push(Shot { taken_at, brightness: rng.below(101), clarity: 48 + rng.below(5) })
+  }
+
+  var state = state_with(archive), expected = Set<Moment>()
+  for slot in archive.chunks_by(one => one.taken_at.seconds() / slot_seconds) {
+    ranked =
+      slot.sorted_by(one => (not (10 <= one.brightness <= 90 and one.clarity >= 50), -one.clarity))
+    expected.add(ranked[0].taken_at)
+  }
+
+  rng.shuffle(edit archive)
+  for i, saved in archive[..5] {
+    state.picks.insert(("film", i + 1), Pick { frame: ("gullfoss", saved.taken_at) })
+    expected.add(saved.taken_at)
+  }
+
+  rng.shuffle(edit archive)
+  for one in archive {
+    review(edit state, ("gullfoss", one.taken_at), taken_at + 24h * days)
+  }
+
+  expect Set.of(state.frames.all().keys().map(key => key.1)) == expected
+}
