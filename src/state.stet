@@ -104,6 +104,13 @@ pub fn State.shots_in(self, camera: Str, period: Period) -> List<Shot> {
 
 // Selecting takes too long to do in a change, so a chosen frame may have gone by now.
 pub fn State.save_sequence(edit self, id: Str, take sequence: Sequence, shots: [Shot]) {
+  claim succeeds == every shot in shots { @holds((old sequence).camera, shot) }
+  claim if succeeds {
+    every i in 0..shots.size {
+      @picks.row((id, i + 1)) == some(Pick { frame: ((old sequence).camera, shots[i].taken_at) })
+    }
+  }
+
   for i, shot in shots {
     key = (sequence.camera, shot.taken_at)
     if not (@frames.get(key) is some(frame) and frame.shot(shot.taken_at) == shot) {
@@ -143,28 +150,36 @@ pub State is saved_state.Stored {
     only_editors = tx.role >= editor_role
       or (cameras.all_changes(before.cameras, (_, _, _) => false)
         and sequences.all_changes(before.sequences, (_, _, _) => false))
-    tx.guard_rule("only editors change cameras and sequences", only_editors)
+    kept_only_editors = tx.keeps_rule("only editors change cameras and sequences", only_editors)
+    proved require kept_only_editors
 
     only_own_frames = frames.all_changes(before.frames, ((camera, _), old_frame, _) => {
       old_frame is not none or access.camera_of(tx.user_id) == camera
     })
 
-    tx.guard_rule("only a camera adds its own frames", only_own_frames)
+    kept_only_own_frames = tx.keeps_rule("only a camera adds its own frames", only_own_frames)
+    proved require kept_only_own_frames
 
     picks_exist = picks.all_new_values(before.picks, pick => pick.frame, key => frames.has(key))
-    tx.guard_rule("a sequence is saved only with frames that are there", picks_exist)
+    kept_picks_exist =
+      tx.keeps_rule("a sequence is saved only with frames that are there", picks_exist)
+    proved require kept_picks_exist
 
     picks_are_fixed = picks.all_changes(
       before.picks,
       ((id, _), _, _) => before.sequences.has(id) != sequences.has(id),
     )
-    tx.guard_rule("a saved sequence keeps its frames and their numbers", picks_are_fixed)
+    kept_picks_are_fixed =
+      tx.keeps_rule("a saved sequence keeps its frames and their numbers", picks_are_fixed)
+    proved require kept_picks_are_fixed
 
     saved_frames_stay = frames.all_changes(before.frames, (key, _, frame) => {
       frame is not none or picks.count_by(it => it.frame, key) == 0
     })
 
-    tx.guard_rule("a frame in a saved sequence is never removed", saved_frames_stay)
+    kept_saved_frames_stay =
+      tx.keeps_rule("a frame in a saved sequence is never removed", saved_frames_stay)
+    proved require kept_saved_frames_stay
 
     frames_are_fixed = frames.all_changes(before.frames, ((_, taken_at), old_frame, new_frame) => {
       match (old_frame, new_frame) {
@@ -174,6 +189,8 @@ pub State is saved_state.Stored {
       }
     })
 
-    tx.guard_rule("a frame is never altered, and only an old one is removed", frames_are_fixed)
+    kept_frames_are_fixed =
+      tx.keeps_rule("a frame is never altered, and only an old one is removed", frames_are_fixed)
+    proved require kept_frames_are_fixed
   }
 }
