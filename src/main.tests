@@ -1,6 +1,8 @@
 // These tests run the real server on a simulated network, disk and clock.
 import json
 import tasks
+import server/access_test { Customer }
+import server/request_search
 import server/scenarios { TestClient, anonymous, kill, power_loss, start, wait }
 import ./clients { bearer, editor, new_camera, partner, picture_of, upload, upload_path }
 import ./samples { shot }
@@ -276,4 +278,102 @@ test "an old archive that's uploaded today is left whole for 30 days" {
     wait(24h)
     expect archived("gullfoss").size == 4
   })
+}
+
+// ## Races and failures
+
+// The smoothest sequence has `four_days[3]`, which is due to be thinned just as the editor asks.
+test "a sequence that's saved during thinning is whole, or isn't saved" {
+  with_server(() => {
+    camera = camera_with("gullfoss", four_days.filter(frame => frame != four_days[3]))
+    expect upload(camera, four_days[3]).status() == 201
+    due = Clock.now() + 24h * 30
+    kill()
+    wait(due - Clock.now() - 1m)
+    start([])
+
+    lead = each(-1s, -1ms, 0ms, 1ms, 2ms, 1s)
+    wait(due - Clock.now() - 2s)
+    reply = simulate(only: [], () => {
+      wait(2s - lead)
+      editor().post("/sequences", four_days_body)
+    })
+
+    wait(1m)
+    was_thinned = not archived("gullfoss").has(four_days[3])
+    if reply.status() == 409 {
+      expect was_thinned and partner().get("/sequences").int_at("items.size") == 0
+    } else {
+      expect_downloads(reply.text_at("id"), [
+        four_days[0],
+        four_days[if was_thinned { 2 } else { 3 }],
+        four_days[4],
+      ])
+    }
+  })
+}
+
+test "whatever fails, what was acknowledged is kept, and a retry saves nothing twice" {
+  set_time_limit(5m)
+  with_server(() => {
+    camera = camera_with("gullfoss", four_days[..1])
+    retrying = editor().with_header("idempotency-key", "film")
+    (uploaded, saved) =
+      simulate(() => (upload(camera, four_days[4]), retrying.post("/sequences", four_days_body)))
+
+    was_stored = archived("gullfoss").has(four_days[4])
+    if uploaded.end is :status(201) { expect was_stored }
+    id = retrying.post("/sequences", four_days_body).text_at("id")
+    if saved.end is :status(201) { expect saved.text_at("id") == id }
+    expect upload(camera, four_days[4]).status() == if was_stored { 200 } else { 201 }
+
+    power_loss()
+    start([])
+    expect partner().get("/sequences").int_at("items.size") == 1
+    both = [four_days[0], four_days[4]]
+    expect_downloads(id, both[..if was_stored { 2 } else { 1 }])
+  })
+}
+
+test "whatever fails during thinning, it finishes and spares the saved pictures" {
+  set_time_limit(5m)
+  with_server(() => {
+    _ = camera_with("gullfoss", four_days + [shot("2026-01-03T12:07", 0)])
+    id = save_four_days()
+    kill()
+    wait(24h * 30 - 1m)
+    start([])
+    wait(55s)
+    simulate(() => wait(10s))
+
+    wait(5m)
+    expect archived("gullfoss") == four_days
+    expect_downloads(id, [four_days[0], four_days[3], four_days[4]])
+  })
+}
+
+// Everyone shares one archive, so a "customer" is just a camera with a sequence.
+fn set_up_customer(name: Str) -> Customer {
+  camera = camera_with(name, four_days)
+  _ = editor().get(preview_path.replace("gullfoss", name))
+  _ = editor().get("/cameras/{name}/frames/{four_days[0].taken_at}")
+  id = editor().post("/sequences", four_days_body.replace("gullfoss", name)).text_at("id")
+  _ = editor().get("/sequences/{id}/frames/1")
+  Customer {
+    people: [editor(), partner(), camera],
+    refused: [
+      (partner(), "POST DELETE /*"),
+      (partner(), "/cameras/:id/*"),
+      (camera, "/* except /frames /healthz"),
+    ],
+  }
+}
+
+test "each route refuses strangers, and the callers that it isn't for" {
+  set_time_limit(5m)
+  access_test.run(with_server, set_up_customer, [:shared("/*")])
+}
+
+test "no sequence of requests breaks a rule, panics or gets a 500" (seed: request_search.Seed) {
+  request_search.run(with_server, seed, set_up_customer)
 }
