@@ -93,13 +93,29 @@ pub spec fn State.holds(self, camera: Str, shot: Shot) -> Bool {
 pub fn State.shots_in(self, camera: Str, period: Period) -> List<Shot> {
   // A selection sees all of this camera's frames in the period, and nothing else.
   claim every shot: Shot {
-    result.has(shot) == (period.has(shot.taken_at) and @holds(camera, shot))
+    if period.has(shot.taken_at) and @holds(camera, shot) { result.has(shot) }
   }
 
-  rows =
-    @frames.all().under(camera).from((camera, period.from)).before((camera, period.to)).to_list()
-  prove every row in rows { row.0.0 == camera and period.has(row.0.1) }
-  rows.map((((_, taken_at), frame)) => frame.shot(taken_at))
+  claim every shot in result { period.has(shot.taken_at) and @holds(camera, shot) }
+
+  // A list of the whole rows would take more memory than a request has, so this reads one at a
+  // time.
+  var shots = List<Shot>()
+  for row in @frames.all().under(camera).from((camera, period.from)).before((camera, period.to)) {
+    invariant every seen in shots { period.has(seen.taken_at) and @holds(camera, seen) }
+    invariant every wanted: Shot {
+      if period.has(wanted.taken_at) and @holds(camera, wanted) {
+        shots.has(wanted) or _rest.rows_left().has((camera, wanted.taken_at))
+      }
+    }
+
+    shot = row.value().shot(row.key().1)
+    prove row.key().0 == camera and period.has(row.key().1)
+    prove @holds(camera, shot)
+    shots.push(shot)
+  }
+
+  shots
 }
 
 // Selecting takes too long to do in a change, so a chosen frame may have gone by now.

@@ -1,5 +1,6 @@
 // These tests break each rule in `State.rules` on purpose. The routes never do, so nothing else
 // would notice if a rule were weakened or removed.
+import tasks
 import ./samples { at, shot }
 
 fn sample_frame() -> Frame {
@@ -101,4 +102,17 @@ test "a frame is never altered, and only an old one is removed" {
   })
 
   expect too_soon == rule
+}
+
+// A million frames once took more memory than a request may have.
+test "reading a period's shots doesn't hold its whole frames" {
+  var state = State {}
+  period = sample_sequence().plan.period
+  frame = sample_frame()
+  for second in 0..16_000 {
+    state.frames.insert(("gullfoss", period.from + 1s * second), frame)
+  }
+
+  limits = tasks.Limits { memory: 2 << 20 }
+  expect tasks.isolated(limits: limits, () => state.shots_in("gullfoss", period).size) == 16_000
 }
