@@ -14,11 +14,13 @@ import ./shots { Score }
 import ./state { Sequence, Title, database }
 
 pub fn add_routes(edit router: http.Router<Text>) {
-  // Selecting from a camera's largest archive takes a few seconds.
-  router.with(http.Options { time_limit: 60s }, group => {
-    group.read("GET /cameras/:id/preview", preview)
-    group.write("POST /sequences", save)
-  })
+  // Selecting from the largest archive takes seconds. These options let a read and a write go on
+  // past the usual CPU limit, even on a busy server.
+  router.with(
+    http.Options { slow: :finish },
+    group => group.read("GET /cameras/:id/preview", preview),
+  )
+  router.with(http.Options { time_limit: 60s }, group => group.write("POST /sequences", save))
 
   router.write("DELETE /sequences/:id", delete)
   router.read("GET /sequences", list)

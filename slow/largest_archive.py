@@ -1,0 +1,90 @@
+#!/usr/bin/env python3
+"""Fills a camera's quota of a million frames, and times selections from all of them.
+
+Usage: slow/largest_archive.py PROGRAM [PORT]
+It takes about ten minutes, and 5 GB of the disk.
+"""
+import datetime
+import http.client
+import json
+import multiprocessing
+import os
+import random
+import subprocess
+import sys
+import tempfile
+import time
+import urllib.parse
+
+FRAMES = 1_000_000
+UPLOADERS = 32
+YEAR_SECONDS = 365 * 86_400
+EDITOR = "[REDACTED]"
+PORT = int(sys.argv[2]) if len(sys.argv) > 2 else 18080
+
+
+def connect():
+    return http.client.HTTPConnection("127.0.0.1", PORT, timeout=120)
+
+
+def call(connection, token, method, path, body, status):
+    headers = {"authorization": f"Bearer {token}", "content-type": "application/json"}
+    connection.request(method, path, body, headers)
+    response = connection.getresponse()
+    reply = response.read()
+    assert response.status == status, (path, response.status, reply[:200])
+    return json.loads(reply)
+
+
+def upload_share(key, first):
+    connection, rng = connect(), random.Random(first)
+    for i in range(first, FRAMES, UPLOADERS):
+        offset = datetime.timedelta(seconds=i * YEAR_SECONDS // FRAMES)
+        taken_at = (datetime.datetime(2025, 1, 1) + offset).isoformat()
+        scores = f"brightness={rng.randrange(101)}&clarity={rng.randrange(101)}"
+        picture = b"\xff\xd8\xff\xe0 picture %d" % i
+        call(connection, key, "POST", f"/frames?taken_at={taken_at}Z&{scores}", picture, 201)
+
+
+def select(frame_count):
+    plan = {
+        "from": "2025-01-01T00:00:00Z",
+        "to": "2026-01-01T00:00:00Z",
+        "frame_count": frame_count,
+        "min_brightness": 0,
+        "max_brightness": 100,
+        "min_clarity": 0,
+    }
+    started = time.monotonic()
+    path = "/cameras/gullfoss/preview?" + urllib.parse.urlencode(plan)
+    preview = call(connect(), EDITOR, "GET", path, None, 200)
+    print(f"{frame_count} frames: {time.monotonic() - started:.1f} s", flush=True)
+    assert len(preview["frames"]) == frame_count and preview["gaps"] == []
+
+    body = json.dumps({"title": "A year", "camera": "gullfoss", **plan})
+    saved = call(connect(), EDITOR, "POST", "/sequences", body, 201)
+    manifest = call(connect(), EDITOR, "GET", "/sequences/" + saved["id"], None, 200)
+    assert manifest["frames"] == preview["frames"]
+
+
+def main():
+    with tempfile.TemporaryDirectory() as data:
+        env = {**os.environ, "PORT": str(PORT), "DATA": data, "EDITOR_TOKENS": "edda:" + EDITOR}
+        server = subprocess.Popen(
+            [sys.argv[1]], env=env, stdout=subprocess.PIPE, stderr=subprocess.DEVNULL
+        )
+        try:
+            assert server.stdout.readline(), "the server didn't start"
+            body = json.dumps({"id": "gullfoss", "title": "Gullfoss"})
+            key = call(connect(), EDITOR, "POST", "/cameras", body, 201)["key"]
+            with multiprocessing.Pool(UPLOADERS) as pool:
+                pool.starmap(upload_share, [(key, first) for first in range(UPLOADERS)])
+            for frame_count in [1, 2, 12, 365, 1_440, 10_000]:
+                select(frame_count)
+        finally:
+            server.terminate()
+            server.wait()
+
+
+if __name__ == "__main__":
+    main()
