@@ -31,6 +31,8 @@ pub fn add_job(edit router: http.Router<Text>) {
 
 // Removes the frame, or sets the time of its next review.
 fn review(edit state: State, key: FrameKey, now: Moment) {
+  claim state.frames.differs_only_at(old state.frames, key)
+
   // A frame goes only if the camera keeps another from the same quarter of that day, which is
   // usable if this one was.
   claim if old state.frames.row(key) is some(removed) and state.frames.row(key) is none {
