@@ -24,3 +24,20 @@ SPEC.md leaves these open. Each has the answer that the program gives today.
 5. A saved sequence downloads the same pictures, under the same numbers, until it's deleted.
 6. Thinning only takes old frames, and never the best one of its stretch of the day.
 7. Only a camera adds to its own archive, and only editors change cameras and sequences.
+
+## Other rules
+- A camera has one frame for each time, to the microsecond. Sending the same picture and scores
+  again gets 200, and different ones get 409 `frame_exists`.
+- A frame that's dated more than an hour ahead gets 400 `future_frame`. Any past time is accepted.
+- Scores are the camera's word. The picture is only checked by its first bytes.
+- Time of day is counted in whole minutes, and thinning's slots start at midnight, both in UTC.
+- Frames and intervals are numbered from 1. A gap takes no frame number, so downloads have no holes.
+- Equally smooth sequences are told apart by a fixed order, so the same archive gives the same one.
+- A sequence is selected from the archive as it was when the request began. Later uploads don't
+  change it. If a chosen frame is thinned before it's saved, the editor gets 409 `frame_thinned`,
+  and asks again.
+- A sequence may be all gaps. A preview protects nothing.
+- The spare frames of a deleted sequence are thinned within 7 days, once they're old enough.
+- A frame that has passed the last stage as its slot's best is kept for good, even if a better one
+  is uploaded later.
+- A camera can't be deleted. To shut one out, issue a new key and don't use it.

@@ -1,3 +1,111 @@
 # Steady Seasons
 
-An HTTP archive of webcam pictures, which selects smooth time-lapse sequences from them.
+An HTTP archive of webcam pictures. Cameras upload frames, an editor asks for a period and a frame
+count, and the service selects the smoothest time-lapse. Partners download its numbered frames. Old
+frames are gradually thinned, but never one that's in a saved sequence.
+
+## Running it
+
+    stet build
+    EDITOR_TOKENS=edda:[REDACTED] PARTNER_TOKENS=pall:[REDACTED] tmp/main
+
+| Setting | Meaning |
+|-|-|
+| `EDITOR_TOKENS` | Editors, as `name:token` pairs with commas between. Use random tokens of 16 bytes or more |
+| `PARTNER_TOKENS` | Partners, in the same form. Optional |
+| `DATA` | The folder for the archive, `data` by default |
+| `HOST`, `PORT`, `HOSTS` | Where it listens, 127.0.0.1:8080 by default, and the names that it answers to |
+
+In another shell, in a folder that has a picture called falls.jpg:
+
+    URL=127.0.0.1:8080
+    AS_EDITOR='Authorization: Bearer [REDACTED]'
+    AS_PARTNER='Authorization: Bearer [REDACTED]'
+    field() { python3 -c "import json, sys; print(json.load(sys.stdin)['$1'])"; }
+
+    KEY=$(curl -s -H "$AS_EDITOR" $URL/cameras --json '{"id":"gullfoss","title":"Gullfoss"}' | field key)
+    for day in 01 03; do
+      curl -s -H "Authorization: Bearer $KEY" --data-binary @falls.jpg \
+        "$URL/frames?taken_at=2026-01-${day}T13:00:00Z&brightness=42&clarity=85"
+    done
+
+    ID=$(curl -s -H "$AS_EDITOR" $URL/sequences --json '{"title":"New year","camera":"gullfoss",
+      "from":"2026-01-01T00:00:00Z","to":"2026-01-04T00:00:00Z","frame_count":3}' | field id)
+    curl -s -H "$AS_PARTNER" $URL/sequences/$ID                    # two frames, and a gap on the 2nd
+    curl -s -H "$AS_PARTNER" -OJ "$URL/sequences/$ID/frames/[1-2]" # 00001.jpg and 00002.jpg
+
+For a year in one minute, at 24 frames a second, ask for 1,440 frames. Each interval is then about
+six hours, so winter nights are gaps, and the film swings through the day. With 365 frames, each
+interval is a day, and the light can hold still.
+
+## Routes
+
+| Route | Who | What it does |
+|-|-|-|
+| `POST /cameras` | editor | Registers `{id, title}`, and shows the camera's `key` once |
+| `POST /cameras/:id/key` | editor | Issues a new key, and ends the old one |
+| `GET /cameras` | editor, partner | Lists the cameras |
+| `POST /frames?taken_at&brightness&clarity` | camera | Stores the body, a JPEG, PNG or WebP. Scores are whole numbers from 0 to 100 |
+| `GET /cameras/:id/frames?from&to` | editor | Lists frames in order of time. Both ends are optional |
+| `GET /cameras/:id/frames/:taken_at` | editor | Shows a picture |
+| `GET /cameras/:id/preview?from&to&frame_count` | editor | Selects without saving, and gives `cost`, `frames` and `gaps` |
+| `POST /sequences` | editor | Selects and saves `{title, camera, from, to, frame_count}`, and gives its `id`, `selected_count` and `gap_count` |
+| `GET /sequences` | editor, partner | Lists the saved sequences |
+| `GET /sequences/:id` | editor, partner | Gives one, with its `cost`, `frames` and `gaps` |
+| `GET /sequences/:id/frames/:number` | editor, partner | Downloads a frame, from 1 to `selected_count` |
+| `DELETE /sequences/:id` | editor | Deletes a sequence, so that its frames may be thinned |
+| `GET /healthz` | anyone | Says whether the server is ready |
+
+Times are RFC 3339. A list takes `limit` and `cursor`, and gives `items` and the `next` cursor. An
+error is `{"error": CODE, "message": …}`. Send an `Idempotency-Key` header to retry a save safely.
+
+## Selecting
+
+The period, from `from` up to but not including `to`, is cut into `frame_count` equal intervals. A
+frame is usable if it meets `min_brightness` (10), `max_brightness` (90) and `min_clarity` (50),
+which a preview or a save may set. An interval with no usable frame is a gap. Each of the others
+gives one frame, chosen so that the sum of the jumps between neighbors is lowest:
+
+    jump = 10 × difference in brightness + minutes between the times of day, the short way round
+
+## Thinning
+
+| Once a frame is this old | Its camera keeps the best frame of every |
+|-|-|
+| 30 days | 10 minutes |
+| 180 days | hour |
+| 730 days | 6 hours |
+
+A frame that's usable by the default limits is best, then the clearest, then the earliest. Frames in
+saved sequences are kept as well, and so is anything uploaded in the last 30 days.
+
+## Sizes
+
+A picture may have 20 MiB, a sequence 10,000 frames, and a camera a million frames or 1 TiB.
+Pictures are on disk. The rest is in memory, at about 500 MB for a million frames, and selecting
+from all of them takes up to 10 seconds and another 100 MB.
+
+## What's proved, and what's tested
+
+Proved, for every input:
+- A selection is made from all of the camera's frames in the period, and no others. Each interval
+  gives one usable frame of its own, or is a gap just when it has none.
+- The selected frames run strictly forward in time. The cost is the sum of their jumps, and no other
+  choice of usable frames costs less.
+- Saving numbers the frames in the order that it's given them, and refuses if one has gone.
+- Thinning removes a frame only if the camera keeps another from the same quarter of that day, which
+  is usable by the default limits if the removed one was.
+
+Proved of every route and job, and also checked at each change:
+- A frame in a saved sequence is never removed, and a sequence is saved only with frames that exist.
+- A saved sequence keeps its frames and their numbers until it's deleted.
+- A frame's picture and scores never change, and it isn't removed within 30 days of being taken.
+- Only a caller signed in as a camera adds that camera's frames, and only one signed in as an editor
+  changes cameras and sequences.
+
+The proofs trust the store, and don't say that a request finishes. These are only tested: signing in
+and who may read what; the weights in a jump and the default limits; reading requests, passing a
+selection on to be saved, and writing manifests and downloads; the ages at which thinning runs, the
+30 days after an upload, and which frame is best; and crashes, power cuts, full disks and a save that
+races with thinning. test/run.stet tries the largest picture and sequence on the built server, and
+`slow/largest_archive.py tmp/main` tries the largest archive.
