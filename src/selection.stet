@@ -76,6 +76,7 @@ pub fn Plan.select(self, archive: [Shot]) -> Selection {
     periods.intervals_run_forward(@period, choice.shots[i - 1].taken_at, choice.shots[i].taken_at)
   }
 
+  // Any rival sequence is one of those that `smoothest` chose among.
   prove every other: List<Shot> {
     if @covers(other, filled, archive) { smoothing.has_one_from_each(other, groups) }
   }
@@ -97,18 +98,7 @@ fn Plan.group_by_interval(self, archive: [Shot]) -> List<List<Shot>> {
   }
 
   var groups = List.filled(@period.intervals, List<Shot>())
-  for done, shot in archive {
-    invariant groups.size == @period.intervals
-    invariant every i in 0..groups.size {
-      every kept in groups[i] { archive.has(kept) and @is_eligible(kept, i) }
-    }
-
-    invariant every i in 0..groups.size {
-      every seen in archive[..done] {
-        if @is_eligible(seen, i) { groups[i].has(seen) }
-      }
-    }
-
+  for shot in archive {
     if @limits.allow(shot) and @period.has(shot.taken_at) {
       groups[@period.interval_of(shot.taken_at)].push(shot)
     }
@@ -130,10 +120,6 @@ fn split_by_emptiness(groups: [List<Shot>]) -> (List<Int>, List<Int>) {
   var filled = List<Int>(), empty = List<Int>()
   for at, group in groups {
     invariant every i in 1..filled.size { filled[i - 1] < filled[i] }
-    invariant every i in filled { 0 <= i < at and groups[i].size > 0 }
-    invariant every i in empty { 0 <= i < at and groups[i].size == 0 }
-    invariant every i in 0..at { filled.has(i) or empty.has(i) }
-    invariant filled.size + empty.size == at
 
     if group.is_empty() { empty.push(at) } else { filled.push(at) }
   }

@@ -89,9 +89,6 @@ fn reach_all(groups: [List<Shot>]) -> List<List<Arrival>> {
   var layers: List<List<Arrival>> = [groups[0].map(shot => Arrival(shot, 0))]
   for at in 1..groups.size {
     invariant layers.size == at
-    invariant every i in 0..at { is_layer_of(groups[i], layers[i]) }
-    invariant every first in layers[0] { first.cost == 0 }
-    invariant every i in 1..at { follows(layers[i - 1], layers[i]) }
 
     layers.push(reach(layers[at - 1], groups[at]))
   }
@@ -107,13 +104,10 @@ fn reach(previous: [Arrival], group: [Shot]) -> List<Arrival> {
 
   by_minute = previous.sorted_by(arrival => arrival.minute)
   var shortlists = List.filled(max_score + 1, List<Arrival>()), layer = List<Arrival>()
-  for done, shot in group {
-    invariant shortlists.size == max_score + 1
+  for shot in group {
     invariant every level in 0..=max_score {
       shortlists[level].size == 0 or is_shortlist(shortlists[level], by_minute, level)
     }
-
-    invariant is_layer_of(group[..done], layer) and follows(previous, layer)
 
     if shortlists[shot.brightness].is_empty() {
       shortlists[shot.brightness] = shortlist(by_minute, shot.brightness)
@@ -147,14 +141,7 @@ fn shortlist(by_minute: [Arrival], brightness: Score) -> List<Arrival> {
   claim if by_minute.size > 0 { result.size > 0 }
 
   var kept = List<Arrival>()
-  for done, arrival in by_minute {
-    invariant every a in kept { by_minute.has(a) }
-    invariant every b in by_minute[..done] {
-      any a in kept { stands_in_for(a, b, brightness) }
-    }
-
-    invariant done == 0 or kept.size > 0
-
+  for arrival in by_minute {
     last = kept.size - 1
     if kept.is_empty() or kept[last].minute != arrival.minute {
       kept.push(arrival)
@@ -189,13 +176,11 @@ fn retrace(layers: [List<Arrival>]) -> List<Arrival> {
   end = layers[last].min_by(arrival => arrival.cost) else panic("a layer isn't empty")
   var path = List.filled(layers.size, end)
   for at in reverse 0..last {
-    invariant path.size == layers.size and path[last] == end
     invariant every i in at..path.size { layers[i].has(path[i]) }
     invariant every i in at + 1..path.size { leads_to(path[i - 1], path[i]) }
 
     prove is_cheapest_from(layers[at], path[at + 1])
     path[at] = best_before(layers[at], path[at + 1].shot)
-    prove leads_to(path[at], path[at + 1])
   }
 
   path

@@ -50,7 +50,6 @@ fn review(edit state: State, key: FrameKey, now: Moment) {
     state.frames.put(key, Frame { ..frame, review_at: now + saved_review_interval })
   } else {
     state.frames.remove(key)
-    prove better is some(kept) and state.holds(key.0, kept) and can_replace(kept, frame.shot(key.1))
   }
 }
 

@@ -7,10 +7,7 @@ proof fn path_adds_up(path: [Arrival], shots: [Shot], at: Int) {
   claim path[at].cost == total_cost(shots[..at + 1])
   decreases at
 
-  if at > 0 {
-    path_adds_up(path, shots, at - 1)
-    prove shots[..at + 1][..at] == shots[..at]
-  }
+  if at > 0 { path_adds_up(path, shots, at - 1) }
 }
 
 // Wherever another sequence has got to, it has paid at least as much as the arrival at that shot.
@@ -31,15 +28,8 @@ proof fn no_sequence_is_cheaper(
   decreases at
 
   prove is_layer_of(groups[at], layers[at]) and groups[at].has(other[at])
-  prove any arrival in layers[at] { arrival.shot == other[at] }
 
-  if at > 0 {
-    no_sequence_is_cheaper(groups, layers, other, at - 1)
-    prove other[..at + 1][..at] == other[..at]
-    prove total_cost(other[..at + 1])
-      == total_cost(other[..at]) + jump_cost(other[at - 1], other[at])
-    prove follows(layers[at - 1], layers[at])
-  }
+  if at > 0 { no_sequence_is_cheaper(groups, layers, other, at - 1) }
 }
 
 // The cheapest way from a shortlist is the cheapest from the whole layer.
@@ -54,6 +44,4 @@ proof fn shortlist_has_the_best(
   claim is_cheapest_from(previous, arrival)
 
   prove is_cheapest_from(sorted, arrival)
-  prove every a in previous { sorted.has(a) }
-  prove every a in sorted { previous.has(a) }
 }
