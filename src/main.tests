@@ -321,6 +321,7 @@ test "whatever fails, what was acknowledged is kept, and a retry saves nothing t
     (uploaded, saved) =
       simulate(() => (upload(camera, four_days[4]), retrying.post("/sequences", four_days_body)))
 
+    wait(1m)  // An upload whose connection was cut may still be on its way to the disk.
     was_stored = archived("gullfoss").has(four_days[4])
     if uploaded.end is :status(201) { expect was_stored }
     id = retrying.post("/sequences", four_days_body).text_at("id")
@@ -330,8 +331,13 @@ test "whatever fails, what was acknowledged is kept, and a retry saves nothing t
     power_loss()
     start([])
     expect partner().get("/sequences").int_at("items.size") == 1
+
+    // An upload that was stored but not acknowledged may have come before or after the selection.
+    selected = partner().get("/sequences/{id}").int_at("selected_count")
+    if uploaded.end is :status(201) { expect selected == 2 }
+    if not was_stored { expect selected == 1 }
     both = [four_days[0], four_days[4]]
-    expect_downloads(id, both[..if was_stored { 2 } else { 1 }])
+    expect_downloads(id, both[..if selected == 2 { 2 } else { 1 }])
   })
 }
 
