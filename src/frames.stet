@@ -72,6 +72,8 @@ fn upload(caller: CameraCaller, edit out: http.Stream, request: Request, reading
 }
 
 fn format_of(file_type: attachments.FileType) -> PictureFormat {
+  claim result.media_type == file_type.media_type
+
   match file_type {
     :jpeg => :jpeg
     :png => :png

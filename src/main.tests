@@ -91,6 +91,7 @@ test "a frame needs a picture, scores in range and a time that has come" {
     (camera, noon) = (new_camera("gullfoss"), shot("2027-02-01T12:00", 50))
     expect camera.call_with_bytes("POST", upload_path(noon), "<html>not a picture</html>").status()
       == 415
+    expect camera.call_with_bytes("POST", upload_path(noon), "GIF89a, a picture").status() == 415
     for (good, bad) in [("=50", "=101"), ("=80", "=-1"), ("02-01", "02-30"), ("&clarity=80", "")] {
       expect camera.call_with_bytes("POST", upload_path(noon).replace(good, bad), picture_of(noon))
           .status()
@@ -201,6 +202,33 @@ test "a partner downloads what was saved, even after better frames and a power c
     expect saved.int_at("selected_count") == 3 and saved.int_at("gap_count") == 1
     expect partner().get("/sequences").text_at("items.0.id") == id
     expect_downloads(id, [four_days[0], four_days[3], four_days[4]])
+  })
+}
+
+test "each kind of picture is sent with its own type and extension, whatever the camera called it" {
+  with_server(() => {
+    camera = new_camera("gullfoss").with_header("content-type", "image/gif")
+    png_start: List<u8> = [0x89, 'P', 'N', 'G', 0x0d, 0x0a, 0x1a, 0x0a]
+    kinds: List<(Shot, List<u8>, Text, Text)> = [
+      (four_days[0], concat([png_start, "a picture"]), "image/png", "00001.png"),
+      (four_days[3], concat(["RIFF0000WEBPVP8 a picture"]), "image/webp", "00002.webp"),
+      (four_days[4], picture_of(four_days[4]), "image/jpeg", "00003.jpg"),
+    ]
+
+    for (frame, picture, _, _) in kinds {
+      expect camera.call_with_bytes("POST", upload_path(frame), picture).status() == 201
+    }
+
+    id = save_four_days()
+    power_loss()
+    start([])
+    for i, (frame, picture, media_type, name) in kinds {
+      download = partner().get("/sequences/{id}/frames/{i + 1}")
+      expect download.header("content-disposition").contains(`"` + name + `"`)
+      for reply in [download, editor().get("/cameras/gullfoss/frames/{frame.taken_at}")] {
+        expect reply.bytes() == picture and reply.header("content-type") == media_type
+      }
+    }
   })
 }
 
