@@ -3,7 +3,9 @@ import json
 import tasks
 import server/access_test { Customer }
 import server/request_search
-import server/scenarios { TestClient, anonymous, kill, power_loss, start, wait }
+import server/scenarios {
+  TestClient, anonymous, count_files_containing, kill, move_clock, power_loss, start, wait,
+}
 import ./clients { bearer, editor, new_camera, partner, picture_of, upload, upload_path }
 import ./samples { shot }
 import ./shots { Shot }
@@ -305,6 +307,75 @@ test "an old archive that's uploaded today is left whole for 30 days" {
     expect archived("gullfoss") == four_days
     wait(24h)
     expect archived("gullfoss").size == 4
+  })
+}
+
+// ## Disk and quota
+
+fn files_with_picture(frame: Shot) -> Int { count_files_containing("picture at {frame.taken_at}") }
+
+test "a thinned picture leaves the disk, and so does one that was refused or repeated" {
+  with_server(() => {
+    camera = camera_with("gullfoss", four_days)
+    refused = shot("2020-01-01T00:00", 0)
+    expect camera.call_with_bytes("POST", upload_path(four_days[0]), picture_of(refused)).status()
+      == 409
+    expect upload(camera, four_days[0]).status() == 200
+    wait(1m)
+    expect four_days.map(files_with_picture) == [1, 1, 1, 1, 1] and files_with_picture(refused) == 0
+
+    skip_days(30)
+    expect four_days.map(files_with_picture) == [1, 1, 1, 0, 1]
+    expect editor().get("/cameras/gullfoss/frames/{four_days[3].taken_at}").status() == 404
+  })
+}
+
+test "a thinned picture stops counting against its camera's quota, which is its own" {
+  // There's room for just the five pictures, by their number or by their size.
+  (quota, refusal) = each(
+    (attachments.Options { max_files_per_owner: 5 }, "too_many_files"),
+    (attachments.Options { max_bytes_per_owner: 5 * picture_of(four_days[0]).size }, "over_quota"),
+  )
+
+  scenarios.run(
+    () => {
+      serve(quota)
+      0
+    },
+    settings: clients.token_settings,
+    () => {
+      camera = camera_with("gullfoss", four_days)
+      (sixth, seventh) = (shot("2026-02-01T12:00", 50), shot("2026-02-02T12:00", 50))
+      expect upload(camera, sixth).text_at("error") == refusal
+      expect upload(new_camera("dettifoss"), sixth).status() == 201
+
+      // A scene only restarts `main` itself with fresh providers, so this keeps the server up.
+      move_clock(24h * 30)
+      wait(1m)
+      expect archived("gullfoss").size == 4
+      expect upload(camera, sixth).status() == 201
+      expect upload(camera, seventh).text_at("error") == refusal
+    },
+  )
+}
+
+test "a saved picture survives when a frozen camera's copies of it are thinned" {
+  with_server(() => {
+    // The dark copies are uploaded before and after it, so it's neither the first nor the last.
+    (camera, saved) = (new_camera("gullfoss"), shot("2026-01-01T12:04", 50))
+    for frame in [shot("2026-01-01T12:00", 0), saved, shot("2026-01-01T12:08", 0)] {
+      expect camera.call_with_bytes("POST", upload_path(frame), picture_of(saved)).status() == 201
+    }
+
+    id = save_four_days()
+    skip_days(30)
+    expect archived("gullfoss") == [saved] and files_with_picture(saved) == 1
+    expect_downloads(id, [saved])
+
+    power_loss()
+    start([])
+    wait(1m)
+    expect_downloads(id, [saved])
   })
 }
 
