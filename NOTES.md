@@ -21,7 +21,8 @@ SPEC.md leaves these open. Each has the answer that the program gives today.
 2. My sequence always runs forward in time.
 3. Each interval gives me one usable frame of its own, or is reported as a gap because it has none.
 4. Thinning never removes a frame from a saved sequence.
-5. A saved sequence downloads the same pictures, under the same numbers, until it's deleted.
+5. A saved sequence downloads the same pictures, under the same numbers, until it's deleted. They're
+   its own camera's, and its period, gaps and cost never change. Once deleted, it protects nothing.
 6. Thinning only takes old frames, and never the best one of its stretch of the day.
 7. Only a camera adds to its own archive, and only editors change cameras and sequences.
 

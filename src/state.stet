@@ -189,6 +189,29 @@ pub State is saved_state.Stored {
       tx.keeps_rule("a saved sequence keeps its frames and their numbers", picks_are_fixed)
     proved require kept_picks_are_fixed
 
+    sequences_are_fixed = sequences.all_changes(before.sequences, (_, old_sequence, sequence) => {
+      old_sequence is none or sequence is none
+    })
+
+    kept_sequences_are_fixed =
+      tx.keeps_rule("a saved sequence is never altered", sequences_are_fixed)
+    proved require kept_sequences_are_fixed
+
+    picks_are_own = picks.all_changes(before.picks, ((id, _), _, new_pick) => {
+      pick = new_pick else return true
+      sequences.get(id) is some(sequence) and sequence.camera == pick.frame.0
+    })
+
+    kept_picks_are_own = tx.keeps_rule("a sequence has only its own camera's frames", picks_are_own)
+    proved require kept_picks_are_own
+
+    no_picks_left = sequences.all_changes(before.sequences, (id, _, sequence) => {
+      sequence is not none or picks.count_under(id) == 0
+    })
+
+    kept_no_picks_left = tx.keeps_rule("a deleted sequence protects no frames", no_picks_left)
+    proved require kept_no_picks_left
+
     saved_frames_stay = frames.all_changes(before.frames, (key, _, frame) => {
       frame is not none or picks.count_by(it => it.frame, key) == 0
     })

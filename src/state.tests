@@ -85,6 +85,42 @@ test "a saved sequence keeps its frames and their numbers" {
   })) == rule
 }
 
+test "a saved sequence is never altered" {
+  saved = sample_sequence()
+  Plan { period, limits } = saved.plan
+  altered = each(
+    Sequence { ..saved, gaps: [0] },
+    Sequence { ..saved, cost: 1 },
+    Sequence { ..saved, camera: "dettifoss" },
+    Sequence { ..saved, plan: Plan { period: Period { ..period, to: period.to + 1h }, limits } },
+    Sequence {
+      ..saved,
+      plan: Plan { period, limits: selection.Limits { ..limits, min_clarity: 0 } },
+    },
+  )
+
+  expect broken_rule("editor:edda", state => state.sequences.put("film", altered))
+    == "a saved sequence is never altered"
+}
+
+test "a sequence has only its own camera's frames" {
+  (camera, expected): (Text, Text?) =
+    each(("gullfoss", none), ("dettifoss", "a sequence has only its own camera's frames"))
+
+  broken = broken_rule("editor:edda", state => {
+    state.sequences.insert("other", Sequence { ..sample_sequence(), camera })
+    state.picks.insert(("other", 1), Pick { frame: saved_key })
+  })
+
+  expect broken == expected
+}
+
+test "a deleted sequence protects no frames" {
+  expect broken_rule("editor:edda", state => state.delete_sequence("film")) is none
+  expect broken_rule("editor:edda", state => state.sequences.remove("film"))
+    == "a deleted sequence protects no frames"
+}
+
 test "a frame in a saved sequence is never removed" {
   expect broken_rule("", state => state.frames.remove(saved_key))
     == "a frame in a saved sequence is never removed"
