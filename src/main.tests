@@ -207,6 +207,33 @@ test "a partner downloads what was saved, even after better frames and a power c
   })
 }
 
+test "a sequence is saved with the limits that the editor asked for" {
+  // Each limit, alone, gives other frames than the defaults do.
+  cases: List<(Text, Int, List<Shot>, Int)> = [
+    ("min_brightness", 53, [four_days[2], four_days[4]], 275),
+    ("max_brightness", 52, [four_days[0], four_days[3]], 25),
+    ("min_clarity", 20, [four_days[0], four_days[1], four_days[3], four_days[4]], 35),
+    ("min_clarity", 100, [], 0),
+  ]
+
+  with_server(() => {
+    _ = camera_with("gullfoss", four_days)
+    for (limit, value, expected, cost) in cases {
+      body = four_days_body.replace("}", ",{json.quote(limit)}:{value}}")
+      id = editor().post("/sequences", body).text_at("id")
+      expect_downloads(id, expected)
+
+      (saved, preview) =
+        (partner().get("/sequences/{id}"), editor().get("{preview_path}&{limit}={value}"))
+      expect saved.int_at(limit) == value and saved.int_at("cost") == cost
+      expect saved.int_at("gap_count") == 4 - expected.size
+      for field in ["cost", "frames", "gaps"] {
+        expect saved.json_at(field) == preview.json_at(field)
+      }
+    }
+  })
+}
+
 test "each kind of picture is sent with its own type and extension, whatever the camera called it" {
   with_server(() => {
     camera = new_camera("gullfoss").with_header("content-type", "image/gif")

@@ -11,7 +11,7 @@ import ./paging { Page, PageQuery }
 import ./periods { FrameCount, Period }
 import ./selection { Limits, Plan, Selection, usual_limits }
 import ./shots { Score }
-import ./state { Sequence, Title, database }
+import ./state { Sequence, State, Title, database }
 
 pub fn add_routes(edit router: http.Router<Text>) {
   // Selecting from the largest archive takes seconds. These options let a read and a write go on
@@ -40,7 +40,19 @@ data PlanInput {
 PlanInput is http.Query
 PlanInput is Json
 
+spec fn PlanInput.asks_for(self, plan: Plan) -> Bool {
+  plan.period.from == @from
+    and plan.period.to == @to
+    and plan.period.intervals == @frame_count
+    and plan.limits.min_brightness == @min_brightness
+    and plan.limits.max_brightness == @max_brightness
+    and plan.limits.min_clarity == @min_clarity
+}
+
 fn PlanInput.plan(self) -> Plan {
+  claim succeeds == (@from < @to and @min_brightness <= @max_brightness)
+  claim if succeeds { @asks_for(result) }
+
   PlanInput { from, to, frame_count, min_brightness, max_brightness, min_clarity } = self
   error.check(from < to, "from must be before to", code: "empty_period")
   error.check(
@@ -56,6 +68,17 @@ fn PlanInput.plan(self) -> Plan {
 }
 
 fn select(request: Request, camera: Str, plan: Plan) -> Selection {
+  // It's what `Plan.select` gave for this plan, and for this camera's frames in its period.
+  claim if succeeds {
+    any State.shots_in(_, read_camera, period) returned archive {
+      read_camera == camera
+        and period == plan.period
+        and any Plan.select(used, given) returned chosen {
+          used == plan and given == archive and chosen == result
+        }
+    }
+  }
+
   database.read(request, state => {
     _ = error.found(state.cameras.get(camera))
     plan.select(state.shots_in(camera, plan.period))
@@ -102,6 +125,20 @@ fn Summary.new(id: Str, sequence: Sequence) -> Summary {
 data NewSequence is Json { title: Title, camera: Text, input: Flat<PlanInput> }
 
 fn save(editor: Editor, request: Request, new: NewSequence) -> Response {
+  // What's saved is the selection for the camera, the period and the limits that were asked for.
+  claim before State.save_sequence(_, _, sequence, _) {
+    sequence.title == new.title
+      and sequence.camera == new.camera
+      and new.input.value.asks_for(sequence.plan)
+  }
+
+  claim before State.save_sequence(_, _, sequence, shots) {
+    any select(_, camera, selected_for) returned chosen {
+      (camera, selected_for) == (sequence.camera, sequence.plan)
+        and (shots, sequence.gaps, sequence.cost) == (chosen.shots, chosen.gaps, chosen.cost)
+    }
+  }
+
   plan = new.input.value.plan()
   Selection { shots, gaps, cost, .. } = select(request, new.camera, plan)
   database.write(request, editor, (state, tx) => {

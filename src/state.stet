@@ -127,6 +127,14 @@ pub fn State.save_sequence(edit self, id: Str, take sequence: Sequence, shots: [
     }
   }
 
+  // The sequence is stored as it was given, and gets no other frames.
+  claim if succeeds { @sequences.row(id) == some(old sequence) }
+  claim every number: Int {
+    if number < 1 or number > shots.size {
+      @picks.row((id, number)) == (old @picks).row((id, number))
+    }
+  }
+
   for i, shot in shots {
     key = (sequence.camera, shot.taken_at)
     if not (@frames.get(key) is some(frame) and frame.shot(shot.taken_at) == shot) {
