@@ -86,6 +86,15 @@ fn select(request: Request, camera: Str, plan: Plan) -> Selection {
 }
 
 fn preview(_: Editor, request: Request, id: Str, input: PlanInput) -> Manifest {
+  // A preview shows the selection for the camera, the period and the limits that were asked for.
+  claim if succeeds {
+    any select(_, camera, selected_for) returned selected {
+      camera == id
+        and input.asks_for(selected_for)
+        and result == Manifest(selected_for.period, selected.shots, selected.gaps, selected.cost)
+    }
+  }
+
   plan = input.plan()
   chosen = select(request, id, plan)
   Manifest(plan.period, chosen.shots, chosen.gaps, chosen.cost)

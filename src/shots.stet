@@ -16,6 +16,8 @@ pub Shot is Json
 
 // This is in UTC, which is Iceland's time all year.
 pub fn Shot.minute_of_day(self) -> MinuteOfDay {
+  claim result == @taken_at.micros().floor_mod((24h).micros()) / (1m).micros()
+
   @taken_at.micros().floor_div(60_000_000).floor_mod(minutes_per_day)
 }
 
@@ -31,6 +33,10 @@ pub fn time_jump(a: MinuteOfDay, b: MinuteOfDay) -> Int {
 }
 
 pub fn jump_cost(a: Shot, b: Shot) -> Int {
+  // This is README.md's formula, which is what "smoothest" means.
+  spec minutes = (a.minute_of_day() - b.minute_of_day()).abs()
+  claim result == 10 * (a.brightness - b.brightness).abs() + min(minutes, 1_440 - minutes)
+
   // No jump earns a reward, and only one that changes nothing is free.
   claim result >= 0
   claim (result == 0) == (a.brightness == b.brightness and a.minute_of_day() == b.minute_of_day())
