@@ -54,6 +54,7 @@ pub fn Plan.select(self, archive: [Shot]) -> Selection {
   }
 
   claim result.shots.size + result.gaps.size == @period.intervals
+  claim every i in 1..result.gaps.size { result.gaps[i - 1] < result.gaps[i] }
 
   // The film never runs backward, or shows a frame twice.
   claim every i in 1..result.shots.size { result.shots[i - 1].taken_at < result.shots[i].taken_at }
@@ -110,6 +111,7 @@ fn Plan.group_by_interval(self, archive: [Shot]) -> List<List<Shot>> {
 // Returns the positions of the groups that have shots, and then of those that don't.
 fn split_by_emptiness(groups: [List<Shot>]) -> (List<Int>, List<Int>) {
   claim every i in 1..result.0.size { result.0[i - 1] < result.0[i] }
+  claim every i in 1..result.1.size { result.1[i - 1] < result.1[i] }
   claim every i in result.0 { 0 <= i < groups.size and groups[i].size > 0 }
   claim every i in 0..groups.size {
     result.0.has(i) == (groups[i].size > 0) and result.1.has(i) == (groups[i].size == 0)
@@ -120,6 +122,7 @@ fn split_by_emptiness(groups: [List<Shot>]) -> (List<Int>, List<Int>) {
   var filled = List<Int>(), empty = List<Int>()
   for at, group in groups {
     invariant every i in 1..filled.size { filled[i - 1] < filled[i] }
+    invariant every i in 1..empty.size { empty[i - 1] < empty[i] }
 
     if group.is_empty() { empty.push(at) } else { filled.push(at) }
   }

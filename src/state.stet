@@ -157,6 +157,28 @@ pub fn State.frame_of(self, pick: Pick) -> Frame {
   @frames.get(pick.frame) else panic("the rules keep every frame that's in a saved sequence")
 }
 
+// Whether each interval, in order, is either a gap or has the next numbered frame, which was taken
+// in it and is within the limits.
+fn State.fits_plan(self, id: Str, sequence: Sequence) -> Bool {
+  Plan { period, limits } = sequence.plan
+  var picks_seen = 0, gaps_seen = 0
+  for interval in 0..period.intervals {
+    if sequence.gaps.get(gaps_seen) == interval {
+      gaps_seen += 1
+      continue
+    }
+
+    picks_seen += 1
+    pick = @picks.get((id, picks_seen)) else return false
+    frame = @frames.get(pick.frame) else return false
+    shot = frame.shot(pick.frame.1)
+    is_in_interval = period.start_of(interval) <= shot.taken_at < period.start_of(interval + 1)
+    if not (is_in_interval and limits.allow(shot)) { return false }
+  }
+
+  gaps_seen == sequence.gaps.size and picks_seen == @picks.count_under(id)
+}
+
 pub State is saved_state.Stored {
   keeps_files = true
 
@@ -207,7 +229,9 @@ pub State is saved_state.Stored {
 
     picks_are_own = picks.all_changes(before.picks, ((id, _), _, new_pick) => {
       pick = new_pick else return true
-      sequences.get(id) is some(sequence) and sequence.camera == pick.frame.0
+
+      // `get` would copy the sequence's gaps for each of its frames.
+      sequences.read(id, sequence => sequence.camera == pick.frame.0) == true
     })
 
     kept_picks_are_own = tx.keeps_rule("a sequence has only its own camera's frames", picks_are_own)
@@ -239,5 +263,13 @@ pub State is saved_state.Stored {
     kept_frames_are_fixed =
       tx.keeps_rule("a frame is never altered, and only an old one is removed", frames_are_fixed)
     proved require kept_frames_are_fixed
+
+    // `save` has claims of its own for this. The guard is for any other route that saves a
+    // sequence.
+    sequences_fit = sequences.all_changes(before.sequences, (id, _, new_sequence) => {
+      after.fits_plan(id, new_sequence else return true)
+    })
+
+    tx.guard_rule("a sequence fits its plan, and runs forward in time", sequences_fit)
   }
 }

@@ -1,5 +1,6 @@
 // These tests break each rule in `State.rules` on purpose. The routes never do, so nothing else
 // would notice if a rule were weakened or removed.
+import random
 import tasks
 import ./samples { at, shot }
 
@@ -33,7 +34,10 @@ fn sample_state() -> State {
 
 // Returns the rule that `caller` would break by making this edit to the sample.
 fn broken_rule(caller: Str, make_edit: fn(edit State)) -> Text? {
-  before = sample_state()
+  broken_rule_from(sample_state(), caller, make_edit)
+}
+
+fn broken_rule_from(before: State, caller: Str, make_edit: fn(edit State)) -> Text? {
   role = if caller.starts_with("editor:") { editor_role } else { 0 }
   var after = copy before, tx = saved_state.fake_tx(caller, at("2026-01-31T11:59"), role)
   make_edit(edit after)
@@ -113,6 +117,65 @@ test "a sequence has only its own camera's frames" {
   })
 
   expect broken == expected
+}
+
+// Returns the rule that's broken by saving three days with these gaps, and with the frames of these
+// days under these numbers. The second day's frame is too dark.
+fn broken_by_saving(picks: [(Int, Int)], gaps: List<Int>) -> Text? {
+  from = at("2026-03-01T00:00")
+  var before = sample_state()
+  for day, brightness in [50, 9, 50, 50] {
+    before.frames.insert(("gullfoss", from + 24h * day), Frame { ..sample_frame(), brightness })
+  }
+
+  plan = Plan {
+    period: Period { from, to: from + 72h, intervals: 3 },
+    limits: selection.usual_limits,
+  }
+
+  broken_rule_from(before, "editor:edda", state => {
+    state.sequences.insert("other", Sequence { ..sample_sequence(), plan, gaps })
+    for (number, day) in picks {
+      state.picks.insert(("other", number), Pick { frame: ("gullfoss", from + 24h * day) })
+    }
+  })
+}
+
+test "a sequence fits its plan, and runs forward in time" {
+  expect broken_by_saving([(1, 0), (2, 2)], [1]) is none
+  expect broken_by_saving([], [0, 1, 2]) is none
+
+  rule = "a sequence fits its plan, and runs forward in time"
+  expect broken_by_saving([(1, 2), (2, 0)], [1]) == rule         // backward
+  expect broken_by_saving([(1, 0), (2, 0)], [1]) == rule         // a frame twice
+  expect broken_by_saving([(1, 0), (3, 2)], [1]) == rule         // a hole in the numbers
+  expect broken_by_saving([(1, 0), (2, 3)], [1]) == rule         // just past the period
+  expect broken_by_saving([(1, 0), (2, 1), (3, 2)], []) == rule  // too dark
+  expect broken_by_saving([(1, 0), (2, 2)], []) == rule          // a gap that isn't reported
+  expect broken_by_saving([(1, 0), (2, 2)], [1, 1]) == rule      // one that's reported twice
+  expect broken_by_saving([(1, 0), (2, 2)], [1, 2]) == rule      // both a gap and a frame
+}
+
+// A rule that's too strict would refuse editors. Tiny periods put most frames on an edge, and can
+// have intervals with no time in them.
+test "the rules accept any selection" (seed: u64) {
+  var rng = random.new(seed), before = State {}
+  from = at("2026-01-01T00:00")
+  for micros in -1..=20 {
+    if rng.below(2) == 0 { continue }
+    frame = Frame { ..sample_frame(), brightness: rng.below(101), clarity: 45 + rng.below(20) }
+    before.frames.insert(("gullfoss", from + 1us * micros), frame)
+  }
+
+  period = Period { from, to: from + 1us * (1 + rng.below(20)), intervals: 1 + rng.below(25) }
+  plan = Plan { period, limits: selection.usual_limits }
+  chosen = plan.select(before.shots_in("gullfoss", period))
+  sequence = Sequence { ..sample_sequence(), plan, gaps: chosen.gaps, cost: chosen.cost }
+  expect broken_rule_from(
+    before,
+    "editor:edda",
+    state => state.save_sequence("film", sequence, chosen.shots),
+  ) is none
 }
 
 test "a deleted sequence protects no frames" {
