@@ -5,6 +5,7 @@ import server/saved_state { Tx }
 import server/store
 import ./access { editor_role }
 import ./periods { Period }
+import ./retention
 import ./selection { Plan }
 import ./shots { Score, Shot }
 
@@ -263,6 +264,15 @@ pub State is saved_state.Stored {
     kept_frames_are_fixed =
       tx.keeps_rule("a frame is never altered, and only an old one is removed", frames_are_fixed)
     proved require kept_frames_are_fixed
+
+    // Finding the better frame again would double the work of thinning, so this is only proved.
+    if not tx.skips_proof {
+      proved require every key: FrameKey {
+        if before.frames.row(key) is some(removed) and frames.row(key) is none {
+          retention.is_spare(after, key.0, removed.shot(key.1), tx.now)
+        }
+      }
+    }
 
     // `save` has claims of its own for this. The guard is for any other route that saves a
     // sequence.

@@ -3,6 +3,7 @@
 import server/http
 import server/jobs
 import ./periods { Period }
+import ./retention { is_in_stretch_of, is_spare, outranks }
 import ./selection { usual_limits }
 import ./shots { Shot }
 import ./state { Frame, FrameKey, State, database, grace_period }
@@ -32,6 +33,13 @@ pub fn add_job(edit router: http.Router<Text>) {
 // Removes the frame, or sets the time of its next review.
 fn review(edit state: State, key: FrameKey, now: Moment) {
   claim state.frames.differs_only_at(old state.frames, key)
+
+  // A frame goes just when it's spare and in no sequence, so the best of a stretch never does.
+  claim if old state.frames.row(key) is some(frame) {
+    (state.frames.row(key) is none)
+      == (is_spare(old state, key.0, frame.shot(key.1), now)
+        and state.picks.rows_with(it => it.frame, key).size() == 0)
+  }
 
   // A frame goes only if the camera keeps another from the same quarter of that day, which is
   // usable if this one was.
@@ -65,12 +73,22 @@ fn better_neighbor(state: State, camera: Str, shot: Shot, now: Moment) -> Shot? 
       and kept != shot
       and can_replace(kept, shot)
       and now - shot.taken_at >= grace_period
+      and is_in_stretch_of(kept.taken_at, shot.taken_at, now)
+      and outranks(kept, shot)
   }
+
+  claim if result is none { not is_spare(state, camera, shot, now) }
 
   slot = try slot_of(shot.taken_at, now)
 
   // Stopping at the first keeps a crowded slot from taking quadratic time.
   for row in state.frames.all().under(camera).from((camera, slot.from)).before((camera, slot.to)) {
+    invariant every better: Shot {
+      if slot.has(better.taken_at) and state.holds(camera, better) and outranks(better, shot) {
+        _rest.rows_left().has((camera, better.taken_at))
+      }
+    }
+
     other = row.value().shot(row.key().1)
     prove row.key().0 == camera and slot.has(row.key().1)
     prove state.holds(camera, other)
@@ -87,6 +105,11 @@ fn slot_of(taken_at: Moment, now: Moment) -> Period? {
     }
   }
 
+  claim (result is none) == (now - taken_at < 24h * 30)
+  claim if result is some(slot) {
+    every time: Moment { slot.has(time) == is_in_stretch_of(time, taken_at, now) }
+  }
+
   stage = try Stage.all.last_where(each => now - taken_at >= each.age)
   (from, to) = (taken_at.round_down(stage.slot), (taken_at + stage.slot).round_down(stage.slot))
   Period { from, to, intervals: 1 }
@@ -100,6 +123,8 @@ fn next_stage_at(taken_at: Moment, now: Moment) -> Moment? {
 // A usable shot beats any other, however sharp the glare is. Then the clearer wins, and then the
 // earlier.
 fn is_better(a: Shot, b: Shot) -> Bool {
+  claim result == outranks(a, b)
+
   if usual_limits.allow(a) != usual_limits.allow(b) { return usual_limits.allow(a) }
   if a.clarity != b.clarity { return a.clarity > b.clarity }
   a.taken_at < b.taken_at
