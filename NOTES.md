@@ -23,7 +23,8 @@ SPEC.md leaves these open. Each has the answer that the program gives today.
 4. Thinning never removes a frame from a saved sequence.
 5. A saved sequence downloads the same pictures, under the same numbers, until it's deleted. They're
    its own camera's, and its period, gaps and cost never change. Once deleted, it protects nothing.
-6. Thinning only takes old frames, and never the best one of its stretch of the day.
+6. Thinning only takes frames that were both taken and uploaded 30 days ago or more, and never the
+   best one of its stretch of the day.
 7. Only a camera adds to its own archive, and only editors change cameras and sequences.
 
 ## Other rules

@@ -337,6 +337,20 @@ test "an old archive that's uploaded today is left whole for 30 days" {
   })
 }
 
+// Its age passes 30 days between two of the store's milliseconds, and after its first review.
+test "a frame from a fast clock waits until it's 30 days old, and is then thinned" {
+  with_server(() => {
+    best = shot("2027-03-01T09:50", 50)
+    spare = Shot { ..best, taken_at: best.taken_at + 5m + 500us }
+    _ = camera_with("gullfoss", [best, spare])
+    skip_days(30)
+    wait(spare.taken_at + 24h * 30 - Clock.now() - 5s)
+    expect archived("gullfoss") == [best, spare]
+    wait(10s)
+    expect archived("gullfoss") == [best]
+  })
+}
+
 // ## Disk and quota
 
 fn files_with_picture(frame: Shot) -> Int { count_files_containing("picture at {frame.taken_at}") }

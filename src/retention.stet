@@ -19,6 +19,14 @@ pub spec fn is_in_stretch_of(time: Moment, taken_at: Moment, now: Moment) -> Boo
   time.round_down(10m) == taken_at.round_down(10m)
 }
 
+// When the frame next gets a longer stretch, or none if it has the longest.
+pub spec fn next_growth(taken_at: Moment, now: Moment) -> Moment? {
+  if now - taken_at < 24h * 30 { return taken_at + 24h * 30 }
+  if now - taken_at < 24h * 180 { return taken_at + 24h * 180 }
+  if now - taken_at < 24h * 730 { return taken_at + 24h * 730 }
+  none
+}
+
 pub spec fn outranks(a: Shot, b: Shot) -> Bool {
   merit(a) > merit(b) or (merit(a) == merit(b) and a.taken_at < b.taken_at)
 }

@@ -53,6 +53,8 @@ pub fn Frame.shot(self, taken_at: Moment) -> Shot {
   Shot { taken_at, brightness: @brightness, clarity: @clarity }
 }
 
+pub fn Frame.is_due(self, now: Moment) -> Bool { @review_at is some(time) and time <= now }
+
 // A saved selection. Its frames are its picks.
 pub data Sequence {
   title: Title,
@@ -264,6 +266,19 @@ pub State is saved_state.Stored {
     kept_frames_are_fixed =
       tx.keeps_rule("a frame is never altered, and only an old one is removed", frames_are_fixed)
     proved require kept_frames_are_fixed
+
+    // A frame's first review is 30 days off, and nothing touches it until then. The number is
+    // spelled out, so that a shorter `grace_period` doesn't pass.
+    frames_wait = frames.all_changes(before.frames, (_, old_frame, new_frame) => {
+      match old_frame {
+        none => new_frame?.review_at is some(first) and first >= tx.now + 24h * 30
+        some(earlier) => earlier.review_at is some(due) and due <= tx.now
+      }
+    })
+
+    kept_frames_wait =
+      tx.keeps_rule("a frame is left alone for 30 days, and between its reviews", frames_wait)
+    proved require kept_frames_wait
 
     // Finding the better frame again would double the work of thinning, so this is only proved.
     if not tx.skips_proof {

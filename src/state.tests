@@ -4,13 +4,17 @@ import random
 import tasks
 import ./samples { at, shot }
 
+// When these tests make their changes.
+const now = at("2026-01-31T11:59")
+
+// A frame that's just been uploaded.
 fn sample_frame() -> Frame {
   Frame {
     brightness: 50,
     clarity: 80,
     picture: attachments.fake_file(),
     format: :jpeg,
-    review_at: none,
+    review_at: now + 24h * 30,
   }
 }
 
@@ -39,7 +43,7 @@ fn broken_rule(caller: Str, make_edit: fn(edit State)) -> Text? {
 
 fn broken_rule_from(before: State, caller: Str, make_edit: fn(edit State)) -> Text? {
   role = if caller.starts_with("editor:") { editor_role } else { 0 }
-  var after = copy before, tx = saved_state.fake_tx(caller, at("2026-01-31T11:59"), role)
+  var after = copy before, tx = saved_state.fake_tx(caller, now, role)
   make_edit(edit after)
   saved_state.run_rules(before, after, edit tx)
   tx.broken_rule.map(rule => "{rule.text()}")
@@ -201,6 +205,23 @@ test "a frame is never altered, and only an old one is removed" {
   })
 
   expect too_soon == rule
+}
+
+test "a frame is left alone for 30 days, and between its reviews" {
+  rule = "a frame is left alone for 30 days, and between its reviews"
+  key: FrameKey = ("gullfoss", at("2020-01-01T12:00"))
+  hasty = Frame { ..sample_frame(), review_at: now + 24h * 30 - 1us }
+  expect broken_rule("camera:gullfoss", state => state.frames.insert(key, hasty)) == rule
+
+  cases: List<(Moment?, Text?)> = [(now, none), (now + 1us, rule), (none, rule)]
+  for (review_at, expected) in cases {
+    var before = sample_state()
+    before.frames.insert(key, Frame { ..sample_frame(), review_at })
+    expect broken_rule_from(before, "", state => state.frames.remove(key)) == expected
+
+    sooner = Frame { ..sample_frame(), review_at: now - 1h }
+    expect broken_rule_from(before, "", state => state.frames.put(key, sooner)) == expected
+  }
 }
 
 // A million frames once took more memory than a request may have.

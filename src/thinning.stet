@@ -34,11 +34,23 @@ pub fn add_job(edit router: http.Router<Text>) {
 fn review(edit state: State, key: FrameKey, now: Moment) {
   claim state.frames.differs_only_at(old state.frames, key)
 
-  // A frame goes just when it's spare and in no sequence, so the best of a stretch never does.
+  // A frame goes just when it's due, spare and in no sequence, so the best of a stretch never does.
   claim if old state.frames.row(key) is some(frame) {
     (state.frames.row(key) is none)
-      == (is_spare(old state, key.0, frame.shot(key.1), now)
+      == (frame.is_due(now)
+        and is_spare(old state, key.0, frame.shot(key.1), now)
         and state.picks.rows_with(it => it.frame, key).size() == 0)
+  }
+
+  // A frame that stays is looked at again: in 7 days if it's spare, and otherwise on the day
+  // that its stretch grows.
+  claim if (old state.frames.row(key))?.is_due(now) == true
+      and state.frames.row(key) is some(kept) {
+    if is_spare(old state, key.0, kept.shot(key.1), now) {
+      kept.review_at == now + 24h * 7
+    } else {
+      kept.review_at == retention.next_growth(key.1, now)
+    }
   }
 
   // A frame goes only if the camera keeps another from the same quarter of that day, which is
@@ -51,6 +63,7 @@ fn review(edit state: State, key: FrameKey, now: Moment) {
 
   (camera, taken_at) = key
   frame = state.frames.get(key) else panic("a frame that's due is there")
+  if not frame.is_due(now) { return }  // The job then tries again.
   better = better_neighbor(state, camera, frame.shot(taken_at), now)
   if better is none {
     state.frames.put(key, Frame { ..frame, review_at: next_stage_at(taken_at, now) })
