@@ -3,8 +3,10 @@ import json
 import tasks
 import server/access_test { Customer }
 import server/request_search
+import server/two_worlds
 import server/scenarios {
-  TestClient, anonymous, count_files_containing, kill, move_clock, power_loss, start, wait,
+  TestClient, anonymous, checkpoint, count_files_containing, count_writes_containing, kill,
+  move_clock, power_loss, start, wait,
 }
 import ./clients { bearer, editor, new_camera, partner, picture_of, upload, upload_path }
 import ./samples { shot }
@@ -495,6 +497,52 @@ test "whatever fails during thinning, it finishes and spares the saved pictures"
     wait(5m)
     expect archived("gullfoss") == four_days
     expect_downloads(id, [four_days[0], four_days[3], four_days[4]])
+  })
+}
+
+// ## Access
+
+test "a key is shown once, and no key or token reaches the disk or the log" {
+  with_server(() => {
+    since = checkpoint()
+    issuing = [("/cameras", `{"id":"gullfoss","title":"Gullfoss"}`), ("/cameras/gullfoss/key", "")]
+    for i, (path, body) in issuing {
+      retrying = editor().with_header("idempotency-key", "issue-{i}")
+      key = retrying.post(path, body).text_at("key")
+      expect upload(bearer("gullfoss", key), four_days[i]).status() == 201
+      expect retrying.post(path, body).text_at("error") == "already_done"
+      expect not partner().get("/cameras").contains(key)
+      expect count_writes_containing(key) == 0 and not since.was_logged(key)
+    }
+
+    for token in ["edda-token-0123456789", "pall-token-0123456789"] {
+      expect count_writes_containing(token) == 0 and not since.was_logged(token)
+    }
+  })
+}
+
+test "partners and other cameras can't tell that a frame was uploaded, or a key replaced" {
+  set_time_limit(5m)
+  two_worlds.run(with_server, worlds => {
+    (camera, neighbor) = (camera_with("gullfoss", four_days[..1]), new_camera("dettifoss"))
+    _ = save_four_days()
+    outsiders = [partner(), neighbor, anonymous()]
+    _ = worlds.secretly(owner: editor(), outsiders, () => upload(camera, four_days[4]))
+    _ = worlds.secretly(
+      owner: editor(),
+      outsiders,
+      () => editor().post("/cameras/gullfoss/key", ""),
+    )
+
+    // Another camera's frame at the same time is no conflict.
+    _ = upload(neighbor, four_days[4])
+  })
+}
+
+test "with no partners listed, a partner's token is refused" {
+  scenarios.run(main, settings: clients.token_settings[..1], () => {
+    expect partner().get("/sequences").status() == 401
+      and editor().get("/sequences").status() == 200
   })
 }
 
