@@ -280,8 +280,17 @@ pub State is saved_state.Stored {
       tx.keeps_rule("a frame is left alone for 30 days, and between its reviews", frames_wait)
     proved require kept_frames_wait
 
-    // Finding the better frame again would double the work of thinning, so this is only proved.
+    // These are only proved, since checking them would take a search at each change.
     if not tx.skips_proof {
+      // No sequence loses a frame. Unlike `saved_frames_stay`, this doesn't trust the picks' index,
+      // which thinning also reads.
+      proved require every key: PickKey {
+        if picks.row(key) is some(pick) and before.frames.row(pick.frame) is not none {
+          frames.row(pick.frame) is not none
+        }
+      }
+
+      // A frame goes only if its stretch is left with a better one.
       proved require every key: FrameKey {
         if before.frames.row(key) is some(removed) and frames.row(key) is none {
           retention.is_spare(after, key.0, removed.shot(key.1), tx.now)
