@@ -90,22 +90,45 @@ from all of them takes up to 10 seconds and another 100 MB.
 Proved, for every input:
 - A selection is made from all of the camera's frames in the period, and no others. Each interval
   gives one usable frame of its own, or is a gap just when it has none.
-- The selected frames run strictly forward in time. The cost is the sum of their jumps, and no other
-  choice of usable frames costs less.
-- Saving numbers the frames in the order that it's given them, and refuses if one has gone.
-- Thinning removes a frame only if the camera keeps another from the same quarter of that day, which
-  is usable by the default limits if the removed one was.
+- The selected frames run strictly forward in time. The cost is the sum of their jumps, by the
+  formula above, and no other choice of usable frames costs less.
+- A preview shows, and a save stores, that selection for the camera, period, count and limits in the
+  request. A save numbers the frames in order, and refuses if one has gone. Reading the request,
+  with its default limits, and sending the reply are only tested.
+- When a frame's review is due, it's removed just when it's 30 days old, is in no saved sequence,
+  and has a better frame in its stretch, by the table above. Otherwise its next review is set for
+  the day that its stretch grows, or in 7 days if only a sequence keeps it. That reviews run is only
+  tested.
+- A removed frame leaves another in that quarter of the day, which is usable by the default limits
+  if the removed one was.
+
+Proved of every route and job:
+- A frame is removed only if its stretch is left with a better one, so the best is never removed.
 
 Proved of every route and job, and also checked at each change:
-- A frame in a saved sequence is never removed, and a sequence is saved only with frames that exist.
-- A saved sequence keeps its frames and their numbers until it's deleted.
-- A frame's picture and scores never change, and it isn't removed within 30 days of being taken.
+- A frame in a saved sequence is never removed, and a sequence is saved only with frames that exist
+  and are its own camera's.
+- A saved sequence keeps its frames, their numbers, its period, limits, gaps and cost until it's
+  deleted. Then it no longer protects any frame.
+- A frame's picture, type and scores never change, and it isn't removed within 30 days of being
+  taken or of being uploaded.
 - Only a caller signed in as a camera adds that camera's frames, and only one signed in as an editor
   changes cameras and sequences.
 
-The proofs trust the store, and don't say that a request finishes. These are only tested: signing in
-and who may read what; the weights in a jump and the default limits; reading requests, passing a
-selection on to be saved, and writing manifests and downloads; the ages at which thinning runs, the
-30 days after an upload, and which frame is best; and crashes, power cuts, full disks and a save that
-races with thinning. test/run.stet tries the largest picture and sequence on the built server, and
+Checked at each change, for any route that's added later: a new sequence has, for each interval in
+turn, either a gap or a frame from that interval that's within its limits. Nothing checks that such
+a route chose the smoothest frames, or that its gaps had none.
+
+The proofs trust the store and the machine's clock, so a clock that's set far ahead would thin
+frames early. They don't say that a request finishes. These are only tested:
+- Signing in, and who may read what. No key or token reaches the disk or the log, and a partner or
+  another camera can't tell from any reply that a frame was uploaded or a key replaced.
+- That valid uploads and saves are accepted, and that a frame is stored with the scores that were
+  sent.
+- Lists, a saved sequence's manifest, and downloads with their types and names.
+- That a thinned picture leaves the disk and its camera's quota, and that a saved picture outlives
+  thinned copies of the same bytes.
+- Crashes, power cuts, full disks, and a save that races with thinning.
+
+test/run.stet tries the largest picture and sequence on the built server, and
 `slow/largest_archive.py tmp/main` tries the largest archive.
