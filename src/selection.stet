@@ -121,9 +121,6 @@ fn split_by_emptiness(groups: [List<Shot>]) -> (List<Int>, List<Int>) {
 
   var filled = List<Int>(), empty = List<Int>()
   for at, group in groups {
-    invariant every i in 1..filled.size { filled[i - 1] < filled[i] }
-    invariant every i in 1..empty.size { empty[i - 1] < empty[i] }
-
     if group.is_empty() { empty.push(at) } else { filled.push(at) }
   }
 

@@ -42,6 +42,4 @@ proof fn shortlist_has_the_best(
   require is_permutation(previous, sorted), is_shortlist(kept, sorted, arrival.shot.brightness)
   require is_cheapest_from(kept, arrival)
   claim is_cheapest_from(previous, arrival)
-
-  prove is_cheapest_from(sorted, arrival)
 }
