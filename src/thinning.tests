@@ -1,4 +1,5 @@
 import random
+import tasks
 import server/attachments
 import ./samples { at, shot }
 import ./state { Pick }
@@ -66,4 +67,22 @@ test "in any order, reviews leave just the saved frames and the best of each slo
   }
 
   expect Set.of(state.frames.all().keys().map(key => key.1)) == expected
+}
+
+// Reviews these shots, and returns how many frames are left. It fails if that takes too much CPU
+// time, which in a test is a count of calls and loop passes, and so the same on every machine.
+fn frames_left_within(cpu: Duration, before: State, due: [Shot], now: Moment) -> Int {
+  tasks.isolated(limits: tasks.Limits { cpu: :total(cpu) }, () => {
+    var state = copy before
+    for one in due { review(edit state, ("gullfoss", one.taken_at), now) }
+    state.frames.size()
+  })
+}
+
+test "a night of one frame a second isn't read again for each frame that's thinned" {
+  dark = shot("2020-01-01T06:00", 0, 0)
+  archive = List.filled_by(18_000, i => Shot { ..dark, taken_at: dark.taken_at + 1s * i })
+    + [shot("2020-01-01T11:00", 50)]
+  expect frames_left_within(100ms, state_with(archive), archive[..100], at("2026-01-01T00:00"))
+    == archive.size - 100
 }
