@@ -86,3 +86,23 @@ test "a night of one frame a second isn't read again for each frame that's thinn
   expect frames_left_within(100ms, state_with(archive), archive[..100], at("2026-01-01T00:00"))
     == archive.size - 100
 }
+
+// Other writers wait for a review, and a camera decides how many frames a stretch has, and their
+// scores.
+test "a review takes little time, however crowded its stretch is" (seed: u64) {
+  var rng = random.new(seed), archive = List<Shot>()
+  from = at("2026-01-01T06:00")
+  for _ in 0..=rng.below(3) {
+    (brightness, clarity) = (rng.below(101), rng.below(101))
+    for _ in 0..rng.below(8_000) {
+      archive.push(Shot { taken_at: from + 10ms * archive.size, brightness, clarity })
+    }
+  }
+
+  state = state_with(archive)
+  now = from + 24h * [31, 181, 731][rng.below(3)]
+  rng.shuffle(edit archive)
+  for one in archive.first_items(10) {
+    expect frames_left_within(1ms, state, [one], now) >= archive.size - 1
+  }
+}
