@@ -5,6 +5,7 @@ import server/saved_state { Tx }
 import server/store
 import ./access { editor_role }
 import ./periods { Period }
+import ./ranking
 import ./retention
 import ./selection { Plan }
 import ./shots { Score, Shot }
@@ -43,10 +44,13 @@ pub data Frame {
 // A frame is safe from thinning for this long after it's taken, and after it's uploaded.
 pub const grace_period = 24h * 30
 
-pub data FrameIndexes { review: store.Due }
+pub data FrameIndexes { review: store.Due, standing: store.Index<(Text, Int)> }
 
 pub FrameIndexes is store.Indexes<FrameKey, Frame> {
-  fn add_keys(edit self, _key: FrameKey, frame: Frame) { @review.add(frame.review_at) }
+  fn add_keys(edit self, key: FrameKey, frame: Frame) {
+    @review.add(frame.review_at)
+    @standing.add((key.0, ranking.standing_of(frame.shot(key.1))))
+  }
 }
 
 pub fn Frame.shot(self, taken_at: Moment) -> Shot {

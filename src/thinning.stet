@@ -3,6 +3,7 @@
 import server/http
 import server/jobs
 import ./periods { Period }
+import ./ranking { first_standing, rank_of, standing_of, tick_of }
 import ./retention { is_in_stretch_of, is_spare, outranks }
 import ./selection { usual_limits }
 import ./shots { Shot }
@@ -94,21 +95,65 @@ fn better_neighbor(state: State, camera: Str, shot: Shot, now: Moment) -> Shot? 
 
   slot = try slot_of(shot.taken_at, now)
 
-  // Stopping at the first keeps a crowded slot from taking quadratic time.
-  for row in state.frames.all().under(camera).from((camera, slot.from)).before((camera, slot.to)) {
+  // A slot may have a million frames, so this asks the index, once for each ten minutes. Between
+  // equal ranks the earlier wins, whether it's from the same tick or from one before.
+  if earliest_with_standing(state, camera, standing_of(shot)) is some(first)
+      and first.taken_at < shot.taken_at {
+    return first
+  }
+
+  for tick in tick_of(slot.from)..tick_of(slot.to) {
     invariant every better: Shot {
       if slot.has(better.taken_at) and state.holds(camera, better) and outranks(better, shot) {
-        _rest.rows_left().has((camera, better.taken_at))
+        tick_of(better.taken_at) >= tick
       }
     }
 
-    other = row.value().shot(row.key().1)
-    prove row.key().0 == camera and slot.has(row.key().1)
-    prove state.holds(camera, other)
-    if is_better(other, shot) { return other }
+    better_ranks = rank_of(shot) + if tick < tick_of(shot.taken_at) { 1 } else { 0 }
+    from = first_standing(tick)
+    if any_with_standing(state, camera, from, from + better_ranks) is some(other) { return other }
   }
 
   none
+}
+
+fn earliest_with_standing(state: State, camera: Str, standing: Int) -> Shot? {
+  claim if result is some(first) {
+    state.holds(camera, first) and standing_of(first) == standing
+  }
+
+  claim every time: Moment {
+    if state.frames.row((camera, time)) is some(frame)
+        and standing_of(frame.shot(time)) == standing {
+      result is some(first) and first.taken_at <= time
+    }
+  }
+
+  rows = state.frames.all_with_key(it => it.standing, (camera, standing))
+  shot_at(state, try rows.limit(1).keys().first())
+}
+
+// Returns a shot whose standing is from `from` up to but not including `to`.
+fn any_with_standing(state: State, camera: Str, from: Int, to: Int) -> Shot? {
+  claim if result is some(found) {
+    state.holds(camera, found) and from <= standing_of(found) < to
+  }
+
+  claim if result is none {
+    every time: Moment {
+      if state.frames.row((camera, time)) is some(frame) {
+        not (from <= standing_of(frame.shot(time)) < to)
+      }
+    }
+  }
+
+  rows = state.frames.all_by(it => it.standing).from((camera, from)).before((camera, to))
+  shot_at(state, try rows.limit(1).keys().first())
+}
+
+fn shot_at(state: State, key: FrameKey) -> Shot {
+  frame = state.frames.get(key) else panic("a frame that's in an index is there")
+  frame.shot(key.1)
 }
 
 fn slot_of(taken_at: Moment, now: Moment) -> Period? {
@@ -131,14 +176,4 @@ fn slot_of(taken_at: Moment, now: Moment) -> Period? {
 fn next_stage_at(taken_at: Moment, now: Moment) -> Moment? {
   stage = try Stage.all.first_where(each => now - taken_at < each.age)
   taken_at + stage.age
-}
-
-// A usable shot beats any other, however sharp the glare is. Then the clearer wins, and then the
-// earlier.
-fn is_better(a: Shot, b: Shot) -> Bool {
-  claim result == outranks(a, b)
-
-  if usual_limits.allow(a) != usual_limits.allow(b) { return usual_limits.allow(a) }
-  if a.clarity != b.clarity { return a.clarity > b.clarity }
-  a.taken_at < b.taken_at
 }

@@ -36,7 +36,7 @@ test "slots grow at 30, 180 and 730 days" {
 
 test "a usable frame beats sharper glare" {
   (glare, usable) = (shot("2026-01-01T12:00", 99, 100), shot("2026-01-01T12:01", 50, 60))
-  expect is_better(usable, glare) and not is_better(glare, usable)
+  expect rank_of(usable) < rank_of(glare)
 }
 
 test "in any order, reviews leave just the saved frames and the best of each slot" (seed: u64) {

@@ -1,0 +1,19 @@
+// Ranks shots for thinning, so that an index can find the better ones of any ten minutes.
+import ./selection { usual_limits }
+import ./shots { Shot, max_score }
+
+const rank_count = 2 * (max_score + 1)
+
+// The best rank is 0. A usable shot beats any other, however sharp the glare is, and then the
+// clearer wins.
+pub fn rank_of(shot: Shot) -> Int {
+  max_score - shot.clarity + if usual_limits.allow(shot) { 0 } else { max_score + 1 }
+}
+
+// Time is cut into ticks of ten minutes, which count from 1970.
+pub fn tick_of(time: Moment) -> Int { time.micros().floor_div((10m).micros()) }
+
+// Standings put shots in order of their ticks, and then of their ranks.
+pub fn standing_of(shot: Shot) -> Int { first_standing(tick_of(shot.taken_at)) + rank_of(shot) }
+
+pub fn first_standing(tick: Int) -> Int { tick * rank_count }
