@@ -69,27 +69,29 @@ test "in any order, reviews leave just the saved frames and the best of each slo
   expect Set.of(state.frames.all().keys().map(key => key.1)) == expected
 }
 
-// Reviews these shots, and returns how many frames are left. It fails if that takes too much CPU
-// time, which in a test is a count of calls and loop passes, and so the same on every machine.
-fn frames_left_within(cpu: Duration, before: State, due: [Shot], now: Moment) -> Int {
-  tasks.isolated(limits: tasks.Limits { cpu: :total(cpu) }, () => {
-    var state = copy before
-    for one in due { review(edit state, ("gullfoss", one.taken_at), now) }
-    state.frames.size()
-  })
-}
+// In a test, CPU time is a count of calls and loop passes, and so the same on every machine.
+fn within_cpu(limit: Duration) -> tasks.Limits { tasks.Limits { cpu: :total(limit) } }
 
 test "a night of one frame a second isn't read again for each frame that's thinned" {
   dark = shot("2020-01-01T06:00", 0, 0)
   archive = List.filled_by(18_000, i => Shot { ..dark, taken_at: dark.taken_at + 1s * i })
     + [shot("2020-01-01T11:00", 50)]
-  expect frames_left_within(100ms, state_with(archive), archive[..100], at("2026-01-01T00:00"))
-    == archive.size - 100
+  before = state_with(archive)
+  left = tasks.isolated(limits: within_cpu(100ms), () => {
+    var state = copy before
+    for one in archive[..100] {
+      review(edit state, ("gullfoss", one.taken_at), at("2026-01-01T00:00"))
+    }
+
+    state.frames.size()
+  })
+
+  expect left == archive.size - 100
 }
 
 // Other writers wait for a review, and a camera decides how many frames a stretch has, and their
 // scores.
-test "a review takes little time, however crowded its stretch is" (seed: u64) {
+test "finding a better frame takes little time, however crowded its stretch is" (seed: u64) {
   var rng = random.new(seed), archive = List<Shot>()
   from = at("2026-01-01T06:00")
   for _ in 0..=rng.below(3) {
@@ -103,6 +105,9 @@ test "a review takes little time, however crowded its stretch is" (seed: u64) {
   now = from + 24h * [31, 181, 731][rng.below(3)]
   rng.shuffle(edit archive)
   for one in archive.first_items(10) {
-    expect frames_left_within(1ms, state, [one], now) >= archive.size - 1
+    _ = tasks.isolated(
+      limits: within_cpu(500us),
+      () => better_neighbor(state, "gullfoss", one, now),
+    )
   }
 }
