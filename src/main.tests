@@ -6,7 +6,7 @@ import server/request_search
 import server/two_worlds
 import server/scenarios {
   TestClient, anonymous, checkpoint, count_files_containing, count_writes_containing, kill,
-  move_clock, power_loss, start, wait,
+  move_clock, power_loss, set_disk_fault, start, wait,
 }
 import ./clients { bearer, editor, new_camera, partner, picture_of, upload, upload_path }
 import ./samples { shot }
@@ -419,6 +419,23 @@ test "a saved picture survives when a frozen camera's copies of it are thinned" 
     start([])
     wait(1m)
     expect_downloads(id, [saved])
+  })
+}
+
+// Returns `count` shots, of which the first is at `last`, and each of the others is a step earlier.
+fn shots_up_to(last: Shot, step: Duration, count: Int) -> List<Shot> {
+  List.filled_by(count, i => Shot { ..last, taken_at: last.taken_at - step * i })
+}
+
+test "a camera's upload is accepted while its old frames are thinned after a long stop" {
+  with_server(() => {
+    camera = camera_with("gullfoss", shots_up_to(shot("2020-01-01T12:00", 50), 1s, 500))
+    kill()
+    wait(24h * 30)
+    set_disk_fault(:slow(1s))
+    start([])
+    wait(5s)
+    expect upload(camera, shot("2027-03-31T09:00", 50)).status() == 201
   })
 }
 
