@@ -439,6 +439,29 @@ test "a camera's upload is accepted while its old frames are thinned after a lon
   })
 }
 
+test "at no stage does an upload wait for thinning to finish, however slow the disk is" {
+  // The frames outlive the earlier stages, and then most of them go at once.
+  (step, stops): (Duration, List<Int>) = each((1m, [31]), (10m, [31, 150]), (1h, [31, 150, 550]))
+  sync_time = each(50ms, 1s)
+  with_server(() => {
+    camera = camera_with("gullfoss", shots_up_to(shot("2027-03-01T09:00", 50), step, 200))
+    for days in stops[..stops.size - 1] { skip_days(days) }
+    kill()
+    wait(24h * stops[stops.size - 1])
+    set_disk_fault(:slow(sync_time))
+    start([])
+
+    for frame in shots_up_to(shot("2027-03-31T09:00", 50), 6h, 8) {
+      sent_at = Clock.now()
+      expect upload(camera, frame).status() == 201
+      expect Clock.now() - sent_at < sync_time * 6
+    }
+
+    wait(5m)
+    expect archived("gullfoss").size < 50
+  })
+}
+
 // ## Races and failures
 
 // The smoothest sequence has `four_days[3]`, which is due to be thinned just as the editor asks.
