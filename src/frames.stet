@@ -1,17 +1,21 @@
 // The routes that take frames from cameras, and show them to editors.
 import error
+import settings
 import server/attachments
 import server/http { Request }
 import server/verbs { Verbs }
 import ./access { CameraCaller, Editor }
 import ./paging { Page, PageSize }
 import ./shots { Score, Shot }
-import ./state { Frame, PictureFormat, database, grace_period }
+import ./state { Frame, PictureFormat, State, database, grace_period }
 
 const max_picture_bytes = 20 << 20
 
 // How fast a camera's clock may be.
 const max_clock_lead = 1h
+
+// The most that one camera may have in the archive.
+pub data Quota { max_bytes: Size, max_frames: Int }
 
 pub fn add_routes(edit router: http.Router<Text>) {
   uploads = http.Options {
@@ -31,6 +35,10 @@ data Reading is http.Query { taken_at: Moment, brightness: Score, clarity: Score
 // The body is the picture. A camera that got no reply can send the same frame again.
 fn upload(caller: CameraCaller, edit out: http.Stream, request: Request, reading: Reading) {
   Reading { taken_at, brightness, clarity } = reading
+
+  // The library holds up an upload until its owner's removed files have left the disk. So each day
+  // has an owner of its own, and today's never has any that are being thinned.
+  today = Clock.now().round_down(24h)
   attachments.receive_only(
     [:jpeg, :png, :webp],
     request,
@@ -45,7 +53,7 @@ fn upload(caller: CameraCaller, edit out: http.Stream, request: Request, reading
         "taken_at is in the future",
         code: "future_frame",
       )
-      tx.caller_id
+      "{tx.caller_id} {today}"
     },
     (state, tx, picture, file_type) => {
       camera = access.camera_of(tx.user_id) else panic("only cameras reach this route")
@@ -56,6 +64,7 @@ fn upload(caller: CameraCaller, edit out: http.Stream, request: Request, reading
         fail error.conflict("another frame has that time", code: "frame_exists")
       }
 
+      check_room(state, camera, picture.blob.size)
       format = format_of(file_type)
       review_at = tx.now + grace_period
       state.frames.insert((camera, taken_at), Frame {
@@ -69,6 +78,17 @@ fn upload(caller: CameraCaller, edit out: http.Stream, request: Request, reading
       http.json_of(201, shot)
     },
   )
+}
+
+fn check_room(state: State, camera: Str, picture_bytes: Size) {
+  quota = settings.Given<Quota>.get()
+  if picture_bytes > quota.max_bytes - state.frames.sum_by(it => it.bytes, camera) {
+    fail error.new(403, "this camera has no room for the picture", code: "over_quota")
+  }
+
+  if state.frames.count_under(camera) >= quota.max_frames {
+    fail error.new(507, "this camera has too many frames", code: "too_many_files")
+  }
 }
 
 fn format_of(file_type: attachments.FileType) -> PictureFormat {

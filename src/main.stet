@@ -16,10 +16,7 @@ import ./state { database }
 import ./thinning
 
 // A camera that sends a megabyte every minute stays far under these, once its frames are thinned.
-const camera_quota = attachments.Options {
-  max_bytes_per_owner: 1 << 40,
-  max_files_per_owner: 1_000_000,
-}
+const camera_quota = frames.Quota { max_bytes: 1 << 40, max_frames: 1_000_000 }
 
 fn add_routes(edit router: http.Router<Text>) {
   cameras.add_routes(edit router)
@@ -31,7 +28,7 @@ fn add_routes(edit router: http.Router<Text>) {
 
 fn main() { serve(camera_quota) }
 
-fn serve(quota: attachments.Options) {
+fn serve(quota: frames.Quota) {
   system.private_file_modes()  // so that this machine's other users can't read what it saves
   host = settings.host("HOST") else "127.0.0.1"
   port = settings.port("PORT") else 8080
@@ -42,9 +39,17 @@ fn serve(quota: attachments.Options) {
     logged_params: ["id"],
   }
 
+  // The library counts these for each day's uploads. src/frames.stet counts a camera's whole
+  // archive.
+  files = attachments.Options {
+    max_bytes_per_owner: quota.max_bytes,
+    max_files_per_owner: quota.max_frames,
+  }
+
   // Check the settings first, since opening the data may upgrade it, and that can't be undone.
   http_config.validate(host)
-  with saved_state.Store = database.open(saved_state.Options { files: quota }) {
+  with saved_state.Store = database.open(saved_state.Options { files }),
+      settings.Given = settings.give(quota) {
     cores.each(config.core_count(port), _ => {
       http.serve(
         host,

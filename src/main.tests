@@ -376,8 +376,8 @@ test "a thinned picture leaves the disk, and so does one that was refused or rep
 test "a thinned picture stops counting against its camera's quota, which is its own" {
   // There's room for just the five pictures, by their number or by their size.
   (quota, refusal) = each(
-    (attachments.Options { max_files_per_owner: 5 }, "too_many_files"),
-    (attachments.Options { max_bytes_per_owner: 5 * picture_of(four_days[0]).size }, "over_quota"),
+    (frames.Quota { ..camera_quota, max_frames: 5 }, "too_many_files"),
+    (frames.Quota { ..camera_quota, max_bytes: 5 * picture_of(four_days[0]).size }, "over_quota"),
   )
 
   scenarios.run(
@@ -398,6 +398,7 @@ test "a thinned picture stops counting against its camera's quota, which is its 
       expect archived("gullfoss").size == 4
       expect upload(camera, sixth).status() == 201
       expect upload(camera, seventh).text_at("error") == refusal
+      expect upload(camera, sixth).status() == 200  // A repeat needs no room.
     },
   )
 }

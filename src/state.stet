@@ -44,12 +44,17 @@ pub data Frame {
 // A frame is safe from thinning for this long after it's taken, and after it's uploaded.
 pub const grace_period = 24h * 30
 
-pub data FrameIndexes { review: store.Due, standing: store.Index<(Text, Int)> }
+pub data FrameIndexes {
+  review: store.Due,
+  standing: store.Index<(Text, Int)>,
+  bytes: store.Index<Text>,  // The size of each camera's pictures.
+}
 
 pub FrameIndexes is store.Indexes<FrameKey, Frame> {
   fn add_keys(edit self, key: FrameKey, frame: Frame) {
     @review.add(frame.review_at)
     @standing.add((key.0, ranking.standing_of(frame.shot(key.1))))
+    @bytes.add_amount(key.0, frame.picture.blob.size)
   }
 }
 
