@@ -587,6 +587,15 @@ test "with no partners listed, a partner's token is refused" {
   })
 }
 
+test "the server doesn't start if a partner's token is also an editor's" {
+  with_server(() => {
+    kill()
+    since = checkpoint()
+    start(["EDITOR_TOKENS=edda:edda-token-0123456789,old:pall-token-0123456789"])
+    expect since.exit_codes() == [2] and not since.was_logged("pall-token-0123456789")
+  })
+}
+
 // Everyone shares one archive, so a "customer" is just a camera with a sequence.
 fn set_up_customer(name: Str) -> Customer {
   camera = camera_with(name, four_days)
