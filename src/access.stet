@@ -27,6 +27,11 @@ pub fn Tokens.from_settings() -> Tokens {
     config.empty_tokens()
   }
 
+  // Such a partner would sign in as an editor.
+  if partners.overlaps(editors) {
+    fail settings.invalid("PARTNER_TOKENS", "one of its tokens is also in EDITOR_TOKENS")
+  }
+
   Tokens { editors, partners }
 }
 
