@@ -280,6 +280,14 @@ test "only an editor saves or deletes a sequence, and a stranger or a camera see
   })
 }
 
+test "a period that ends after the year 9999 in UTC is refused" {
+  with_server(() => {
+    _ = new_camera("gullfoss")
+    body = four_days_body.replace("2026-01-05T00:00:00Z", "9999-12-31T23:59:59-05:00")
+    expect editor().post("/sequences", body).status() == 400
+  })
+}
+
 // ## Thinning
 
 data Listed is json.Json { items: List<Shot> }
