@@ -5,7 +5,7 @@ import server/access_test { Customer }
 import server/request_search
 import server/two_worlds
 import server/scenarios {
-  TestClient, anonymous, checkpoint, count_files_containing, count_writes_containing, kill,
+  Reply, TestClient, anonymous, checkpoint, count_files_containing, count_writes_containing, kill,
   move_clock, power_loss, set_disk_fault, start, wait,
 }
 import ./clients { bearer, editor, new_camera, partner, picture_of, upload, upload_path }
@@ -285,6 +285,40 @@ test "a period that ends after the year 9999 in UTC is refused" {
     _ = new_camera("gullfoss")
     body = four_days_body.replace("2026-01-05T00:00:00Z", "9999-12-31T23:59:59-05:00")
     expect editor().post("/sequences", body).status() == 400
+  })
+}
+
+test "each route accepts a time just when it can be sent back as RFC 3339" {
+  // The first of each pair is just within the years 0 to 9999, and the second just outside.
+  edges: List<Text> = [
+    "0000-01-01T00:01:00+00:01", "0000-01-01T00:00:59.999999+00:01",
+    "9999-12-31T23:58:59.999999-00:01", "9999-12-31T23:59:00-00:01",
+  ]
+
+  with_server(() => {
+    (camera, noon) = (new_camera("gullfoss"), shot("2026-01-01T12:00", 50))
+    for i, edge in edges {
+      (is_early, is_valid) = (i < 2, i % 2 == 0)
+      replaced = if is_early { "2026-01-01T00:00:00Z" } else { "2026-01-05T00:00:00Z" }
+      var replies: List<Reply> = [
+        editor().post("/sequences", four_days_body.replace(replaced, edge)),
+        editor().get(preview_path.replace(replaced, edge.percent_encode())),
+      ]
+
+      if is_early {
+        path = upload_path(noon).replace("{noon.taken_at}", edge.percent_encode())
+        replies.push(camera.call_with_bytes("POST", path, picture_of(noon)))
+      }
+
+      accepted: List<Int> = [201, 200, 201]
+      for at, reply in replies {
+        expect reply.status() == if is_valid { accepted[at] } else { 400 }
+      }
+    }
+
+    listed = partner().get("/sequences")
+    expect listed.text_at("items.0.from") == "0000-01-01T00:00:00.000Z"
+    expect listed.text_at("items.1.to") == "9999-12-31T23:59:59.999999Z"
   })
 }
 
