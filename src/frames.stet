@@ -6,6 +6,7 @@ import server/http { Request }
 import server/verbs { Verbs }
 import ./access { CameraCaller, Editor }
 import ./paging { Page, PageSize }
+import ./periods { CalendarTime }
 import ./shots { Score, Shot }
 import ./state { Frame, PictureFormat, State, database, grace_period }
 
@@ -30,7 +31,7 @@ pub fn add_routes(edit router: http.Router<Text>) {
   router.stream("GET /cameras/:id/frames/:taken_at", show_picture)
 }
 
-data Reading is http.Query { taken_at: Moment, brightness: Score, clarity: Score }
+data Reading is http.Query { taken_at: CalendarTime, brightness: Score, clarity: Score }
 
 // The body is the picture. A camera that got no reply can send the same frame again.
 fn upload(caller: CameraCaller, edit out: http.Stream, request: Request, reading: Reading) {

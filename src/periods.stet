@@ -5,6 +5,12 @@ pub const max_frame_count = 10_000
 
 pub type FrameCount = Int where 1 <= it <= max_frame_count
 
+// A time that a caller gives. With an offset, it could otherwise fall outside the years that
+// RFC 3339 can write, and spoil every reply that showed it.
+pub type CalendarTime = Moment
+  where -62_167_219_200_000_000 <= it.micros() < 253_402_300_800_000_000,
+    "must be within the years 0 to 9999 in UTC"
+
 // The period and each of its intervals include their start, and not their end.
 pub data Period { from: Moment, to: Moment, intervals: FrameCount } where from < to
 

@@ -8,7 +8,7 @@ import server/verbs { Verbs }
 import ./access { Editor, EditorOrPartner }
 import ./manifest { Manifest }
 import ./paging { Page, PageQuery }
-import ./periods { FrameCount, Period }
+import ./periods { CalendarTime, FrameCount, Period }
 import ./selection { Limits, Plan, Selection, usual_limits }
 import ./shots { Score }
 import ./state { Sequence, State, Title, database }
@@ -29,8 +29,8 @@ pub fn add_routes(edit router: http.Router<Text>) {
 }
 
 data PlanInput {
-  from: Moment,
-  to: Moment,
+  from: CalendarTime,
+  to: CalendarTime,
   frame_count: FrameCount,
   min_brightness: Score = usual_limits.min_brightness,
   max_brightness: Score = usual_limits.max_brightness,
