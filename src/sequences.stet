@@ -175,22 +175,48 @@ fn list(_: EditorOrPartner, request: Request, query: PageQuery) -> Page<Summary>
 
 data SequenceView is Json { summary: Flat<Summary>, manifest: Flat<Manifest> }
 
+fn SequenceView.new(state: State, id: Str) -> SequenceView {
+  // The manifest has the sequence's own frames, period, gaps and cost.
+  claim if succeeds {
+    state.sequences.row(id) is some(saved)
+      and any State.shots_of(_, read_id) returned saved_shots {
+        read_id == id
+          and result.manifest.value
+            == Manifest(saved.plan.period, saved_shots, saved.gaps, saved.cost)
+      }
+  }
+
+  sequence = error.found(state.sequences.get(id))
+  SequenceView {
+    summary: Flat(Summary(id, sequence)),
+    manifest: Flat(
+      Manifest(sequence.plan.period, state.shots_of(id), sequence.gaps, sequence.cost)
+    ),
+  }
+}
+
 fn show(_: EditorOrPartner, request: Request, id: Str) -> SequenceView {
-  database.read(request, state => {
-    sequence = error.found(state.sequences.get(id))
-    shots =
-      state.picks.all().under(id).values().map(pick => state.frame_of(pick).shot(pick.frame.1))
-    SequenceView {
-      summary: Flat(Summary(id, sequence)),
-      manifest: Flat(Manifest(sequence.plan.period, shots, sequence.gaps, sequence.cost)),
-    }
-  })
+  claim if succeeds {
+    any SequenceView.new(_, shown_id) returned view { shown_id == id and view == result }
+  }
+
+  database.read(request, state => SequenceView(state, id))
 }
 
 // The picture is named by its number, as in 00042.jpg.
 fn download(_: EditorOrPartner, edit out: http.Stream, request: Request, id: Str, number: Int) {
-  frame =
-    database.read(request, state => state.frame_of(error.found(state.picks.get((id, number)))))
+  // What's sent is the picture that this sequence has under this number, with its own type.
+  claim before attachments.send(_, _, picture, media_type, _, _) {
+    any State.numbered_frame(_, sequence, wanted) returned found {
+      sequence == id
+        and wanted == number
+        and found is some(frame)
+        and picture == frame.picture
+        and media_type == frame.format.media_type
+    }
+  }
+
+  frame = error.found(database.read(request, state => state.numbered_frame(id, number)))
   name = "{number.zero_pad(5)}.{frame.format.extension}"
   attachments.send(
     request,

@@ -165,7 +165,30 @@ pub fn State.delete_sequence(edit self, id: Str) {
   _ = @picks.remove_range(:under(id))
 }
 
-pub fn State.frame_of(self, pick: Pick) -> Frame {
+// Returns none if the sequence has no frame with that number.
+pub fn State.numbered_frame(self, id: Str, number: Int) -> Frame? {
+  claim result
+    == if @picks.row((id, number)) is some(pick) { @frames.row(pick.frame) } else { none }
+
+  @frame_of(try @picks.get((id, number)))
+}
+
+pub fn State.shots_of(self, id: Str) -> List<Shot> {
+  // These are all of the sequence's frames, in the order of their numbers.
+  claim result.size == @picks.count_under(id)
+  claim every i, shot in result {
+    @picks.row((id, i + 1)) is some(pick)
+      and pick.frame.1 == shot.taken_at
+      and @holds(pick.frame.0, shot)
+  }
+
+  List.filled_by(@picks.count_under(id), i => {
+    pick = @picks.get((id, i + 1)) else panic("the rules leave no hole in a sequence's numbers")
+    @frame_of(pick).shot(pick.frame.1)
+  })
+}
+
+fn State.frame_of(self, pick: Pick) -> Frame {
   @frames.get(pick.frame) else panic("the rules keep every frame that's in a saved sequence")
 }
 
