@@ -15,6 +15,16 @@ SPEC.md leaves these open. Each has the answer that the program gives today.
    after the other.
 5. **May a saved sequence be deleted, and may every partner see every sequence?** Today any editor
    may delete one, which ends its protection, and all partners see them all.
+6. **Should thinning guard against a wrong clock?** Today it trusts the machine's. Ten seconds with
+   the clock years ahead can leave one frame in every 6 hours, even of today's, and only saved
+   sequences are safe. The server can't tell that from a long stop. It could instead wait for an
+   operator's word after a jump of over a week, say, while the disk fills.
+7. **Should an editor be able to strike out a frame?** Today nobody can. A faulty camera, or someone
+   with its key, can send broken pictures with top scores and any past time. Those can be selected,
+   and thinning keeps them in place of the real frames beside them. A new key only stops more coming.
+8. **Should sending a frame again mend a picture that the disk has damaged or lost?** Today it gets
+   200 and changes nothing, and the download goes on failing until a backup is restored. The server
+   makes no backup by itself.
 
 ## Rules that must always hold
 1. No other choice of one usable frame for each interval is smoother than the one that I'm given.
@@ -26,11 +36,15 @@ SPEC.md leaves these open. Each has the answer that the program gives today.
 6. Thinning only takes frames that were both taken and uploaded 30 days ago or more, and never the
    best one of its stretch of the day.
 7. Only a camera adds to its own archive, and only editors change cameras and sequences.
+8. However much there is to thin, my camera's uploads don't wait for that to finish.
 
 ## Other rules
 - A camera has one frame for each time, to the microsecond. Sending the same picture and scores
   again gets 200, and different ones get 409 `frame_exists`.
-- A frame that's dated more than an hour ahead gets 400 `future_frame`. Any past time is accepted.
+- A frame that's dated more than an hour ahead gets 400 `future_frame`. Any past time is accepted,
+  back to the year 0 in UTC. A frame or a period that's outside the years 0 to 9999 gets 400.
+- A camera that's over its quota gets 403 `over_quota` for its bytes, or 507 `too_many_files` for its
+  number of frames. A repeat needs no room.
 - Scores are the camera's word. The picture is only checked by its first bytes.
 - Time of day is counted in whole minutes, and thinning's slots start at midnight, both in UTC.
 - Frames and intervals are numbered from 1. A gap takes no frame number, so downloads have no holes.
@@ -40,6 +54,7 @@ SPEC.md leaves these open. Each has the answer that the program gives today.
   and asks again.
 - A sequence may be all gaps. A preview protects nothing.
 - The spare frames of a deleted sequence are thinned within 7 days, once they're old enough.
-- A frame that has passed the last stage as its slot's best is kept for good, even if a better one
-  is uploaded later.
+- A frame that was its slot's best at a review stays until the next stage, or after the last one for
+  good, even if a better one is uploaded later.
+- A preview ignores a parameter that it doesn't know, such as a misspelled limit. A save gets 400.
 - A camera can't be deleted. To shut one out, issue a new key and don't use it.

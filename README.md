@@ -12,7 +12,7 @@ frames are gradually thinned, but never one that's in a saved sequence.
 | Setting | Meaning |
 |-|-|
 | `EDITOR_TOKENS` | Editors, as `name:token` pairs with commas between. Use random tokens of 16 bytes or more |
-| `PARTNER_TOKENS` | Partners, in the same form. Optional |
+| `PARTNER_TOKENS` | Partners, in the same form. Optional. The server won't start if a token is in both lists |
 | `DATA` | The folder for the archive, `data` by default |
 | `HOST`, `PORT`, `HOSTS` | Where it listens, 127.0.0.1:8080 by default, and the names that it answers to |
 
@@ -82,8 +82,9 @@ saved sequences are kept as well, and so is anything uploaded in the last 30 day
 ## Sizes
 
 A picture may have 20 MiB, a sequence 10,000 frames, and a camera a million frames or 1 TiB.
-Pictures are on disk. The rest is in memory, at about 500 MB for a million frames, and selecting
-from all of them takes up to 10 seconds and another 100 MB.
+Pictures are on disk. The rest is in memory, at about 550 MB for a million frames, and selecting
+from all of them takes up to 10 seconds and another 100 MB. Several such selections at once take
+longer, and a preview gets 504 after 30 seconds.
 
 ## What's proved, and what's tested
 
@@ -95,6 +96,8 @@ Proved, for every input:
 - A preview shows, and a save stores, that selection for the camera, period, count and limits in the
   request. A save numbers the frames in order, and refuses if one has gone. Reading the request,
   with its default limits, and sending the reply are only tested.
+- A saved sequence's manifest has its own period, gaps and cost, and all of its frames under their
+  numbers. A download sends only the picture with that number in that sequence, and with its type.
 - When a frame's review is due, it's removed just when it's 30 days old, is in no saved sequence,
   and has a better frame in its stretch, by the table above. Otherwise its next review is set for
   the day that its stretch grows, or in 7 days if only a sequence keeps it. That reviews run is only
@@ -125,9 +128,10 @@ frames early. They don't say that a request finishes. These are only tested:
   another camera can't tell from any reply that a frame was uploaded or a key replaced.
 - That valid uploads and saves are accepted, and that a frame is stored with the scores that were
   sent.
-- Lists, a saved sequence's manifest, and downloads with their types and names.
-- That a thinned picture leaves the disk and its camera's quota, and that a saved picture outlives
+- Lists, the summary that comes with a manifest, a download's file name, and that its bytes arrive.
+- A camera's quota, that a thinned picture leaves it and the disk, and that a saved picture outlives
   thinned copies of the same bytes.
+- That uploads don't wait for thinning to finish, and that a crowded stretch doesn't slow a review.
 - Crashes, power cuts, full disks, and a save that races with thinning.
 
 test/run.stet tries the largest picture and sequence on the built server, and
