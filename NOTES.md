@@ -3,18 +3,6 @@
 ## Open questions for the owner
 SPEC.md leaves these open. Each has the answer that the program gives today.
 
-1. **How hard should thinning be?** What it removes can't be brought back. Today a camera keeps its
-   best frame of every 10 minutes after 30 days, of every hour after 180 days, and of every 6 hours
-   after 730 days. So a film that's made from old frames, with intervals near those lengths or
-   shorter, can have gaps that it wouldn't have had earlier.
-2. **How does a jump in brightness weigh against one in time of day?** Today one point of
-   brightness, out of 100, costs as much as 10 minutes.
-3. **Which frames are usable?** Today, those with a brightness of 10 to 90 and a clarity of at least
-   50, unless the editor asks for other limits.
-4. **Does the jump across a gap count?** Today it does, since a viewer sees those two frames one
-   after the other.
-5. **May a saved sequence be deleted, and may every partner see every sequence?** Today any editor
-   may delete one, which ends its protection, and all partners see them all.
 6. **Should thinning guard against a wrong clock?** Today it trusts the machine's. Ten seconds with
    the clock years ahead can leave one frame in every 6 hours, even of today's, and only saved
    sequences are safe. The server can't tell that from a long stop. It could instead wait for an
@@ -39,6 +27,11 @@ SPEC.md leaves these open. Each has the answer that the program gives today.
 8. However much there is to thin, my camera's uploads don't wait for that to finish.
 
 ## Other rules
+- Thinning's stages, the weight of brightness against time of day, and the default limits are as
+  README.md gives them. A film that's made from old frames, with intervals near a stage's stretch or
+  shorter, can have gaps that it wouldn't have had earlier.
+- The jump across a gap counts, since a viewer sees those two frames one after the other.
+- Any editor may delete a saved sequence, and every partner sees every sequence.
 - A camera has one frame for each time, to the microsecond. Sending the same picture and scores
   again gets 200, and different ones get 409 `frame_exists`.
 - A frame that's dated more than an hour ahead gets 400 `future_frame`. Any past time is accepted,
