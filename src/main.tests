@@ -9,7 +9,7 @@ import server/scenarios {
   move_clock, power_loss, set_disk_fault, start, wait,
 }
 import ./clients { bearer, editor, new_camera, partner, picture_of, upload, upload_path }
-import ./samples { shot }
+import ./samples { at, shot }
 import ./shots { Shot }
 
 with scenarios
@@ -392,6 +392,40 @@ test "a frame from a fast clock waits until it's 30 days old, and is then thinne
     expect archived("gullfoss") == [best, spare]
     wait(10s)
     expect archived("gullfoss") == [best]
+  })
+}
+
+// ## A wrong clock
+
+// The broken frame has the top scores, and shares its ten minutes with `beside_broken`.
+const first_day = shot("2026-01-01T13:00", 42, 85)
+const broken = shot("2026-01-02T13:00", 42, 100)
+const beside_broken = shot("2026-01-02T13:05", 44, 85)
+const two_days: List<Shot> = [first_day, broken, beside_broken]
+
+// Starts a fresh archive at the end of those two days, and passes `scene` the frames' camera.
+fn with_archive(archive: [Shot], scene: fn(TestClient)) {
+  scenarios.run(main, autostart: false, settings: clients.token_settings, () => {
+    move_clock(at("2026-01-03T00:00") - Clock.now())
+    start([])
+    scene(camera_with("gullfoss", archive))
+  })
+}
+
+test "ten seconds with the clock 1,000 days ahead lose no frame" {
+  with_archive(two_days, _ => {
+    for restarts in [false, true] {
+      if restarts { kill() }
+      move_clock(24h * 1_000)
+      if restarts { start([]) }
+      wait(10s)
+      expect archived("gullfoss") == two_days
+
+      move_clock(24h * -1_000)
+    }
+
+    wait(24h * 31)
+    expect archived("gullfoss") == [first_day, broken]
   })
 }
 
