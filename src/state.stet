@@ -89,6 +89,7 @@ pub type State {
   pub frames: store.Table<FrameKey, Frame, store.InMemory, FrameIndexes> = store.Table(),
   pub sequences: store.Table<Text, Sequence> = store.Table(),
   pub picks: store.Table<PickKey, Pick, store.InMemory, PickIndexes> = store.Table(),
+  pub noted_at: Moment? = none,  // The last time that the clock was trusted.
 }
 
 pub State is store.Tables
@@ -226,7 +227,7 @@ pub State is saved_state.Stored {
 
   fn rules(before: State, after: State, edit tx: Tx) {
     // A new table won't compile until it's listed here.
-    State { cameras, frames, sequences, picks } = after
+    State { cameras, frames, sequences, picks, noted_at } = after
 
     only_editors = tx.role >= editor_role
       or (cameras.all_changes(before.cameras, (_, _, _) => false)
@@ -311,6 +312,23 @@ pub State is saved_state.Stored {
     kept_frames_wait =
       tx.keeps_rule("a frame is left alone for 30 days, and between its reviews", frames_wait)
     proved require kept_frames_wait
+
+    // This is spelled out too, so that it can't share a slip with thinning's own test.
+    is_paused = before.noted_at is some(noted) and tx.now - noted > 24h * 7
+    pause_holds = not is_paused or frames.all_changes(before.frames, (_, old_frame, new_frame) => {
+      earlier = old_frame else return true
+      new_frame is some(later) and later.review_at == earlier.review_at
+    })
+
+    kept_pause_holds =
+      tx.keeps_rule("no frame is removed or reviewed while thinning is paused", pause_holds)
+    proved require kept_pause_holds
+
+    note_is_sound = noted_at == before.noted_at
+      or (noted_at == some(tx.now) and (not is_paused or tx.role >= editor_role))
+    kept_note_is_sound =
+      tx.keeps_rule("only the present is noted, and in a pause only by an editor", note_is_sound)
+    proved require kept_note_is_sound
 
     // These are only proved, since checking them would take a search at each change.
     if not tx.skips_proof {

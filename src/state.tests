@@ -224,6 +224,38 @@ test "a frame is left alone for 30 days, and between its reviews" {
   }
 }
 
+test "no frame is removed or reviewed while thinning is paused" {
+  rule = "no frame is removed or reviewed while thinning is paused"
+  key: FrameKey = ("gullfoss", at("2020-01-01T12:00"))
+  cases: List<(Moment?, Text?)> = [
+    (none, none),
+    (now + 24h * 1_000, none),
+    (now - 24h * 7, none),
+    (now - 24h * 7 - 1us, rule),
+  ]
+
+  for (noted_at, expected) in cases {
+    var before = State { ..sample_state(), noted_at }
+    before.frames.insert(key, Frame { ..sample_frame(), review_at: now })
+    expect broken_rule_from(before, "", state => state.frames.remove(key)) == expected
+    expect broken_rule_from(before, "", state => state.frames.put(key, sample_frame())) == expected
+    expect broken_rule_from(before, "camera:gullfoss", add_frame) is none
+  }
+}
+
+test "only the present is noted, and in a pause only by an editor" {
+  rule = "only the present is noted, and in a pause only by an editor"
+  (running, paused) = (State { noted_at: now - 24h * 7 }, State { noted_at: now - 24h * 8 })
+  expect broken_rule_from(running, "", state => state.noted_at = now) is none
+  expect broken_rule_from(paused, "editor:edda", state => state.noted_at = now) is none
+  for caller in ["", "partner:pall", "camera:gullfoss"] {
+    expect broken_rule_from(paused, caller, state => state.noted_at = now) == rule
+  }
+
+  expect broken_rule_from(running, "editor:edda", state => state.noted_at = now + 1ms) == rule
+  expect broken_rule_from(running, "editor:edda", state => state.noted_at = none) == rule
+}
+
 // A million frames once took more memory than a request may have.
 test "reading a period's shots doesn't hold its whole frames" {
   var state = State {}
