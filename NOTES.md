@@ -3,10 +3,6 @@
 ## Open questions for the owner
 SPEC.md leaves these open. Each has the answer that the program gives today.
 
-6. **Should thinning guard against a wrong clock?** Today it trusts the machine's. Ten seconds with
-   the clock years ahead can leave one frame in every 6 hours, even of today's, and only saved
-   sequences are safe. The server can't tell that from a long stop. It could instead wait for an
-   operator's word after a jump of over a week, say, while the disk fills.
 7. **Should an editor be able to strike out a frame?** Today nobody can. A faulty camera, or someone
    with its key, can send broken pictures with top scores and any past time. Those can be selected,
    and thinning keeps them in place of the real frames beside them. A new key only stops more coming.
@@ -25,6 +21,7 @@ SPEC.md leaves these open. Each has the answer that the program gives today.
    best one of its stretch of the day.
 7. Only a camera adds to its own archive, and only editors change cameras and sequences.
 8. However much there is to thin, my camera's uploads don't wait for that to finish.
+9. While thinning is paused, I lose no frame. Only the clock's return or an editor ends a pause.
 
 ## Other rules
 - Thinning's stages, the weight of brightness against time of day, and the default limits are as
@@ -49,5 +46,9 @@ SPEC.md leaves these open. Each has the answer that the program gives today.
 - The spare frames of a deleted sequence are thinned within 7 days, once they're old enough.
 - A frame that was its slot's best at a review stays until the next stage, or after the last one for
   good, even if a better one is uploaded later.
+- The time is noted whenever the clock is an hour from the note, even behind it. So a clock that
+  was over 7 days slow pauses thinning when it's put right, and an editor has to resume it.
+- A frame that's uploaded while the clock is ahead has its first review 30 days after that wrong
+  time, so it's thinned late.
 - A preview ignores a parameter that it doesn't know, such as a misspelled limit. A save gets 400.
 - A camera can't be deleted. To shut one out, issue a new key and don't use it.

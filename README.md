@@ -54,6 +54,8 @@ interval is a day, and the light can hold still.
 | `GET /sequences/:id` | editor, partner | Gives one, with its `cost`, `frames` and `gaps` |
 | `GET /sequences/:id/frames/:number` | editor, partner | Downloads a frame, from 1 to `selected_count` |
 | `DELETE /sequences/:id` | editor | Deletes a sequence, so that its frames may be thinned |
+| `GET /thinning` | editor | Says whether thinning is `paused` |
+| `POST /thinning/resume` | editor | Vouches for the clock, which ends a pause |
 | `GET /healthz` | anyone | Says whether the server is ready |
 
 Times are RFC 3339. A list takes `limit` and `cursor`, and gives `items` and the `next` cursor. An
@@ -78,6 +80,11 @@ gives one frame, chosen so that the sum of the jumps between neighbors is lowest
 
 A frame that's usable by the default limits is best, then the clearest, then the earliest. Frames in
 saved sequences are kept as well, and so is anything uploaded in the last 30 days.
+
+The server notes the time every hour. While the clock is more than 7 days past that note, thinning
+is paused, and the log says so. Everything else works. The pause ends when the clock is put right,
+or when an editor checks it and calls `POST /thinning/resume`. Smaller leaps go unnoticed, and can
+thin frames that much early. A stop of over 7 days looks like a leap, so it needs an editor's word.
 
 ## Sizes
 
@@ -115,6 +122,8 @@ Proved of every route and job, and also checked at each change:
   deleted. Then it no longer protects any frame.
 - A frame's picture, type and scores never change, and it isn't removed within 30 days of being
   taken or of being uploaded.
+- While the clock is more than 7 days past the note, no frame is removed or has its review moved,
+  and only an editor changes the note. It's only ever set to the present time.
 - Only a caller signed in as a camera adds that camera's frames, and only one signed in as an editor
   changes cameras and sequences.
 
@@ -122,8 +131,9 @@ Checked at each change, for any route that's added later: a new sequence has, fo
 turn, either a gap or a frame from that interval that's within its limits. Nothing checks that such
 a route chose the smoothest frames, or that its gaps had none.
 
-The proofs trust the store and the machine's clock, so a clock that's set far ahead would thin
-frames early. They don't say that a request finishes. These are only tested:
+The proofs trust the store, and measure a frame's age by the machine's clock. They don't say that a
+request finishes. These are only tested:
+- That the time gets noted, that a pause is shown and logged, and that thinning catches up after it.
 - Signing in, and who may read what. No key or token reaches the disk or the log, and a partner or
   another camera can't tell from any reply that a frame was uploaded or a key replaced.
 - That valid uploads and saves are accepted, and that a frame is stored with the scores that were

@@ -11,6 +11,7 @@ import server/saved_state
 import ./access
 import ./cameras
 import ./frames
+import ./pause
 import ./sequences
 import ./state { database }
 import ./thinning
@@ -22,6 +23,7 @@ fn add_routes(edit router: http.Router<Text>) {
   cameras.add_routes(edit router)
   frames.add_routes(edit router)
   sequences.add_routes(edit router)
+  pause.add_routes(edit router)
   thinning.add_job(edit router)
   router.health("/healthz", () => true)
 }

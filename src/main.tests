@@ -353,8 +353,18 @@ test "frames are thinned in three stages, even if the server was down at the tim
 fn skip_days(days: Int) {
   kill()
   wait(24h * days)
-  start([])
+  start_and_resume()
   wait(1m)
+}
+
+// After a long stop, thinning waits for an editor.
+fn start_and_resume() {
+  start([])
+  resume()
+}
+
+fn resume() {
+  expect editor().post("/thinning/resume", "").body == `{"paused":false}`
 }
 
 test "a frame is safe until the last sequence that has it is deleted" {
@@ -412,20 +422,119 @@ fn with_archive(archive: [Shot], scene: fn(TestClient)) {
   })
 }
 
+fn is_paused() -> Bool {
+  body = editor().get("/thinning").body
+  expect body == `{"paused":true}` or body == `{"paused":false}`
+  body == `{"paused":true}`
+}
+
 test "ten seconds with the clock 1,000 days ahead lose no frame" {
   with_archive(two_days, _ => {
     for restarts in [false, true] {
+      since = checkpoint()
       if restarts { kill() }
       move_clock(24h * 1_000)
       if restarts { start([]) }
       wait(10s)
-      expect archived("gullfoss") == two_days
+      expect is_paused() and archived("gullfoss") == two_days
+      expect since.log_lines().count(line => line.contains("thinning is paused, since")) == 1
 
       move_clock(24h * -1_000)
+      expect not is_paused()
+      wait(2s)
     }
 
     wait(24h * 31)
     expect archived("gullfoss") == [first_day, broken]
+  })
+}
+
+test "a leap that's over before the job can stop loses no frame, and delays no review" {
+  (offset, length) = (each(0ms, 250ms, 500ms, 750ms), each(100ms, 400ms, 900ms))
+  with_archive(two_days, _ => {
+    wait(offset)
+    move_clock(24h * 1_000)
+    wait(length)
+    move_clock(24h * -1_000)
+    expect archived("gullfoss") == two_days
+    wait(24h * 31)
+    expect archived("gullfoss") == [first_day, broken]
+  })
+}
+
+const two_days_preview =
+  "/cameras/gullfoss/preview?from=2026-01-01T00:00:00Z&to=2026-01-03T00:00:00Z&frame_count=2"
+
+const two_days_body = `{"title":"Two days","camera":"gullfoss","frame_count":2,`
+  + `"from":"2026-01-01T00:00:00Z","to":"2026-01-03T00:00:00Z"}`
+
+test "after a long stop, only thinning waits, until an editor vouches for the clock" {
+  with_archive(two_days, camera => {
+    kill()
+    wait(24h * 31)
+    start([])
+    expect is_paused() and archived("gullfoss") == two_days
+
+    power_loss()
+    start([])
+    wait(1m)
+    since = checkpoint()
+    wait(24h)
+    expect not since.was_logged("is stuck")  // It doesn't keep trying the frames that are due.
+    expect is_paused() and archived("gullfoss") == two_days
+
+    fresh = shot("2026-02-03T12:00", 50)
+    expect upload(camera, fresh).status() == 201 and editor().get(two_days_preview).status() == 200
+    expect editor().post("/sequences", two_days_body.replace("01-03", "01-02")).status() == 201
+    expect partner().post("/thinning/resume", "").status() == 403
+    expect partner().get("/thinning").status() == 403 and is_paused()
+
+    resume()
+    wait(10s)
+    expect archived("gullfoss") == [first_day, broken, fresh]
+    resume()
+    power_loss()
+    start([])
+    expect not is_paused()
+  })
+}
+
+test "neither short stops nor 60 idle days pause thinning" {
+  with_archive(two_days, _ => {
+    for _ in 0..2 {
+      kill()
+      wait(24h * 5)
+      start([])
+      expect not is_paused()
+      wait(1s)
+    }
+
+    wait(24h * 60)
+    expect not is_paused() and archived("gullfoss") == [first_day, broken]
+  })
+}
+
+test "a clock that's put right after a start years ahead is still guarded" {
+  scenarios.run(main, autostart: false, settings: clients.token_settings, () => {
+    move_clock(24h * 1_000)
+    start([])
+    wait(10s)
+    move_clock(24h * -1_000)
+    wait(10s)
+    expect not is_paused()
+    move_clock(24h * 8)
+    expect is_paused()
+  })
+}
+
+test "the time is noted again once a failing disk has recovered" {
+  fault = each(scenarios.DiskFault.full, :error)
+  with_archive(two_days, _ => {
+    set_disk_fault(fault)
+    wait(3h)
+    set_disk_fault(:ok)
+    wait(24h * 31)
+    expect not is_paused() and archived("gullfoss") == [first_day, broken]
   })
 }
 
@@ -470,6 +579,7 @@ test "a thinned picture stops counting against its camera's quota, which is its 
 
       // A scene only restarts `main` itself with fresh providers, so this keeps the server up.
       move_clock(24h * 30)
+      resume()
       wait(1m)
       expect archived("gullfoss").size == 4
       expect upload(camera, sixth).status() == 201
@@ -510,7 +620,7 @@ test "a camera's upload is accepted while its old frames are thinned after a lon
     kill()
     wait(24h * 30)
     set_disk_fault(:slow(1s))
-    start([])
+    start_and_resume()
     wait(5s)
     expect upload(camera, shot("2027-03-31T09:00", 50)).status() == 201
   })
@@ -526,7 +636,7 @@ test "at no stage does an upload wait for thinning to finish, however slow the d
     kill()
     wait(24h * stops[stops.size - 1])
     set_disk_fault(:slow(sync_time))
-    start([])
+    start_and_resume()
 
     for frame in shots_up_to(shot("2027-03-31T09:00", 50), 6h, 8) {
       sent_at = Clock.now()
@@ -549,7 +659,7 @@ test "a sequence that's saved during thinning is whole, or isn't saved" {
     due = Clock.now() + 24h * 30
     kill()
     wait(due - Clock.now() - 1m)
-    start([])
+    start_and_resume()
 
     lead = each(-1s, -1ms, 0ms, 1ms, 2ms, 1s)
     wait(due - Clock.now() - 2s)
@@ -607,7 +717,7 @@ test "whatever fails during thinning, it finishes and spares the saved pictures"
     id = save_four_days()
     kill()
     wait(24h * 30 - 1m)
-    start([])
+    start_and_resume()
     wait(55s)
     simulate(() => wait(10s))
 
@@ -684,6 +794,7 @@ fn set_up_customer(name: Str) -> Customer {
     refused: [
       (partner(), "POST DELETE /*"),
       (partner(), "/cameras/:id/*"),
+      (partner(), "/thinning"),
       (camera, "/* except /frames /healthz"),
     ],
   }

@@ -2,6 +2,7 @@
 // slot has a better one, unless it's in a saved sequence.
 import server/http
 import server/jobs
+import ./pause { is_paused }
 import ./periods { Period }
 import ./ranking { first_standing, rank_of, standing_of, tick_of }
 import ./retention { is_in_stretch_of, is_spare, outranks }
@@ -23,11 +24,16 @@ table Stage | age: Duration | slot: Duration {
 
 pub fn add_job(edit router: http.Router<Text>) {
   router.background(() => {
-    jobs.when_due(
-      database,
-      state => state.frames.times(it => it.review),
-      (state, tx, key) => review(edit state, key, tx.now),
-    )
+    pause.run_between_pauses(() => {
+      jobs.when_due(
+        database,
+        state => state.frames.times(it => it.review),
+        (state, tx, key) => {
+          // The job takes a moment to stop after the clock leaps.
+          if not is_paused(state, tx.now) { review(edit state, key, tx.now) }
+        },
+      )
+    })
   })
 }
 
