@@ -538,6 +538,21 @@ test "the time is noted again once a failing disk has recovered" {
   })
 }
 
+// ## Strikes
+
+fn strike_path(frame: Shot) -> Text { "/cameras/gullfoss/frames/{frame.taken_at}/struck" }
+
+fn strike(frame: Shot) { expect editor().put(strike_path(frame), "").status() == 204 }
+
+test "a broken picture that's struck out doesn't push out the real one beside it" {
+  with_archive(two_days, _ => {
+    strike(broken)
+    expect editor().get(two_days_preview).int_at("cost") == 25
+    wait(24h * 31)
+    expect archived("gullfoss") == [first_day, beside_broken]
+  })
+}
+
 // ## Disk and quota
 
 fn files_with_picture(frame: Shot) -> Int { count_files_containing("picture at {frame.taken_at}") }
