@@ -1,5 +1,6 @@
 // The routes that take frames from cameras, and show them to editors.
 import error
+import json { Json }
 import settings
 import server/attachments
 import server/http { Request }
@@ -32,6 +33,7 @@ pub fn add_routes(edit router: http.Router<Text>) {
 }
 
 data Reading is http.Query { taken_at: CalendarTime, brightness: Score, clarity: Score }
+data Receipt is Json { taken_at: Moment, brightness: Score, clarity: Score }
 
 // The body is the picture. A camera that got no reply can send the same frame again.
 fn upload(caller: CameraCaller, edit out: http.Stream, request: Request, reading: Reading) {
@@ -58,10 +60,11 @@ fn upload(caller: CameraCaller, edit out: http.Stream, request: Request, reading
     },
     (state, tx, picture, file_type) => {
       camera = access.camera_of(tx.user_id) else panic("only cameras reach this route")
-      shot = Shot { taken_at, brightness, clarity }
+      receipt = Receipt { taken_at, brightness, clarity }
       if state.frames.get((camera, taken_at)) is some(earlier) {
-        is_repeat = earlier.shot(taken_at) == shot and earlier.picture.sha256 == picture.sha256
-        if is_repeat { return http.json_of(200, shot) }
+        is_repeat = (earlier.brightness, earlier.clarity) == (brightness, clarity)
+          and earlier.picture.sha256 == picture.sha256
+        if is_repeat { return http.json_of(200, receipt) }
         fail error.conflict("another frame has that time", code: "frame_exists")
       }
 
@@ -76,7 +79,7 @@ fn upload(caller: CameraCaller, edit out: http.Stream, request: Request, reading
         review_at,
       })
 
-      http.json_of(201, shot)
+      http.json_of(201, receipt)
     },
   )
 }

@@ -37,7 +37,7 @@ pub fn Manifest.new(period: Period, shots: [Shot], gaps: [Int], cost: Int) -> Ma
   }
 
   frames = List.filled_by(shots.size, i => {
-    Shot { taken_at, brightness, clarity } = shots[i]
+    Shot { taken_at, brightness, clarity, .. } = shots[i]
     interval = period.interval_of(taken_at) + 1
     NumberedFrame { number: i + 1, interval, taken_at, brightness, clarity }
   })

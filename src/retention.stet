@@ -31,8 +31,8 @@ pub spec fn outranks(a: Shot, b: Shot) -> Bool {
   merit(a) > merit(b) or (merit(a) == merit(b) and a.taken_at < b.taken_at)
 }
 
-// Being usable counts for more than any clarity.
+// Being usable counts for more than any clarity, and a strike for more than both.
 spec fn merit(shot: Shot) -> Int {
   is_usable = 10 <= shot.brightness <= 90 and shot.clarity >= 50
-  shot.clarity + if is_usable { 1_000 } else { 0 }
+  shot.clarity + (if is_usable { 1_000 } else { 0 }) - (if shot.is_struck { 10_000 } else { 0 })
 }

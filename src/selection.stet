@@ -18,7 +18,8 @@ pub data Plan { period: Period, limits: Limits }
 // Whether `shot` may stand for that interval. This spells out the limits, so that it doesn't share
 // a slip with the code.
 pub spec fn Plan.is_eligible(self, shot: Shot, interval: Int) -> Bool {
-  shot.brightness >= @limits.min_brightness
+  not shot.is_struck
+    and shot.brightness >= @limits.min_brightness
     and shot.brightness <= @limits.max_brightness
     and shot.clarity >= @limits.min_clarity
     and @period.from <= shot.taken_at < @period.to

@@ -28,7 +28,8 @@ test "an empty archive is all gaps" {
 // Tries every sequence. It's written from README.md, and calls none of the program's code.
 fn lowest_cost_by_trying_all(days: [List<Shot>], previous: Shot?) -> Int {
   today = days.first() else return 0
-  usable = today.filter(one => 10 <= one.brightness <= 90 and one.clarity >= 50)
+  usable =
+    today.filter(one => not one.is_struck and 10 <= one.brightness <= 90 and one.clarity >= 50)
   costs =
     usable.map(next => model_jump(previous, next) + lowest_cost_by_trying_all(days[1..], next))
   costs.min() else lowest_cost_by_trying_all(days[1..], previous)
@@ -47,7 +48,8 @@ test "the cost is the lowest that trying every sequence finds" (seed: u64) {
     for _ in 0..rng.below(8) {
       // Only eight times of day come up, so that shots often share a minute.
       taken_at = at("2026-01-01T00:00") + 24h * day + 200m * rng.below(8) + 1s * rng.below(60)
-      today.push(Shot { taken_at, brightness: rng.below(101), clarity: 40 + rng.below(61) })
+      (brightness, clarity) = (rng.below(101), 40 + rng.below(61))
+      today.push(Shot { taken_at, brightness, clarity, is_struck: rng.below(5) == 0 })
     }
 
     days.push(today)

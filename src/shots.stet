@@ -11,8 +11,8 @@ pub type Score = Int where 0 <= it <= max_score
 pub type MinuteOfDay = Int where 0 <= it < minutes_per_day
 
 // A frame without its picture, which is all that selecting and thinning look at.
-pub data Shot { taken_at: Moment, brightness: Score, clarity: Score }
-pub Shot is Json
+pub data Shot { taken_at: Moment, brightness: Score, clarity: Score, is_struck: Bool = false }
+pub Shot is Json { is_struck as "struck" }
 
 // This is in UTC, which is Iceland's time all year.
 pub fn Shot.minute_of_day(self) -> MinuteOfDay {

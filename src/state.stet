@@ -39,6 +39,7 @@ pub data Frame {
   picture: attachments.File,
   format: PictureFormat,
   review_at: Moment?,  // When thinning next looks at it, or none once it's kept for good.
+  is_struck: Bool = false,
 }
 
 // A frame is safe from thinning for this long after it's taken, and after it's uploaded.
@@ -59,7 +60,7 @@ pub FrameIndexes is store.Indexes<FrameKey, Frame> {
 }
 
 pub fn Frame.shot(self, taken_at: Moment) -> Shot {
-  Shot { taken_at, brightness: @brightness, clarity: @clarity }
+  Shot { taken_at, brightness: @brightness, clarity: @clarity, is_struck: @is_struck }
 }
 
 pub fn Frame.is_due(self, now: Moment) -> Bool { @review_at is some(time) and time <= now }
@@ -96,11 +97,12 @@ pub State is store.Tables
 
 pub const database = saved_state.Database<State>.new()
 
-// Whether the camera has a frame with that time and those scores.
+// Whether the camera has a frame with that time and those scores, which is struck if the shot is.
 pub spec fn State.holds(self, camera: Str, shot: Shot) -> Bool {
   @frames.row((camera, shot.taken_at)) is some(frame)
     and frame.brightness == shot.brightness
     and frame.clarity == shot.clarity
+    and frame.is_struck == shot.is_struck
 }
 
 pub fn State.shots_in(self, camera: Str, period: Period) -> List<Shot> {
@@ -246,6 +248,15 @@ pub State is saved_state.Stored {
     kept_picks_exist =
       tx.keeps_rule("a sequence is saved only with frames that are there", picks_exist)
     proved require kept_picks_exist
+
+    picks_are_unstruck = picks.all_new_values(
+      before.picks,
+      pick => pick.frame,
+      key => frames.get(key)?.is_struck != true,
+    )
+    kept_picks_are_unstruck =
+      tx.keeps_rule("a struck frame is never newly selected", picks_are_unstruck)
+    proved require kept_picks_are_unstruck
 
     picks_are_fixed = picks.all_changes(
       before.picks,

@@ -76,6 +76,17 @@ test "a sequence is saved only with frames that are there" {
   expect broken == "a sequence is saved only with frames that are there"
 }
 
+test "a struck frame is never newly selected" {
+  var before = State {}
+  before.frames.insert(saved_key, Frame { ..sample_frame(), is_struck: true })
+  broken = broken_rule_from(before, "editor:edda", state => {
+    state.sequences.insert("film", sample_sequence())
+    state.picks.insert(("film", 1), Pick { frame: saved_key })
+  })
+
+  expect broken == "a struck frame is never newly selected"
+}
+
 test "saving is refused if a chosen frame has gone, or come back with other scores" {
   var state = sample_state()
   chosen = each(shot("2026-01-01T13:00", 50), Shot { ..saved_shot, brightness: 51 })

@@ -60,8 +60,8 @@ fn review(edit state: State, key: FrameKey, now: Moment) {
     }
   }
 
-  // A frame goes only if the camera keeps another from the same quarter of that day, which is
-  // usable if this one was.
+  // A frame goes only if the camera keeps another from the same quarter of that day, which isn't
+  // struck unless this one was, and is usable if this one was.
   claim if old state.frames.row(key) is some(removed) and state.frames.row(key) is none {
     any kept: Shot {
       state.holds(key.0, kept) and can_replace(kept, removed.shot(key.1))
@@ -83,8 +83,11 @@ fn review(edit state: State, key: FrameKey, now: Moment) {
 
 spec fn can_replace(kept: Shot, removed: Shot) -> Bool {
   kept.taken_at.round_down(6h) == removed.taken_at.round_down(6h)
-    and (usual_limits.allow(kept) or not usual_limits.allow(removed))
+    and (removed.is_struck or not kept.is_struck)
+    and (is_usable(kept) or not is_usable(removed))
 }
+
+spec fn is_usable(shot: Shot) -> Bool { usual_limits.allow(shot) and not shot.is_struck }
 
 // Returns a better shot from the same slot, or none if `shot` is the best or too young to thin.
 fn better_neighbor(state: State, camera: Str, shot: Shot, now: Moment) -> Shot? {

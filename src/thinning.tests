@@ -6,13 +6,14 @@ import ./state { Pick }
 
 fn state_with(archive: [Shot]) -> State {
   var state = State {}
-  for Shot { taken_at, brightness, clarity } in archive {
+  for Shot { taken_at, brightness, clarity, is_struck } in archive {
     frame = Frame {
       brightness,
       clarity,
       picture: attachments.fake_file(),
       format: :jpeg,
       review_at: taken_at,
+      is_struck,
     }
 
     state.frames.insert(("gullfoss", taken_at), frame)
@@ -42,16 +43,20 @@ test "a usable frame beats sharper glare" {
 test "in any order, reviews leave just the saved frames and the best of each slot" (seed: u64) {
   var rng = random.new(seed), archive = List<Shot>()
   (days, slot_seconds) = [(31, 600), (181, 3_600), (731, 21_600)][rng.below(3)]
+  strike_odds = rng.below(5)
   var taken_at = at("2026-01-01T05:00")
   for _ in 0..30 {
     taken_at += 1m * (1 + rng.below(7))
-    archive.push(Shot { taken_at, brightness: rng.below(101), clarity: 48 + rng.below(5) })
+    (brightness, clarity) = (rng.below(101), 48 + rng.below(5))
+    archive.push(Shot { taken_at, brightness, clarity, is_struck: rng.below(4) < strike_odds })
   }
 
   var state = state_with(archive), expected = Set<Moment>()
   for slot in archive.chunks_by(one => one.taken_at.seconds() / slot_seconds) {
-    ranked =
-      slot.sorted_by(one => (not (10 <= one.brightness <= 90 and one.clarity >= 50), -one.clarity))
+    ranked = slot.sorted_by(one => {
+      (one.is_struck, not (10 <= one.brightness <= 90 and one.clarity >= 50), -one.clarity)
+    })
+
     expected.add(ranked[0].taken_at)
   }
 
