@@ -3,9 +3,6 @@
 ## Open questions for the owner
 SPEC.md leaves these open. Each has the answer that the program gives today.
 
-7. **Should an editor be able to strike out a frame?** Today nobody can. A faulty camera, or someone
-   with its key, can send broken pictures with top scores and any past time. Those can be selected,
-   and thinning keeps them in place of the real frames beside them. A new key only stops more coming.
 8. **Should sending a frame again mend a picture that the disk has damaged or lost?** Today it gets
    200 and changes nothing, and the download goes on failing until a backup is restored. The server
    makes no backup by itself.
@@ -22,6 +19,8 @@ SPEC.md leaves these open. Each has the answer that the program gives today.
 7. Only a camera adds to its own archive, and only editors change cameras and sequences.
 8. However much there is to thin, my camera's uploads don't wait for that to finish.
 9. While thinning is paused, I lose no frame. Only the clock's return or an editor ends a pause.
+10. A struck frame is never newly selected, and never causes the removal of a frame that isn't
+    struck. Only editors strike, and a strike changes no saved sequence.
 
 ## Other rules
 - Thinning's stages, the weight of brightness against time of day, and the default limits are as
@@ -40,12 +39,12 @@ SPEC.md leaves these open. Each has the answer that the program gives today.
 - Frames and intervals are numbered from 1. A gap takes no frame number, so downloads have no holes.
 - Equally smooth sequences are told apart by a fixed order, so the same archive gives the same one.
 - A sequence is selected from the archive as it was when the request began. Later uploads don't
-  change it. If a chosen frame is thinned before it's saved, the editor gets 409 `frame_thinned`,
-  and asks again.
+  change it. If a chosen frame is thinned or struck before it's saved, the editor gets 409
+  `frame_thinned` or `frame_struck`, and asks again.
 - A sequence may be all gaps. A preview protects nothing.
 - The spare frames of a deleted sequence are thinned within 7 days, once they're old enough.
 - A frame that was its slot's best at a review stays until the next stage, or after the last one for
-  good, even if a better one is uploaded later.
+  good, even if it's struck or a better one is uploaded later.
 - The time is noted whenever the clock is an hour from the note, even behind it. So a clock that
   was over 7 days slow pauses thinning when it's put right, and an editor has to resume it.
 - A frame that's uploaded while the clock is ahead has its first review 30 days after that wrong

@@ -46,8 +46,10 @@ interval is a day, and the light can hold still.
 | `POST /cameras/:id/key` | editor | Issues a new key, and ends the old one |
 | `GET /cameras` | editor, partner | Lists the cameras |
 | `POST /frames?taken_at&brightness&clarity` | camera | Stores the body, a JPEG, PNG or WebP. Scores are whole numbers from 0 to 100 |
-| `GET /cameras/:id/frames?from&to` | editor | Lists frames in order of time. Both ends are optional |
+| `GET /cameras/:id/frames?from&to` | editor | Lists frames in order of time, and says which are `struck`. Both ends are optional |
 | `GET /cameras/:id/frames/:taken_at` | editor | Shows a picture |
+| `PUT /cameras/:id/frames/:taken_at/struck` | editor | Strikes a frame out, as when its picture is broken |
+| `DELETE /cameras/:id/frames/:taken_at/struck` | editor | Takes the strike back |
 | `GET /cameras/:id/preview?from&to&frame_count` | editor | Selects without saving, and gives `cost`, `frames` and `gaps` |
 | `POST /sequences` | editor | Selects and saves `{title, camera, from, to, frame_count}`, and gives its `id`, `selected_count` and `gap_count` |
 | `GET /sequences` | editor, partner | Lists the saved sequences |
@@ -64,9 +66,9 @@ error is `{"error": CODE, "message": …}`. Send an `Idempotency-Key` header to 
 ## Selecting
 
 The period, from `from` up to but not including `to`, is cut into `frame_count` equal intervals. A
-frame is usable if it meets `min_brightness` (10), `max_brightness` (90) and `min_clarity` (50),
-which a preview or a save may set. An interval with no usable frame is a gap. Each of the others
-gives one frame, chosen so that the sum of the jumps between neighbors is lowest:
+frame is usable if it isn't struck, and meets `min_brightness` (10), `max_brightness` (90) and
+`min_clarity` (50), which a preview or a save may set. An interval with no usable frame is a gap.
+Each of the others gives one frame, chosen so that the sum of the jumps between neighbors is lowest:
 
     jump = 10 × difference in brightness + minutes between the times of day, the short way round
 
@@ -78,8 +80,9 @@ gives one frame, chosen so that the sum of the jumps between neighbors is lowest
 | 180 days | hour |
 | 730 days | 6 hours |
 
-A frame that's usable by the default limits is best, then the clearest, then the earliest. Frames in
-saved sequences are kept as well, and so is anything uploaded in the last 30 days.
+A frame that isn't struck beats any that is. Next, one that meets the default limits is best, then
+the clearest, then the earliest. Frames in saved sequences are kept as well, struck or not, and so
+is anything uploaded in the last 30 days. A strike removes nothing until the frame's next review.
 
 The server notes the time every hour. While the clock is more than 7 days past that note, thinning
 is paused, and the log says so. Everything else works. The pause ends when the clock is put right,
@@ -101,23 +104,24 @@ Proved, for every input:
 - The selected frames run strictly forward in time. The cost is the sum of their jumps, by the
   formula above, and no other choice of usable frames costs less.
 - A preview shows, and a save stores, that selection for the camera, period, count and limits in the
-  request. A save numbers the frames in order, and refuses if one has gone. Reading the request,
-  with its default limits, and sending the reply are only tested.
+  request. A save numbers the frames in order, and refuses if one has gone or been struck. Reading
+  the request, with its default limits, and sending the reply are only tested.
 - A saved sequence's manifest has its own period, gaps and cost, and all of its frames under their
   numbers. A download sends only the picture with that number in that sequence, and with its type.
 - When a frame's review is due, it's removed just when it's 30 days old, is in no saved sequence,
   and has a better frame in its stretch, by the table above. Otherwise its next review is set for
   the day that its stretch grows, or in 7 days if only a sequence keeps it. That reviews run is only
   tested.
-- A removed frame leaves another in that quarter of the day, which is usable by the default limits
-  if the removed one was.
+- A removed frame leaves another in that quarter of the day, which isn't struck unless the removed
+  one was, and is usable by the default limits if the removed one was.
 
 Proved of every route and job:
 - A frame is removed only if its stretch is left with a better one, so the best is never removed.
+  A struck frame never counts as better than one that isn't.
 
 Proved of every route and job, and also checked at each change:
-- A frame in a saved sequence is never removed, and a sequence is saved only with frames that exist
-  and are its own camera's.
+- A frame in a saved sequence is never removed, and a sequence is saved only with frames that exist,
+  aren't struck and are its own camera's.
 - A saved sequence keeps its frames, their numbers, its period, limits, gaps and cost until it's
   deleted. Then it no longer protects any frame.
 - A frame's picture, type and scores never change, and it isn't removed within 30 days of being
@@ -125,7 +129,8 @@ Proved of every route and job, and also checked at each change:
 - While the clock is more than 7 days past the note, no frame is removed or has its review moved,
   and only an editor changes the note. It's only ever set to the present time.
 - Only a caller signed in as a camera adds that camera's frames, and only one signed in as an editor
-  changes cameras and sequences.
+  changes cameras and sequences, or strikes a frame or takes that back. Doing so changes nothing
+  else about the frame, such as its next review.
 
 Checked at each change, for any route that's added later: a new sequence has, for each interval in
 turn, either a gap or a frame from that interval that's within its limits. Nothing checks that such

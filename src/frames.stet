@@ -1,15 +1,15 @@
-// The routes that take frames from cameras, and show them to editors.
+// The routes that take frames from cameras, and let editors look at them and strike them out.
 import error
 import json { Json }
 import settings
 import server/attachments
-import server/http { Request }
+import server/http { Request, Response }
 import server/verbs { Verbs }
 import ./access { CameraCaller, Editor }
 import ./paging { Page, PageSize }
 import ./periods { CalendarTime }
 import ./shots { Score, Shot }
-import ./state { Frame, PictureFormat, State, database, grace_period }
+import ./state { Frame, FrameKey, PictureFormat, State, database, grace_period }
 
 const max_picture_bytes = 20 << 20
 
@@ -30,6 +30,8 @@ pub fn add_routes(edit router: http.Router<Text>) {
   router.with(uploads, group => group.write_stream("POST /frames", upload))
   router.read("GET /cameras/:id/frames", list)
   router.stream("GET /cameras/:id/frames/:taken_at", show_picture)
+  router.write("PUT /cameras/:id/frames/:taken_at/struck", strike)
+  router.write("DELETE /cameras/:id/frames/:taken_at/struck", take_strike_back)
 }
 
 data Reading is http.Query { taken_at: CalendarTime, brightness: Score, clarity: Score }
@@ -132,4 +134,20 @@ fn show_picture(_: Editor, edit out: http.Stream, request: Request, id: Str, tak
     frame.format.media_type,
     edit out,
   )
+}
+
+fn strike(editor: Editor, request: Request, id: Str, taken_at: Moment) -> Response {
+  set_struck(editor, request, (id, taken_at), true)
+}
+
+fn take_strike_back(editor: Editor, request: Request, id: Str, taken_at: Moment) -> Response {
+  set_struck(editor, request, (id, taken_at), false)
+}
+
+fn set_struck(editor: Editor, request: Request, key: FrameKey, is_struck: Bool) -> Response {
+  database.write(request, editor, (state, _) => {
+    frame = error.found(state.frames.get(key))
+    state.frames.put(key, Frame { ..frame, is_struck })
+    http.empty(204)
+  })
 }

@@ -544,12 +544,119 @@ fn strike_path(frame: Shot) -> Text { "/cameras/gullfoss/frames/{frame.taken_at}
 
 fn strike(frame: Shot) { expect editor().put(strike_path(frame), "").status() == 204 }
 
+fn struck(frame: Shot) -> Shot { Shot { ..frame, is_struck: true } }
+
+data Chosen is json.Json { frames: List<Shot> }
+
+fn frames_in(manifest: Reply) -> List<Shot> { json.decode<Chosen>(manifest.body).frames }
+
+test "a struck frame isn't selected, whatever the limits, until its strike is taken back" {
+  with_archive(two_days, camera => {
+    unlimited = "{two_days_preview}&min_brightness=0&max_brightness=100&min_clarity=0"
+    original = editor().get(two_days_preview)
+    expect frames_in(original) == [first_day, broken] and original.int_at("cost") == 0
+
+    strike(broken)
+    strike(broken)
+    repeat = upload(camera, broken)
+    expect repeat.status() == 200
+    expect repeat.body == `{"taken_at":"2026-01-02T13:00:00.000Z","brightness":42,"clarity":100}`
+    power_loss()
+    start([])
+    id = editor().post("/sequences", two_days_body).text_at("id")
+    for path in [two_days_preview, unlimited, "/sequences/{id}"] {
+      reply = editor().get(path)
+      expect frames_in(reply) == [first_day, beside_broken] and reply.int_at("cost") == 25
+    }
+
+    listed = editor().get("/cameras/gullfoss/frames")
+    expect listed.json_at("items.0.struck") == "false"
+      and listed.json_at("items.1.struck") == "true"
+    expect editor().get("/cameras/gullfoss/frames/{broken.taken_at}").bytes() == picture_of(broken)
+
+    strike(beside_broken)
+    gapped = editor().get(two_days_preview)
+    expect frames_in(gapped) == [first_day] and gapped.int_at("gaps.0.interval") == 2
+
+    for _ in 0..2 { expect editor().delete(strike_path(broken)).status() == 204 }
+    expect editor().get(two_days_preview).body == original.body
+  })
+}
+
+test "only an editor strikes, and only a frame that's there" {
+  with_archive(two_days, camera => {
+    for method in ["PUT", "DELETE"] {
+      expect partner().call(method, strike_path(broken), "").status() == 403
+      expect camera.call(method, strike_path(broken), "").status() == 401
+      for (good, bad) in [("13:00", "13:01"), ("gullfoss", "dettifoss")] {
+        expect editor().call(method, strike_path(broken).replace(good, bad), "").status() == 404
+      }
+    }
+
+    expect archived("gullfoss") == two_days
+  })
+}
+
 test "a broken picture that's struck out doesn't push out the real one beside it" {
+  beside = each(beside_broken, Shot { ..beside_broken, brightness: 2, clarity: 10 })
+  with_archive([first_day, broken, beside], _ => {
+    wait(24h * 29)
+    strike(broken)
+    wait(23h)
+    expect archived("gullfoss") == [first_day, struck(broken), beside]
+    wait(2h)
+    expect archived("gullfoss") == [first_day, beside]
+  })
+}
+
+test "of two struck frames, thinning keeps the better" {
   with_archive(two_days, _ => {
     strike(broken)
-    expect editor().get(two_days_preview).int_at("cost") == 25
+    strike(beside_broken)
     wait(24h * 31)
-    expect archived("gullfoss") == [first_day, beside_broken]
+    expect archived("gullfoss") == [first_day, struck(broken)]
+  })
+}
+
+test "a saved sequence keeps a frame that's struck, and thinning keeps the real one too" {
+  with_archive(two_days, _ => {
+    id = editor().post("/sequences", two_days_body).text_at("id")
+    saved = partner().get("/sequences/{id}")
+    strike(broken)
+    wait(24h * 31)
+    expect archived("gullfoss") == [first_day, struck(broken), beside_broken]
+    expect partner().get("/sequences/{id}").body == saved.body and saved.int_at("cost") == 0
+    expect_downloads(id, [first_day, broken])
+  })
+}
+
+test "a frame that's kept for good can be struck, even in a pause" {
+  with_archive([first_day], _ => {
+    skip_days(1_000)
+    move_clock(24h * 8)
+    strike(first_day)
+    expect is_paused() and archived("gullfoss") == [struck(first_day)]
+  })
+}
+
+test "a save that races with a strike and a repeat is whole, or isn't saved" {
+  with_archive(two_days, camera => {
+    replies = simulate(only: [], () => tasks.map_index(3, i => match i {
+      0 => editor().post("/sequences", two_days_body)
+      1 => editor().put(strike_path(broken), "")
+      else => upload(camera, broken)
+    }))
+
+    expect replies[1].status() == 204 and replies[2].status() == 200
+    expect archived("gullfoss") == [first_day, struck(broken), beside_broken]
+    if replies[0].status() == 409 {
+      expect replies[0].text_at("error") == "frame_struck"
+      expect partner().get("/sequences").int_at("items.size") == 0
+    } else {
+      id = replies[0].text_at("id")
+      was_saved_first = partner().get("/sequences/{id}").int_at("cost") == 0
+      expect_downloads(id, [first_day, if was_saved_first { broken } else { beside_broken }])
+    }
   })
 }
 
@@ -804,10 +911,11 @@ fn set_up_customer(name: Str) -> Customer {
   _ = editor().get("/cameras/{name}/frames/{four_days[0].taken_at}")
   id = editor().post("/sequences", four_days_body.replace("gullfoss", name)).text_at("id")
   _ = editor().get("/sequences/{id}/frames/1")
+  _ = editor().put(strike_path(four_days[1]).replace("gullfoss", name), "")
   Customer {
     people: [editor(), partner(), camera],
     refused: [
-      (partner(), "POST DELETE /*"),
+      (partner(), "POST PUT DELETE /*"),
       (partner(), "/cameras/:id/*"),
       (partner(), "/thinning"),
       (camera, "/* except /frames /healthz"),

@@ -2,12 +2,15 @@
 import ./selection { usual_limits }
 import ./shots { Shot, max_score }
 
-const rank_count = 2 * (max_score + 1)
+const clarity_count = max_score + 1
+const rank_count = 4 * clarity_count
 
-// The best rank is 0. A usable shot beats any other, however sharp the glare is, and then the
-// clearer wins.
+// The best rank is 0. A struck shot loses to any that isn't. Next, one with usable scores beats any
+// other, however sharp the glare is, and then the clearer wins.
 pub fn rank_of(shot: Shot) -> Int {
-  max_score - shot.clarity + if usual_limits.allow(shot) { 0 } else { max_score + 1 }
+  for_strike = if shot.is_struck { 2 * clarity_count } else { 0 }
+  for_scores = if usual_limits.allow_scores(shot) { 0 } else { clarity_count }
+  for_strike + for_scores + max_score - shot.clarity
 }
 
 // Time is cut into ticks of ten minutes, which count from 1970.

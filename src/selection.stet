@@ -8,7 +8,9 @@ pub data Limits { min_brightness: Score, max_brightness: Score, min_clarity: Sco
 
 pub const usual_limits = Limits { min_brightness: 10, max_brightness: 90, min_clarity: 50 }
 
-pub fn Limits.allow(self, shot: Shot) -> Bool {
+pub fn Limits.allow(self, shot: Shot) -> Bool { not shot.is_struck and @allow_scores(shot) }
+
+pub fn Limits.allow_scores(self, shot: Shot) -> Bool {
   @min_brightness <= shot.brightness <= @max_brightness and shot.clarity >= @min_clarity
 }
 

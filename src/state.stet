@@ -133,9 +133,12 @@ pub fn State.shots_in(self, camera: Str, period: Period) -> List<Shot> {
   shots
 }
 
-// Selecting takes too long to do in a change, so a chosen frame may have gone by now.
+// Selecting takes too long to do in a change, so a chosen frame may have gone or been struck by
+// now.
 pub fn State.save_sequence(edit self, id: Str, take sequence: Sequence, shots: [Shot]) {
-  claim succeeds == every shot in shots { @holds((old sequence).camera, shot) }
+  claim succeeds
+    == every shot in shots { not shot.is_struck and @holds((old sequence).camera, shot) }
+
   claim if succeeds {
     every i in 0..shots.size {
       @picks.row((id, i + 1)) == some(Pick { frame: ((old sequence).camera, shots[i].taken_at) })
@@ -152,7 +155,12 @@ pub fn State.save_sequence(edit self, id: Str, take sequence: Sequence, shots: [
 
   for i, shot in shots {
     key = (sequence.camera, shot.taken_at)
-    if not (@frames.get(key) is some(frame) and frame.shot(shot.taken_at) == shot) {
+    current = @frames.get(key).map(frame => frame.shot(shot.taken_at))
+    if current?.is_struck == true {
+      fail error.conflict("a chosen frame was just struck, so ask again", code: "frame_struck")
+    }
+
+    if current != shot {
       fail error.conflict("a chosen frame was just thinned, so ask again", code: "frame_thinned")
     }
 
@@ -244,6 +252,14 @@ pub State is saved_state.Stored {
     kept_only_own_frames = tx.keeps_rule("only a camera adds its own frames", only_own_frames)
     proved require kept_only_own_frames
 
+    only_editors_strike = tx.role >= editor_role
+      or frames.all_changes(before.frames, (_, old_frame, new_frame) => {
+        old_frame is none or new_frame is none or old_frame?.is_struck == new_frame?.is_struck
+      })
+
+    kept_only_editors_strike = tx.keeps_rule("only editors strike frames", only_editors_strike)
+    proved require kept_only_editors_strike
+
     picks_exist = picks.all_new_values(before.picks, pick => pick.frame, key => frames.has(key))
     kept_picks_exist =
       tx.keeps_rule("a sequence is saved only with frames that are there", picks_exist)
@@ -303,6 +319,7 @@ pub State is saved_state.Stored {
       match (old_frame, new_frame) {
         (none, _) => true
         (some(earlier), some(later)) => later == Frame { ..earlier, review_at: later.review_at }
+          or later == Frame { ..earlier, is_struck: later.is_struck }
         (some(_), none) => tx.now - taken_at >= grace_period
       }
     })
@@ -311,12 +328,13 @@ pub State is saved_state.Stored {
       tx.keeps_rule("a frame is never altered, and only an old one is removed", frames_are_fixed)
     proved require kept_frames_are_fixed
 
-    // A frame's first review is 30 days off, and nothing touches it until then. The number is
-    // spelled out, so that a shorter `grace_period` doesn't pass.
+    // A frame's first review is 30 days off, and until a review is due nothing moves it or removes
+    // the frame. The number is spelled out, so that a shorter `grace_period` doesn't pass.
     frames_wait = frames.all_changes(before.frames, (_, old_frame, new_frame) => {
       match old_frame {
         none => new_frame?.review_at is some(first) and first >= tx.now + 24h * 30
-        some(earlier) => earlier.review_at is some(due) and due <= tx.now
+        some(earlier) => (earlier.review_at is some(due) and due <= tx.now)
+          or (new_frame is some(later) and later.review_at == earlier.review_at)
       }
     })
 

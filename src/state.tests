@@ -67,6 +67,19 @@ test "only a camera adds its own frames" {
     == "only a camera adds its own frames"
 }
 
+test "only editors strike frames, and a strike doesn't move a review" {
+  struck = Frame { ..sample_frame(), is_struck: true }
+  expect broken_rule("editor:edda", state => state.frames.put(saved_key, struck)) is none
+  for caller in ["camera:gullfoss", "partner:pall", ""] {
+    expect broken_rule(caller, state => state.frames.put(saved_key, struck))
+      == "only editors strike frames"
+  }
+
+  moved = Frame { ..struck, review_at: none }
+  expect broken_rule("editor:edda", state => state.frames.put(saved_key, moved))
+    == "a frame is never altered, and only an old one is removed"
+}
+
 test "a sequence is saved only with frames that are there" {
   broken = broken_rule("editor:edda", state => {
     state.sequences.insert("other", sample_sequence())
@@ -94,6 +107,14 @@ test "saving is refused if a chosen frame has gone, or come back with other scor
     status: 409,
     ..,
   }
+}
+
+test "saving is refused if a chosen frame has been struck since" {
+  var state = sample_state()
+  state.frames.put(saved_key, Frame { ..sample_frame(), is_struck: true })
+  expect state.save_sequence("other", sample_sequence(), [saved_shot]) fails e
+    and e.status == 409
+    and e.client_code() == "frame_struck"
 }
 
 test "a saved sequence keeps its frames and their numbers" {
@@ -178,7 +199,8 @@ test "the rules accept any selection" (seed: u64) {
   from = at("2026-01-01T00:00")
   for micros in -1..=20 {
     if rng.below(2) == 0 { continue }
-    frame = Frame { ..sample_frame(), brightness: rng.below(101), clarity: 45 + rng.below(20) }
+    (brightness, clarity, is_struck) = (rng.below(101), 45 + rng.below(20), rng.below(5) == 0)
+    frame = Frame { ..sample_frame(), brightness, clarity, is_struck }
     before.frames.insert(("gullfoss", from + 1us * micros), frame)
   }
 

@@ -84,10 +84,8 @@ fn review(edit state: State, key: FrameKey, now: Moment) {
 spec fn can_replace(kept: Shot, removed: Shot) -> Bool {
   kept.taken_at.round_down(6h) == removed.taken_at.round_down(6h)
     and (removed.is_struck or not kept.is_struck)
-    and (is_usable(kept) or not is_usable(removed))
+    and (usual_limits.allow(kept) or not usual_limits.allow(removed))
 }
-
-spec fn is_usable(shot: Shot) -> Bool { usual_limits.allow(shot) and not shot.is_struck }
 
 // Returns a better shot from the same slot, or none if `shot` is the best or too young to thin.
 fn better_neighbor(state: State, camera: Str, shot: Shot, now: Moment) -> Shot? {
