@@ -49,5 +49,7 @@ SPEC.md leaves these open. Each has the answer that the program gives today.
   was over 7 days slow pauses thinning when it's put right, and an editor has to resume it.
 - A frame that's uploaded while the clock is ahead has its first review 30 days after that wrong
   time, so it's thinned late.
+- A struck frame that's thinned, and then sent again with the same picture and scores, gets 201 and
+  is still struck. Any other frame at that time isn't.
 - A preview ignores a parameter that it doesn't know, such as a misspelled limit. A save gets 400.
 - A camera can't be deleted. To shut one out, issue a new key and don't use it.

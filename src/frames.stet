@@ -9,7 +9,7 @@ import ./access { CameraCaller, Editor }
 import ./paging { Page, PageSize }
 import ./periods { CalendarTime }
 import ./shots { Score, Shot }
-import ./state { Frame, FrameKey, PictureFormat, State, database, grace_period }
+import ./state { Frame, FrameKey, PictureFormat, State, Strike, database, grace_period }
 
 const max_picture_bytes = 20 << 20
 
@@ -63,22 +63,18 @@ fn upload(caller: CameraCaller, edit out: http.Stream, request: Request, reading
     (state, tx, picture, file_type) => {
       camera = access.camera_of(tx.user_id) else panic("only cameras reach this route")
       receipt = Receipt { taken_at, brightness, clarity }
-      if state.frames.get((camera, taken_at)) is some(earlier) {
-        is_repeat = (earlier.brightness, earlier.clarity) == (brightness, clarity)
-          and earlier.picture.sha256 == picture.sha256
-        if is_repeat { return http.json_of(200, receipt) }
+      key = (camera, taken_at)
+      format = format_of(file_type)
+      sent = Frame { brightness, clarity, picture, format, review_at: tx.now + grace_period }
+      if state.frames.get(key) is some(earlier) {
+        if earlier.fingerprint(key) == sent.fingerprint(key) { return http.json_of(200, receipt) }
         fail error.conflict("another frame has that time", code: "frame_exists")
       }
 
       check_room(state, camera, picture.blob.size)
-      format = format_of(file_type)
-      review_at = tx.now + grace_period
-      state.frames.insert((camera, taken_at), Frame {
-        brightness,
-        clarity,
-        picture,
-        format,
-        review_at,
+      state.frames.insert(key, Frame {
+        ..sent,
+        is_struck: state.strikes.has(sent.fingerprint(key)),
       })
 
       http.json_of(201, receipt)
@@ -148,6 +144,13 @@ fn set_struck(editor: Editor, request: Request, key: FrameKey, is_struck: Bool) 
   database.write(request, editor, (state, _) => {
     frame = error.found(state.frames.get(key))
     state.frames.put(key, Frame { ..frame, is_struck })
+    fingerprint = frame.fingerprint(key)
+    if is_struck {
+      state.strikes.put(fingerprint, Strike {})
+    } else {
+      state.strikes.remove(fingerprint)
+    }
+
     http.empty(204)
   })
 }

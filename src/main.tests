@@ -609,6 +609,31 @@ test "a broken picture that's struck out doesn't push out the real one beside it
   })
 }
 
+test "a struck frame that's thinned is still struck if its camera sends it again" {
+  (sent, picture, is_struck) = each(
+    (broken, picture_of(broken), true),
+    (broken, picture_of(first_day), false),
+    (Shot { ..broken, clarity: 99 }, picture_of(broken), false),
+  )
+
+  with_archive(two_days, camera => {
+    strike(broken)
+    skip_days(31)
+    expect editor().delete(strike_path(broken)).status() == 404
+    expect camera.call_with_bytes("POST", upload_path(sent), picture).status() == 201
+    expect archived("gullfoss") == [first_day, Shot { ..sent, is_struck }, beside_broken]
+  })
+}
+
+test "a strike that was taken back doesn't return with its frame" {
+  with_archive(two_days, camera => {
+    strike(beside_broken)
+    expect editor().delete(strike_path(beside_broken)).status() == 204
+    skip_days(31)
+    expect upload(camera, beside_broken).status() == 201 and archived("gullfoss") == two_days
+  })
+}
+
 test "of two struck frames, thinning keeps the better" {
   with_archive(two_days, _ => {
     strike(broken)

@@ -65,6 +65,23 @@ pub fn Frame.shot(self, taken_at: Moment) -> Shot {
 
 pub fn Frame.is_due(self, now: Moment) -> Bool { @review_at is some(time) and time <= now }
 
+// A frame's key, its scores and its picture's hash. That's all that a repeat has to match.
+pub data Fingerprint { camera: Text, taken_at: Moment, brightness: Int, clarity: Int, sha256: Text }
+pub Fingerprint is Ordered
+
+pub fn Frame.fingerprint(self, key: FrameKey) -> Fingerprint {
+  Fingerprint {
+    camera: key.0,
+    taken_at: key.1,
+    brightness: @brightness,
+    clarity: @clarity,
+    sha256: @picture.sha256,
+  }
+}
+
+// This outlasts its frame, which a camera may send again after it's thinned.
+pub data Strike {}
+
 // A saved selection. Its frames are its picks.
 pub data Sequence {
   title: Title,
@@ -90,6 +107,7 @@ pub type State {
   pub frames: store.Table<FrameKey, Frame, store.InMemory, FrameIndexes> = store.Table(),
   pub sequences: store.Table<Text, Sequence> = store.Table(),
   pub picks: store.Table<PickKey, Pick, store.InMemory, PickIndexes> = store.Table(),
+  pub strikes: store.Table<Fingerprint, Strike> = store.Table(),
   pub noted_at: Moment? = none,  // The last time that the clock was trusted.
 }
 
@@ -237,7 +255,7 @@ pub State is saved_state.Stored {
 
   fn rules(before: State, after: State, edit tx: Tx) {
     // A new table won't compile until it's listed here.
-    State { cameras, frames, sequences, picks, noted_at } = after
+    State { cameras, frames, sequences, picks, strikes, noted_at } = after
 
     only_editors = tx.role >= editor_role
       or (cameras.all_changes(before.cameras, (_, _, _) => false)
@@ -252,13 +270,20 @@ pub State is saved_state.Stored {
     kept_only_own_frames = tx.keeps_rule("only a camera adds its own frames", only_own_frames)
     proved require kept_only_own_frames
 
-    only_editors_strike = tx.role >= editor_role
-      or frames.all_changes(before.frames, (_, old_frame, new_frame) => {
-        old_frame is none or new_frame is none or old_frame?.is_struck == new_frame?.is_struck
-      })
-
+    only_editors_strike =
+      tx.role >= editor_role or strikes.all_changes(before.strikes, (_, _, _) => false)
     kept_only_editors_strike = tx.keeps_rule("only editors strike frames", only_editors_strike)
     proved require kept_only_editors_strike
+
+    strikes_hold = frames.all_changes(before.frames, (key, old_frame, new_frame) => {
+      frame = new_frame else return true
+      old_frame?.is_struck == frame.is_struck
+        or (frame.is_struck == strikes.has(frame.fingerprint(key))
+          and (old_frame is none or tx.role >= editor_role))
+    })
+
+    kept_strikes_hold = tx.keeps_rule("a frame is marked only as editors struck it", strikes_hold)
+    proved require kept_strikes_hold
 
     picks_exist = picks.all_new_values(before.picks, pick => pick.frame, key => frames.has(key))
     kept_picks_exist =

@@ -67,17 +67,38 @@ test "only a camera adds its own frames" {
     == "only a camera adds its own frames"
 }
 
+fn strike_saved_frame(edit state: State) {
+  state.frames.put(saved_key, Frame { ..sample_frame(), is_struck: true })
+  state.strikes.put(sample_frame().fingerprint(saved_key), Strike {})
+}
+
 test "only editors strike frames, and a strike doesn't move a review" {
-  struck = Frame { ..sample_frame(), is_struck: true }
-  expect broken_rule("editor:edda", state => state.frames.put(saved_key, struck)) is none
+  expect broken_rule("editor:edda", strike_saved_frame) is none
   for caller in ["camera:gullfoss", "partner:pall", ""] {
-    expect broken_rule(caller, state => state.frames.put(saved_key, struck))
-      == "only editors strike frames"
+    expect broken_rule(caller, strike_saved_frame) == "only editors strike frames"
   }
 
-  moved = Frame { ..struck, review_at: none }
-  expect broken_rule("editor:edda", state => state.frames.put(saved_key, moved))
-    == "a frame is never altered, and only an old one is removed"
+  moved = broken_rule("editor:edda", state => {
+    strike_saved_frame(edit state)
+    _ = state.frames.update(saved_key, frame => { frame.review_at = none })
+  })
+
+  expect moved == "a frame is never altered, and only an old one is removed"
+}
+
+test "a frame is marked only as editors struck it" {
+  rule = "a frame is marked only as editors struck it"
+  struck = Frame { ..sample_frame(), is_struck: true }
+  expect broken_rule("camera:gullfoss", state => state.frames.put(saved_key, struck)) == rule
+
+  // The camera sends a frame that was struck and then thinned.
+  var before = State {}
+  before.strikes.put(struck.fingerprint(saved_key), Strike {})
+  cases: List<(Frame, Text?)> = [(struck, none), (sample_frame(), rule)]
+  for (frame, expected) in cases {
+    expect broken_rule_from(before, "camera:gullfoss", state => state.frames.put(saved_key, frame))
+      == expected
+  }
 }
 
 test "a sequence is saved only with frames that are there" {
