@@ -796,6 +796,47 @@ test "at no stage does an upload wait for thinning to finish, however slow the d
   })
 }
 
+// ## Mending
+
+type Damage = lost | one_byte | cut_short | emptied | lengthened
+
+fn damage_picture(frame: Shot, damage: Damage) {
+  picture = picture_of(frame)
+  [(path, stored)] = scenarios.main_host().edit_disk(disk => {
+    disk.files.filter_map((name, bytes) => {
+      if bytes.contains(picture) { some((copy name, copy bytes)) } else { none }
+    })
+  }) else panic("the picture isn't in just one file")
+
+  match damage {
+    :lost => scenarios.remove_file(path)
+    :one_byte => scenarios.write_file(path, stored.replace("picture", "pictury"))
+    :cut_short => scenarios.write_file(path, stored[..5])
+    :emptied => scenarios.write_file(path, "")
+    :lengthened => scenarios.write_file(path, concat([stored, "more"]))
+  }
+}
+
+test "sending a frame again mends its lost or damaged picture" {
+  with_archive(two_days, camera => {
+    id = editor().post("/sequences", two_days_body).text_at("id")
+    damage_picture(first_day, :lost)
+    damage_picture(broken, :one_byte)
+    for number in 1..=2 {
+      expect partner().get("/sequences/{id}/frames/{number}").status() == 503
+    }
+
+    expect camera.call_with_bytes("POST", upload_path(first_day), picture_of(broken)).status()
+      == 409
+    expect upload(camera, first_day).status() == 200 and upload(camera, broken).status() == 200
+    expect_downloads(id, [first_day, broken])
+
+    power_loss()
+    start([])
+    expect_downloads(id, [first_day, broken])
+  })
+}
+
 // ## Races and failures
 
 // The smoothest sequence has `four_days[3]`, which is due to be thinned just as the editor asks.
