@@ -62,24 +62,38 @@ fn upload(caller: CameraCaller, edit out: http.Stream, request: Request, reading
     },
     (state, tx, picture, file_type) => {
       camera = access.camera_of(tx.user_id) else panic("only cameras reach this route")
-      receipt = Receipt { taken_at, brightness, clarity }
-      key = (camera, taken_at)
       format = format_of(file_type)
       sent = Frame { brightness, clarity, picture, format, review_at: tx.now + grace_period }
-      if state.frames.get(key) is some(earlier) {
-        if earlier.fingerprint(key) == sent.fingerprint(key) { return http.json_of(200, receipt) }
-        fail error.conflict("another frame has that time", code: "frame_exists")
-      }
-
-      check_room(state, camera, picture.blob.size)
-      state.frames.insert(key, Frame {
-        ..sent,
-        is_struck: state.strikes.has(sent.fingerprint(key)),
-      })
-
-      http.json_of(201, receipt)
+      is_new = store_frame(edit state, (camera, taken_at), sent)
+      http.json_of(if is_new { 201 } else { 200 }, Receipt { taken_at, brightness, clarity })
     },
   )
+}
+
+// Returns false for a repeat.
+fn store_frame(edit state: State, key: FrameKey, sent: Frame) -> Bool {
+  // A camera is only told that its frame is safe if the frame now has the file that just arrived.
+  claim if succeeds {
+    state.frames.row(key) is some(stored) and stored.picture == sent.picture
+  }
+
+  // A repeat is accepted however full the archive is, and anything else at that time is refused.
+  claim if old state.frames.row(key) is some(earlier) {
+    succeeds
+      == (earlier.brightness == sent.brightness
+        and earlier.clarity == sent.clarity
+        and earlier.picture.sha256 == sent.picture.sha256)
+  }
+
+  fingerprint = sent.fingerprint(key)
+  if state.frames.get(key) is some(earlier) {
+    if earlier.fingerprint(key) == fingerprint { return false }
+    fail error.conflict("another frame has that time", code: "frame_exists")
+  }
+
+  check_room(state, key.0, sent.picture.blob.size)
+  state.frames.insert(key, Frame { ..sent, is_struck: state.strikes.has(fingerprint) })
+  true
 }
 
 fn check_room(state: State, camera: Str, picture_bytes: Size) {

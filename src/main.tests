@@ -837,6 +837,31 @@ test "sending a frame again mends its lost or damaged picture" {
   })
 }
 
+test "a repeat mends any damage in every sequence, and changes nothing else" {
+  (damage, days, is_struck) = (each(Damage.all), each(0, 29), each(false, true))
+  with_archive(two_days, camera => {
+    ids = List.filled_by(2, _ => editor().post("/sequences", two_days_body).text_at("id"))
+    manifests = ids.map(id => partner().get("/sequences/{id}").body)
+    if is_struck { strike(broken) }
+    for frame in two_days { damage_picture(frame, damage) }
+    skip_days(days)
+
+    expect upload(camera, Shot { ..broken, clarity: 99 }).status() == 409
+    for frame in two_days { expect upload(camera, frame).status() == 200 }
+    for id in ids { expect_downloads(id, [first_day, broken]) }
+    expect ids.map(id => partner().get("/sequences/{id}").body) == manifests
+    wait(1m)
+    expect two_days.map(files_with_picture) == [1, 1, 1] and count_files_containing("pictury") == 0
+
+    // The first review is still 30 days after the first upload.
+    skip_days(30 - days)
+    marked = Shot { ..broken, is_struck }
+    expect archived("gullfoss")
+      == if is_struck { [first_day, marked, beside_broken] } else { [first_day, marked] }
+    for id in ids { expect_downloads(id, [first_day, broken]) }
+  })
+}
+
 // ## Races and failures
 
 // The smoothest sequence has `four_days[3]`, which is due to be thinned just as the editor asks.
