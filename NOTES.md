@@ -1,11 +1,7 @@
 # Notes
 
 ## Open questions for the owner
-SPEC.md leaves these open. Each has the answer that the program gives today.
-
-8. **Should sending a frame again mend a picture that the disk has damaged or lost?** Today it gets
-   200 and changes nothing, and the download goes on failing until a backup is restored. The server
-   makes no backup by itself.
+None.
 
 ## Rules that must always hold
 1. No other choice of one usable frame for each interval is smoother than the one that I'm given.
@@ -14,13 +10,14 @@ SPEC.md leaves these open. Each has the answer that the program gives today.
 4. Thinning never removes a frame from a saved sequence.
 5. A saved sequence downloads the same pictures, under the same numbers, until it's deleted. They're
    its own camera's, and its period, gaps and cost never change. Once deleted, it protects nothing.
+   Neither striking nor mending a frame changes any of that.
 6. Thinning only takes frames that were both taken and uploaded 30 days ago or more, and never the
    best one of its stretch of the day.
-7. Only a camera adds to its own archive, and only editors change cameras and sequences.
+7. Only a camera adds to or mends its own archive, and only editors change cameras and sequences.
 8. However much there is to thin, my camera's uploads don't wait for that to finish.
 9. While thinning is paused, I lose no frame. Only the clock's return or an editor ends a pause.
 10. A struck frame is never newly selected, and never causes the removal of a frame that isn't
-    struck. Only editors strike, and a strike changes no saved sequence.
+    struck. Only editors strike.
 
 ## Other rules
 - Thinning's stages, the weight of brightness against time of day, and the default limits are as
@@ -30,6 +27,8 @@ SPEC.md leaves these open. Each has the answer that the program gives today.
 - Any editor may delete a saved sequence, and every partner sees every sequence.
 - A camera has one frame for each time, to the microsecond. Sending the same picture and scores
   again gets 200, and different ones get 409 `frame_exists`.
+- A repeat always replaces the stored file, sound or not, and doesn't move the frame's next review.
+  One that reuses an `Idempotency-Key` within a day only gets the first reply, and mends nothing.
 - A frame that's dated more than an hour ahead gets 400 `future_frame`. Any past time is accepted,
   back to the year 0 in UTC. A frame or a period that's outside the years 0 to 9999 gets 400.
 - A camera that's over its quota gets 403 `over_quota` for its bytes, or 507 `too_many_files` for its

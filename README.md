@@ -89,6 +89,12 @@ is paused, and the log says so. Everything else works. The pause ends when the c
 or when an editor checks it and calls `POST /thinning/resume`. Smaller leaps go unnoticed, and can
 thin frames that much early. A stop of over 7 days looks like a leap, so it needs an editor's word.
 
+## Lost pictures
+
+The server makes no backup by itself, so back up `DATA` (`stet doc BACKUPS`). A picture that the
+disk has lost or damaged gets 503. To mend it, have its camera send the same picture and scores
+again. After that 200, it's back in every sequence that has the frame.
+
 ## Sizes
 
 A picture may have 20 MiB, a sequence 10,000 frames, and a camera a million frames or 1 TiB.
@@ -108,6 +114,9 @@ Proved, for every input:
   the request, with its default limits, and sending the reply are only tested.
 - A saved sequence's manifest has its own period, gaps and cost, and all of its frames under their
   numbers. A download sends only the picture with that number in that sequence, and with its type.
+- An upload is only accepted if its frame then has the file that was just sent. One for a time that
+  has a frame is stored just when its picture and scores are the same, whatever the camera's quota.
+  That the file reaches the disk, and downloads as it did at first, is only tested.
 - When a frame's review is due, it's removed just when it's 30 days old, is in no saved sequence,
   and has a better frame in its stretch, by the table above. Otherwise its next review is set for
   the day that its stretch grows, or in 7 days if only a sequence keeps it. That reviews run is only
@@ -124,13 +133,16 @@ Proved of every route and job, and also checked at each change:
   aren't struck and are its own camera's.
 - A saved sequence keeps its frames, their numbers, its period, limits, gaps and cost until it's
   deleted. Then it no longer protects any frame.
-- A frame's picture, type and scores never change, and it isn't removed within 30 days of being
-  taken or of being uploaded.
+- A frame's type and scores never change, and its picture is only replaced by a file with the same
+  SHA-256, which doesn't move its next review. It isn't removed within 30 days of being taken or of
+  first being uploaded.
 - While the clock is more than 7 days past the note, no frame is removed or has its review moved,
   and only an editor changes the note. It's only ever set to the present time.
-- Only a caller signed in as a camera adds that camera's frames, and only one signed in as an editor
-  changes cameras and sequences, or strikes a frame or takes that back. Doing so changes nothing
-  else about the frame, such as its next review.
+- Only a caller signed in as a camera adds or mends that camera's frames, and only one signed in as
+  an editor changes cameras and sequences, or strikes a frame or takes that back. A strike changes
+  nothing else about the frame, such as its next review.
+- A frame that arrives with the time, scores and picture of one that's on record as struck is struck
+  too. That a strike stays on record after its frame is thinned is only tested.
 
 Checked at each change, for any route that's added later: a new sequence has, for each interval in
 turn, either a gap or a frame from that interval that's within its limits. Nothing checks that such

@@ -37,13 +37,12 @@ pub fn add_routes(edit router: http.Router<Text>) {
 data Reading is http.Query { taken_at: CalendarTime, brightness: Score, clarity: Score }
 data Receipt is Json { taken_at: Moment, brightness: Score, clarity: Score }
 
-// The body is the picture. A camera that got no reply can send the same frame again.
+// The body is the picture. A camera can send the same frame again, if it got no reply, or to mend a
+// picture that the disk has lost or damaged.
 fn upload(caller: CameraCaller, edit out: http.Stream, request: Request, reading: Reading) {
   Reading { taken_at, brightness, clarity } = reading
 
-  // The library holds up an upload until its owner's removed files have left the disk. So each day
-  // has an owner of its own, and today's never has any that are being thinned.
-  today = Clock.now().round_down(24h)
+  owner = file_owner(caller.id, taken_at)
   attachments.receive_only(
     [:jpeg, :png, :webp],
     request,
@@ -58,16 +57,31 @@ fn upload(caller: CameraCaller, edit out: http.Stream, request: Request, reading
         "taken_at is in the future",
         code: "future_frame",
       )
-      "{tx.caller_id} {today}"
+      owner
     },
     (state, tx, picture, file_type) => {
-      camera = access.camera_of(tx.user_id) else panic("only cameras reach this route")
       format = format_of(file_type)
       sent = Frame { brightness, clarity, picture, format, review_at: tx.now + grace_period }
-      is_new = store_frame(edit state, (camera, taken_at), sent)
+      is_new = store_frame(edit state, (camera_calling(tx.user_id), taken_at), sent)
+      if not is_new { tx.allow_when_full() }
       http.json_of(if is_new { 201 } else { 200 }, Receipt { taken_at, brightness, clarity })
     },
   )
+}
+
+// The library holds up an upload until its owner's removed files have left the disk. So each day's
+// new frames have an owner, and today's never has any that are being thinned. A repeat may be
+// thinned at once, so it has an owner to itself.
+fn file_owner(caller_id: Str, taken_at: Moment) -> Text {
+  if database.state().frames.has((camera_calling(caller_id), taken_at)) {
+    "{caller_id} frame {taken_at}"
+  } else {
+    "{caller_id} {Clock.now().round_down(24h)}"
+  }
+}
+
+fn camera_calling(caller_id: Str) -> Str {
+  access.camera_of(caller_id) else panic("only cameras upload")
 }
 
 // Returns false for a repeat.
@@ -87,8 +101,12 @@ fn store_frame(edit state: State, key: FrameKey, sent: Frame) -> Bool {
 
   fingerprint = sent.fingerprint(key)
   if state.frames.get(key) is some(earlier) {
-    if earlier.fingerprint(key) == fingerprint { return false }
-    fail error.conflict("another frame has that time", code: "frame_exists")
+    if earlier.fingerprint(key) != fingerprint {
+      fail error.conflict("another frame has that time", code: "frame_exists")
+    }
+
+    state.frames.put(key, Frame { ..earlier, picture: sent.picture })
+    return false
   }
 
   check_room(state, key.0, sent.picture.blob.size)

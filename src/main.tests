@@ -705,6 +705,17 @@ test "a thinned picture leaves the disk, and so does one that was refused or rep
   })
 }
 
+fn with_quota(quota: frames.Quota, scene: fn()) {
+  scenarios.run(
+    () => {
+      serve(quota)
+      0
+    },
+    settings: clients.token_settings,
+    scene,
+  )
+}
+
 test "a thinned picture stops counting against its camera's quota, which is its own" {
   // There's room for just the five pictures, by their number or by their size.
   (quota, refusal) = each(
@@ -712,28 +723,21 @@ test "a thinned picture stops counting against its camera's quota, which is its 
     (frames.Quota { ..camera_quota, max_bytes: 5 * picture_of(four_days[0]).size }, "over_quota"),
   )
 
-  scenarios.run(
-    () => {
-      serve(quota)
-      0
-    },
-    settings: clients.token_settings,
-    () => {
-      camera = camera_with("gullfoss", four_days)
-      (sixth, seventh) = (shot("2026-02-01T12:00", 50), shot("2026-02-02T12:00", 50))
-      expect upload(camera, sixth).text_at("error") == refusal
-      expect upload(new_camera("dettifoss"), sixth).status() == 201
+  with_quota(quota, () => {
+    camera = camera_with("gullfoss", four_days)
+    (sixth, seventh) = (shot("2026-02-01T12:00", 50), shot("2026-02-02T12:00", 50))
+    expect upload(camera, sixth).text_at("error") == refusal
+    expect upload(new_camera("dettifoss"), sixth).status() == 201
 
-      // A scene only restarts `main` itself with fresh providers, so this keeps the server up.
-      move_clock(24h * 30)
-      resume()
-      wait(1m)
-      expect archived("gullfoss").size == 4
-      expect upload(camera, sixth).status() == 201
-      expect upload(camera, seventh).text_at("error") == refusal
-      expect upload(camera, sixth).status() == 200  // A repeat needs no room.
-    },
-  )
+    // A scene only restarts `main` itself with fresh providers, so this keeps the server up.
+    move_clock(24h * 30)
+    resume()
+    wait(1m)
+    expect archived("gullfoss").size == 4
+    expect upload(camera, sixth).status() == 201
+    expect upload(camera, seventh).text_at("error") == refusal
+    expect upload(camera, sixth).status() == 200  // A repeat needs no room.
+  })
 }
 
 test "a saved picture survives when a frozen camera's copies of it are thinned" {
@@ -862,7 +866,83 @@ test "a repeat mends any damage in every sequence, and changes nothing else" {
   })
 }
 
+test "a frame is mended even when its camera's quota is full" {
+  (quota, refusal) = each(
+    (frames.Quota { ..camera_quota, max_frames: 3 }, "too_many_files"),
+    (frames.Quota { ..camera_quota, max_bytes: 3 * picture_of(broken).size }, "over_quota"),
+  )
+
+  with_quota(quota, () => {
+    camera = camera_with("gullfoss", two_days)
+    id = editor().post("/sequences", two_days_body).text_at("id")
+    for damage in Damage.all {
+      for frame in two_days {
+        damage_picture(frame, damage)
+        expect upload(camera, frame).status() == 200
+      }
+
+      expect_downloads(id, [first_day, broken])
+      wait(1m)
+    }
+
+    expect upload(camera, four_days[0]).text_at("error") == refusal
+  })
+}
+
+test "no upload waits while frames that were mended that day are thinned" {
+  archive = shots_up_to(shot("2026-01-02T12:00", 50), 1s, 200)
+  with_archive(archive, camera => {
+    kill()
+    wait(24h * 31)
+    start([])
+    for frame in archive { expect upload(camera, frame).status() == 200 }
+    wait(1m)
+    set_disk_fault(:slow(1s))
+    resume()
+
+    for frame in shots_up_to(shot("2026-02-02T12:00", 50), 6h, 4) {
+      for status in [201, 200] {
+        sent_at = Clock.now()
+        expect upload(camera, frame).status() == status and Clock.now() - sent_at < 6s
+      }
+    }
+
+    wait(5m)
+    expect archived("gullfoss").size == 6
+  })
+}
+
 // ## Races and failures
+
+test "whatever fails during a repeat, a sound picture stays, and a lost one is mended by a 200" {
+  set_time_limit(5m)
+  with_archive(two_days, camera => {
+    id = editor().post("/sequences", two_days_body).text_at("id")
+    damage_picture(broken, :lost)
+    (_, mending) = simulate(() => (upload(camera, first_day), upload(camera, broken)))
+
+    wait(1m)
+    if mending.end is not :status(200) { expect upload(camera, broken).status() == 200 }
+    power_loss()
+    start([])
+    expect_downloads(id, [first_day, broken])
+  })
+}
+
+test "a download that races with a repeat of its frame gets the picture" {
+  with_archive(two_days, camera => {
+    id = editor().post("/sequences", two_days_body).text_at("id")
+    _ = simulate(only: [], () => tasks.map_index(3, i => {
+      for _ in 0..3 {
+        if i == 0 {
+          expect partner().get("/sequences/{id}/frames/1").bytes() == picture_of(first_day)
+        } else {
+          expect upload(camera, first_day).status() == 200
+        }
+      }
+    }))
+  })
+}
 
 // The smoothest sequence has `four_days[3]`, which is due to be thinned just as the editor asks.
 test "a sequence that's saved during thinning is whole, or isn't saved" {

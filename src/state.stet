@@ -263,11 +263,14 @@ pub State is saved_state.Stored {
     kept_only_editors = tx.keeps_rule("only editors change cameras and sequences", only_editors)
     proved require kept_only_editors
 
-    only_own_frames = frames.all_changes(before.frames, ((camera, _), old_frame, _) => {
-      old_frame is not none or access.camera_of(tx.user_id) == camera
+    only_own_frames = frames.all_changes(before.frames, ((camera, _), old_frame, new_frame) => {
+      new_frame is none
+        or new_frame?.picture == old_frame?.picture
+        or access.camera_of(tx.user_id) == camera
     })
 
-    kept_only_own_frames = tx.keeps_rule("only a camera adds its own frames", only_own_frames)
+    kept_only_own_frames =
+      tx.keeps_rule("only a camera adds or mends its own frames", only_own_frames)
     proved require kept_only_own_frames
 
     only_editors_strike =
@@ -345,6 +348,8 @@ pub State is saved_state.Stored {
         (none, _) => true
         (some(earlier), some(later)) => later == Frame { ..earlier, review_at: later.review_at }
           or later == Frame { ..earlier, is_struck: later.is_struck }
+          or (later == Frame { ..earlier, picture: later.picture }
+            and later.picture.sha256 == earlier.picture.sha256)
         (some(_), none) => tx.now - taken_at >= grace_period
       }
     })

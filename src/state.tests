@@ -61,10 +61,14 @@ fn add_frame(edit state: State) {
   state.frames.insert(("gullfoss", at("2026-05-01T12:00")), sample_frame())
 }
 
-test "only a camera adds its own frames" {
+test "only a camera adds or mends its own frames" {
   expect broken_rule("camera:gullfoss", add_frame) is none
   expect broken_rule(each("camera:dettifoss", "editor:gullfoss", ""), add_frame)
-    == "only a camera adds its own frames"
+    == "only a camera adds or mends its own frames"
+
+  replaced = Frame { ..sample_frame(), picture: attachments.fake_file("other") }
+  expect broken_rule("editor:edda", state => state.frames.put(saved_key, replaced))
+    == "only a camera adds or mends its own frames"
 }
 
 fn strike_saved_frame(edit state: State) {
