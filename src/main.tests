@@ -173,6 +173,17 @@ test "a preview needs an editor, a camera, a period and a count" {
   })
 }
 
+test "a preview refuses a misspelled limit" {
+  with_archive(two_days, _ => {
+    refusal = editor().get("{two_days_preview}&min_clarty=99")
+    expect refusal.status() == 400 and refusal.text_at("error") == "unknown_name"
+    expect refusal.text_at("field") == "min_clarty"
+
+    clearest = editor().get("{two_days_preview}&min_clarity=99")
+    expect frames_in(clearest) == [broken] and clearest.int_at("gaps.0.interval") == 1
+  })
+}
+
 const four_days_body = `{"title":"New year","camera":"gullfoss","frame_count":4,`
   + `"from":"2026-01-01T00:00:00Z","to":"2026-01-05T00:00:00Z"}`
 
