@@ -184,6 +184,45 @@ test "a preview refuses a misspelled limit" {
   })
 }
 
+test "a preview knows the same names as a save, and refuses any other in the same words" {
+  known: List<(Text, Text)> = [
+    ("from", "2026-01-01T00:00:00Z"),
+    ("to", "2026-01-03T00:00:00Z"),
+    ("frame_count", "2"),
+    ("min_brightness", "0"),
+    ("max_brightness", "100"),
+    ("min_clarity", "0"),
+  ]
+
+  with_archive(two_days, _ => {
+    for i, (name, value) in known {
+      // Each name is tried as it is, without each of its letters, and with more or other ones.
+      var spellings = List.filled_by(name.size, cut => "{name[..cut]}{name[cut + 1..]}")
+      spellings.extend([name, name.upper_ascii(), "{name}s", "{name}[]", " {name}", "{name}é", ""])
+      for spelling in spellings {
+        var fields = copy known, body = json.object().put("title", "T").put("camera", "gullfoss")
+        fields[i] = (spelling, value)
+        for (key, text) in fields {
+          body = if text.to_int() is some(number) {
+            body.put(key, number)
+          } else {
+            body.put(key, text)
+          }
+        }
+
+        query = fields.map(((key, text)) => "{key.percent_encode()}={text}").join("&")
+        preview = editor().get("/cameras/gullfoss/preview?{query}")
+        if spelling == name {
+          expect preview.status() == 200
+        } else {
+          expect preview.status() == 400 and preview.text_at("error") == "unknown_name"
+          expect preview.body == editor().post("/sequences", body.finish()).body
+        }
+      }
+    }
+  })
+}
+
 const four_days_body = `{"title":"New year","camera":"gullfoss","frame_count":4,`
   + `"from":"2026-01-01T00:00:00Z","to":"2026-01-05T00:00:00Z"}`
 
