@@ -50,5 +50,5 @@ None.
   time, so it's thinned late.
 - A struck frame that's thinned, and then sent again with the same picture and scores, gets 201 and
   is still struck. Any other frame at that time isn't.
-- A preview ignores a parameter that it doesn't know, such as a misspelled limit. A save gets 400.
+- Only a preview refuses a query parameter that it doesn't know. Lists and uploads ignore one.
 - A camera can't be deleted. To shut one out, issue a new key and don't use it.

@@ -62,6 +62,7 @@ interval is a day, and the light can hold still.
 
 Times are RFC 3339. A list takes `limit` and `cursor`, and gives `items` and the `next` cursor. An
 error is `{"error": CODE, "message": …}`. Send an `Idempotency-Key` header to retry a save safely.
+A preview or a save with a name that it doesn't know gets 400 `unknown_name`, with that as `field`.
 
 ## Selecting
 

@@ -2,6 +2,7 @@
 import error
 import format { Flat }
 import json { Json }
+import url
 import server/attachments
 import server/http { Request, Response }
 import server/verbs { Verbs }
@@ -85,19 +86,36 @@ fn select(request: Request, camera: Str, plan: Plan) -> Selection {
   })
 }
 
-fn preview(_: Editor, request: Request, id: Str, input: PlanInput) -> Manifest {
+fn preview(_: Editor, request: Request, id: Str, query: http.Later<PlanInput>) -> Manifest {
   // A preview shows the selection for the camera, the period and the limits that were asked for.
   claim if succeeds {
-    any select(_, camera, selected_for) returned selected {
-      camera == id
-        and input.asks_for(selected_for)
-        and result == Manifest(selected_for.period, selected.shots, selected.gaps, selected.cost)
+    any read_plan_input(_, _) returned input {
+      any select(_, camera, selected_for) returned selected {
+        camera == id
+          and input.asks_for(selected_for)
+          and result == Manifest(selected_for.period, selected.shots, selected.gaps, selected.cost)
+      }
     }
   }
 
-  plan = input.plan()
+  plan = read_plan_input(request, query).plan()
   chosen = select(request, id, plan)
   Manifest(plan.period, chosen.shots, chosen.gaps, chosen.cost)
+}
+
+const plan_input_names: List<Text> =
+  format.names_of<PlanInput, http.InQuery>().map(name => copy name)
+
+// The library refuses an unknown name in a save's body, but ignores one in a query.
+fn read_plan_input(request: Request, query: http.Later<PlanInput>) -> PlanInput {
+  (_, query_text) = request.target().cut('?')
+  for url.Param { name, .. } in url.parse_query(query_text else "") {
+    if not plan_input_names.has(name) {
+      fail error.with_field(error.bad_request("isn't a known field", code: "unknown_name"), name)
+    }
+  }
+
+  query.read()
 }
 
 data Summary {
