@@ -154,14 +154,38 @@ fn list(_: Editor, request: Request, id: Str, query: FrameQuery) -> Page<Shot> {
 }
 
 fn show_picture(_: Editor, edit out: http.Stream, request: Request, id: Str, taken_at: Moment) {
-  frame = error.found(database.state().frames.get((id, taken_at)))
-  attachments.show(
-    request,
-    database.upload_folder(),
-    frame.picture,
-    frame.format.media_type,
+  send_latest(
     edit out,
+    () => error.found(database.state().frames.get((id, taken_at))),
+    (stream, frame) => {
+      attachments.show(
+        request,
+        database.upload_folder(),
+        frame.picture,
+        frame.format.media_type,
+        edit stream,
+      )
+    },
   )
+}
+
+// A repeat may replace a frame's file, and free the old one, between `find` and `send`. This then
+// sends the new one.
+pub fn send_latest(
+  edit out: http.Stream,
+  find: fn() -> Frame fails error.Error,
+  send: fn(edit http.Stream, Frame) fails error.Error,
+) {
+  loop {
+    frame = find()
+    send(edit out, frame) catch e {
+      has_begun = out.status() != 0
+      if has_begun or find().picture == frame.picture { fail e }
+      continue
+    }
+
+    return
+  }
 }
 
 fn strike(editor: Editor, request: Request, id: Str, taken_at: Moment) -> Response {

@@ -854,14 +854,19 @@ test "at no stage does an upload wait for thinning to finish, however slow the d
 
 type Damage = lost | one_byte | cut_short | emptied | lengthened
 
-fn damage_picture(frame: Shot, damage: Damage) {
-  picture = picture_of(frame)
-  [(path, stored)] = scenarios.main_host().edit_disk(disk => {
+// Returns the path and the contents of the file that has the frame's picture.
+fn file_of(frame: Shot) -> (Text, List<u8>) {
+  [file] = scenarios.main_host().edit_disk(disk => {
     disk.files.filter_map((name, bytes) => {
-      if bytes.contains(picture) { some((copy name, copy bytes)) } else { none }
+      if bytes.contains(picture_of(frame)) { some((copy name, copy bytes)) } else { none }
     })
   }) else panic("the picture isn't in just one file")
 
+  file
+}
+
+fn damage_picture(frame: Shot, damage: Damage) {
+  (path, stored) = file_of(frame)
   match damage {
     :lost => scenarios.remove_file(path)
     :one_byte => scenarios.write_file(path, stored.replace("picture", "pictury"))
@@ -976,6 +981,34 @@ test "whatever fails during a repeat, a sound picture stays, and a lost one is m
     power_loss()
     start([])
     expect_downloads(id, [first_day, broken])
+  })
+}
+
+test "a picture whose file is replaced just as it's being opened is still sent" {
+  is_download = each(true, false)
+  with_archive(two_days, camera => {
+    id = editor().post("/sequences", two_days_body).text_at("id")
+    (old_file, _) = file_of(first_day)
+
+    // The request finds the frame, but by the time the disk answers, that file is no good.
+    damage_picture(first_day, :one_byte)
+    set_disk_fault(:stalled(old_file))
+    (picture, _) = tasks.all(
+      () => editor().get(
+        if is_download {
+          "/sequences/{id}/frames/1"
+        } else {
+          "/cameras/gullfoss/frames/{first_day.taken_at}"
+        }
+      ),
+      () => {
+        wait(1s)
+        expect upload(camera, first_day).status() == 200
+        set_disk_fault(:ok)
+      },
+    )
+
+    expect picture.status() == 200 and picture.bytes() == picture_of(first_day)
   })
 }
 

@@ -7,6 +7,7 @@ import server/attachments
 import server/http { Request, Response }
 import server/verbs { Verbs }
 import ./access { Editor, EditorOrPartner }
+import ./frames
 import ./manifest { Manifest }
 import ./paging { Page, PageQuery }
 import ./periods { CalendarTime, FrameCount, Period }
@@ -234,14 +235,19 @@ fn download(_: EditorOrPartner, edit out: http.Stream, request: Request, id: Str
     }
   }
 
-  frame = error.found(database.read(request, state => state.numbered_frame(id, number)))
-  name = "{number.zero_pad(5)}.{frame.format.extension}"
-  attachments.send(
-    request,
-    database.upload_folder(),
-    frame.picture,
-    frame.format.media_type,
-    name,
+  frames.send_latest(
     edit out,
+    () => error.found(database.read(request, state => state.numbered_frame(id, number))),
+    (stream, frame) => {
+      name = "{number.zero_pad(5)}.{frame.format.extension}"
+      attachments.send(
+        request,
+        database.upload_folder(),
+        frame.picture,
+        frame.format.media_type,
+        name,
+        edit stream,
+      )
+    },
   )
 }
