@@ -11,8 +11,8 @@ None.
 5. A saved sequence downloads the same pictures, under the same numbers, until it's deleted. They're
    its own camera's, and its period, gaps and cost never change. Once deleted, it protects nothing.
    Neither striking nor mending a frame changes any of that.
-6. Thinning only takes frames that were both taken and uploaded 30 days ago or more, and never the
-   best one of its stretch of the day.
+6. Thinning only takes frames that were both taken and first uploaded 30 days ago or more, and never
+   the best one of its stretch of the day.
 7. Only a camera adds to or mends its own archive, and only editors change cameras and sequences.
 8. However much there is to thin, my camera's uploads don't wait for that to finish.
 9. While thinning is paused, I lose no frame. Only the clock's return or an editor ends a pause.

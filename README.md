@@ -83,7 +83,7 @@ Each of the others gives one frame, chosen so that the sum of the jumps between 
 
 A frame that isn't struck beats any that is. Next, one that meets the default limits is best, then
 the clearest, then the earliest. Frames in saved sequences are kept as well, struck or not, and so
-is anything uploaded in the last 30 days. A strike removes nothing until the frame's next review.
+is any that was first uploaded in the last 30 days. A strike removes nothing until a frame's review.
 
 The server notes the time every hour. While the clock is more than 7 days past that note, thinning
 is paused, and the log says so. Everything else works. The pause ends when the clock is put right,
@@ -99,9 +99,9 @@ again. After that 200, it's back in every sequence that has the frame.
 ## Sizes
 
 A picture may have 20 MiB, a sequence 10,000 frames, and a camera a million frames or 1 TiB.
-Pictures are on disk. The rest is in memory, at about 550 MB for a million frames, and selecting
-from all of them takes up to 10 seconds and another 100 MB. Several such selections at once take
-longer, and a preview gets 504 after 30 seconds.
+Pictures are on disk. The rest is in memory, at about 550 MB for a million frames, or 750 MB if
+they've all been sent again. Selecting from all of them takes up to 10 seconds and another 200 MB.
+Several such selections at once take longer, and a preview gets 504 after 30 seconds.
 
 ## What's proved, and what's tested
 
@@ -115,11 +115,11 @@ Proved, for every input:
   the request, with its default limits, and sending the reply are only tested.
 - A saved sequence's manifest has its own period, gaps and cost, and all of its frames under their
   numbers. A download sends only the picture with that number in that sequence, and with its type.
-- An upload is only accepted if its frame then has the file that was just sent. One for a time that
-  has a frame is stored just when its picture and scores are the same, whatever the camera's quota.
-  That the file reaches the disk, and downloads as it did at first, is only tested.
-- When a frame's review is due, it's removed just when it's 30 days old, is in no saved sequence,
-  and has a better frame in its stretch, by the table above. Otherwise its next review is set for
+- Storing an upload leaves its frame with the file that was just sent, or else fails. At a time that
+  has a frame, it succeeds just when the scores and the picture's SHA-256 are the same. That the
+  file reaches the disk and then downloads, even with the quota full, is only tested.
+- When a frame's review runs, it's removed just when it's 30 days old, is in no saved sequence, and
+  has a better frame in its stretch, by the table above. Otherwise its next review is set for
   the day that its stretch grows, or in 7 days if only a sequence keeps it. That reviews run is only
   tested.
 - A removed frame leaves another in that quarter of the day, which isn't struck unless the removed
@@ -154,13 +154,15 @@ request finishes. These are only tested:
 - That the time gets noted, that a pause is shown and logged, and that thinning catches up after it.
 - Signing in, and who may read what. No key or token reaches the disk or the log, and a partner or
   another camera can't tell from any reply that a frame was uploaded or a key replaced.
+- That a preview refuses unknown names, and that a strike is accepted and outlives a repeat.
 - That valid uploads and saves are accepted, and that a frame is stored with the scores that were
   sent.
 - Lists, the summary that comes with a manifest, a download's file name, and that its bytes arrive.
 - A camera's quota, that a thinned picture leaves it and the disk, and that a saved picture outlives
   thinned copies of the same bytes.
 - That uploads don't wait for thinning to finish, and that a crowded stretch doesn't slow a review.
-- Crashes, power cuts, full disks, and a save that races with thinning.
+- Crashes, power cuts, full disks, a save that races with thinning or a strike, and a download that
+  races with a repeat.
 
 test/run.stet tries the largest picture and sequence on the built server, and
 `slow/largest_archive.py tmp/main` tries the largest archive.

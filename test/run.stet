@@ -69,6 +69,12 @@ fn main() {
     panic("a frame is missing")
   }
 
+  // A repeat replaces the largest picture's file.
+  _ = camera.post(
+    "/frames?taken_at={time_of(0)}&brightness=50&clarity=80",
+    :bytes("image/jpeg", picture_of(0)),
+  )
+
   _ = exec.stop(server, :kill, 0s)
   server = start()
   manifest = editor.get_json<Manifest>("/sequences/{saved.id}")
