@@ -31,8 +31,8 @@ None.
   One that reuses an `Idempotency-Key` within a day only gets the first reply, and mends nothing.
 - A frame that's dated more than an hour ahead gets 400 `future_frame`. Any past time is accepted,
   back to the year 0 in UTC. A frame or a period that's outside the years 0 to 9999 gets 400.
-- A camera that's over its quota gets 403 `over_quota` for its bytes, or 507 `too_many_files` for its
-  number of frames. A repeat needs no room.
+- A camera that's over its quota gets 403 `over_quota` for its bytes, or 507 `too_many_files` for
+  its number of frames. A repeat needs no room.
 - Scores are the camera's word. The picture is only checked by its first bytes.
 - Time of day is counted in whole minutes, and thinning's slots start at midnight, both in UTC.
 - Frames and intervals are numbered from 1. A gap takes no frame number, so downloads have no holes.
