@@ -4,13 +4,15 @@
 None.
 
 ## Rules that must always hold
-1. No other choice of one usable frame for each interval is smoother than the one that I'm given.
-2. My sequence always runs forward in time.
-3. Each interval gives me one usable frame of its own, or is reported as a gap because it has none.
+1. Every selected frame lies within my hours, and no other choice of one usable frame for each
+   interval, within them, is smoother than the one that I'm given.
+2. My selected frames always run forward in time, and my film never steps back.
+3. Each interval gives me one usable frame of its own, or is reported as a gap because it has none,
+   filled or not.
 4. Thinning never removes a frame from a saved sequence.
 5. A saved sequence downloads the same pictures, under the same numbers, until it's deleted. They're
-   its own camera's, and its period, gaps and cost never change. Once deleted, it protects nothing.
-   Neither striking nor mending a frame changes any of that.
+   its own camera's, and its period, hours, gaps and cost never change. Once deleted, it protects
+   nothing. Neither striking nor mending a frame changes any of that.
 6. Thinning only takes frames that were both taken and first uploaded 30 days ago or more, and never
    the best one of its stretch of the day.
 7. Only a camera adds to or mends its own archive, and only editors change cameras and sequences.
@@ -18,6 +20,8 @@ None.
 9. While thinning is paused, I lose no frame. Only the clock's return or an editor ends a pause.
 10. A struck frame is never newly selected, and never causes the removal of a frame that isn't
     struck. Only editors strike.
+11. A filled film has exactly the number of frames that I asked for, numbered without holes, and
+    shows only selected pictures.
 
 ## Other rules
 - Thinning's stages, the weight of brightness against time of day, and the default limits are as
@@ -35,12 +39,19 @@ None.
   its number of frames. A repeat needs no room.
 - Scores are the camera's word. The picture is only checked by its first bytes.
 - Time of day is counted in whole minutes, and thinning's slots start at midnight, both in UTC.
-- Frames and intervals are numbered from 1. A gap takes no frame number, so downloads have no holes.
+- Frames and intervals are numbered from 1. Unless it's filled, a gap takes no frame number, so
+  downloads have no holes.
+- One of `daily_from` and `daily_to` without the other, or two equal times, gets 400 `bad_hours`. In
+  a save, null is the same as leaving one out. In a preview, an empty one is badly formed.
+- With fewer microseconds than intervals, some intervals have no time in them. Such a gap's `from`
+  and `to` are both the end of the interval before it.
 - Equally smooth sequences are told apart by a fixed order, so the same archive gives the same one.
 - A sequence is selected from the archive as it was when the request began. Later uploads don't
   change it. If a chosen frame is thinned or struck before it's saved, the editor gets 409
   `frame_thinned` or `frame_struck`, and asks again.
-- A sequence may be all gaps. A preview protects nothing.
+- A sequence may be all gaps, unless it's filled. A preview protects nothing.
+- A filled save that's retried with its `Idempotency-Key` gets the first reply, even if no usable
+  frame is left by then.
 - The spare frames of a deleted sequence are thinned within 7 days, once they're old enough.
 - A frame that was its slot's best at a review stays until the next stage, or after the last one for
   good, even if it's struck or a better one is uploaded later.
