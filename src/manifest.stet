@@ -33,7 +33,7 @@ pub fn Manifest.new(period: Period, shots: [Shot], gaps: [Int], cost: Int) -> Ma
   claim every i, gap in result.gaps {
     gap.interval == gaps[i] + 1
       and gap.from == period.start_of(gap.interval - 1)
-      and gap.to == period.start_of(gap.interval)
+      and gap.to == period.end_of(gap.interval - 1)
   }
 
   frames = List.filled_by(shots.size, i => {
@@ -45,10 +45,6 @@ pub fn Manifest.new(period: Period, shots: [Shot], gaps: [Int], cost: Int) -> Ma
   Manifest {
     cost,
     frames,
-    gaps: gaps.map(i => Gap {
-      interval: i + 1,
-      from: period.start_of(i),
-      to: period.start_of(i + 1),
-    }),
+    gaps: gaps.map(i => Gap { interval: i + 1, from: period.start_of(i), to: period.end_of(i) }),
   }
 }

@@ -1,4 +1,5 @@
 // A period of time, cut into intervals of equal length.
+import ./hours { Hours }
 
 // This is nearly seven minutes of film, and is as many frames as one change should save.
 pub const max_frame_count = 10_000
@@ -11,35 +12,79 @@ pub type CalendarTime = Moment
   where -62_167_219_200_000_000 <= it.micros() < 253_402_300_800_000_000,
     "must be within the years 0 to 9999 in UTC"
 
-// The period and each of its intervals include their start, and not their end.
-pub data Period { from: Moment, to: Moment, intervals: FrameCount } where from < to
+// The period and each of its intervals include their start, and not their end. If it has hours,
+// only the time within them counts, so an interval may span a night.
+pub data Period { from: Moment, to: Moment, intervals: FrameCount, hours: Hours? = none }
+  where from < to and (hours is none or micros_within(hours, from, to) > 0)
 
-pub fn Period.has(self, time: Moment) -> Bool { @from <= time < @to }
+// How much of the time from `from` to `to` lies within the hours.
+pub fn micros_within(hours: Hours?, from: Moment, to: Moment) -> Int {
+  daily = hours else return to.micros() - from.micros()
+  daily.elapsed(to) - daily.elapsed(from)
+}
 
-fn Period.micros(self) -> i128 { i128(@to.micros() - @from.micros()) }
+pub fn Period.has(self, time: Moment) -> Bool {
+  claim result == (@from <= time < @to and if @hours is some(daily) { daily.include(time) })
 
-// Intervals count from 0. Their edges are rounded up to a microsecond.
-pub fn Period.start_of(self, interval: Int) -> Moment {
+  @from <= time < @to and (@hours is not some(daily) or daily.has(time))
+}
+
+// A time's offset is how many of the period's microseconds come before it.
+pub fn Period.offset_of(self, time: Moment) -> Int { micros_within(@hours, @from, time) }
+
+fn Period.micros(self) -> Int { @offset_of(@to) }
+
+fn Period.time_at(self, offset: Int) -> Moment {
+  require 0 <= offset < @micros()
+  claim @has(result) and @offset_of(result) == offset
+
+  daily = @hours else return @from + offset * 1us
+  daily.time_at(daily.elapsed(@from) + offset)
+}
+
+// The offset at which an interval starts. Intervals count from 0, and their edges are rounded up to
+// a microsecond.
+fn Period.edge(self, interval: Int) -> Int {
   require 0 <= interval <= @intervals
-  claim (result.micros() - @from.micros())
-    == ((@to.micros() - @from.micros()) * interval + @intervals - 1) / @intervals
+  claim result == (@micros() * interval + @intervals - 1) / @intervals
 
-  @from + Int((@micros() * interval + @intervals - 1) / @intervals) * 1us
+  Int((i128(@micros()) * interval + @intervals - 1) / @intervals)
+}
+
+// The interval's first moment. One that has no time in it starts where it ends.
+pub fn Period.start_of(self, interval: Int) -> Moment {
+  require 0 <= interval < @intervals
+  claim @offset_of(result) == @edge(interval)
+  claim if @edge(interval) < @edge(interval + 1) {
+    @has(result)
+  } else {
+    result == @end_of(interval)
+  }
+
+  edge = @edge(interval)
+  if edge < @edge(interval + 1) { @time_at(edge) } else { @end_of(interval) }
+}
+
+// Just after the interval's last moment, so it may be a closing of the hours but never an opening.
+pub fn Period.end_of(self, interval: Int) -> Moment {
+  require 0 <= interval < @intervals
+  claim @offset_of(result) == @edge(interval + 1) and @has(result - 1us)
+
+  @time_at(@edge(interval + 1) - 1) + 1us
 }
 
 pub fn Period.interval_of(self, time: Moment) -> Int {
   require @has(time)
   claim 0 <= result < @intervals
 
-  Int(i128(time.micros() - @from.micros()) * @intervals / @micros())
+  Int(i128(@offset_of(time)) * @intervals / @micros())
 }
 
-// A time lies between the edges that are reported for its interval.
-pub proof fn time_is_within_its_interval(period: Period, time: Moment) {
-  require period.has(time)
-  claim period.start_of(period.interval_of(time))
-    <= time
-    < period.start_of(period.interval_of(time) + 1)
+// A time lies between the edges that are reported for its interval, and for no other.
+pub proof fn time_is_within_its_interval(period: Period, time: Moment, interval: Int) {
+  require period.has(time), 0 <= interval < period.intervals
+  claim (period.start_of(interval) <= time < period.end_of(interval))
+    == (period.interval_of(time) == interval)
 }
 
 pub proof fn intervals_run_forward(period: Period, a: Moment, b: Moment) {

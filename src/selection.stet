@@ -25,6 +25,7 @@ pub spec fn Plan.is_eligible(self, shot: Shot, interval: Int) -> Bool {
     and shot.brightness <= @limits.max_brightness
     and shot.clarity >= @limits.min_clarity
     and @period.from <= shot.taken_at < @period.to
+    and (if @period.hours is some(hours) { hours.include(shot.taken_at) })
     and @period.interval_of(shot.taken_at) == interval
 }
 

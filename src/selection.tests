@@ -1,4 +1,5 @@
 import random
+import ./hours { Hours }
 import ./samples { at, shot }
 
 fn days_of_january(days: periods.FrameCount) -> Plan {
@@ -41,7 +42,7 @@ fn model_jump(previous: Shot?, next: Shot) -> Int {
   10 * (next.brightness - from.brightness).abs() + min(minutes, 1_440 - minutes)
 }
 
-test "the cost is the lowest that trying every sequence finds" (seed: u64) {
+test "the cost is the lowest that trying every sequence finds" (seed: u64, has_hours: Bool) {
   var rng = random.new(seed), days = List<List<Shot>>()
   for day in 0..5 {
     var today = List<Shot>()
@@ -57,5 +58,17 @@ test "the cost is the lowest that trying every sequence finds" (seed: u64) {
 
   var archive = days.flat_map(today => today)
   rng.shuffle(edit archive)
-  expect days_of_january(5).select(archive).cost == lowest_cost_by_trying_all(days, none)
+  var plan = days_of_january(5)
+  if has_hours {
+    // Whatever the hours are, each day has as much of them, so it's still one interval.
+    opens = rng.below(8)
+    open_times = List.filled_by(1 + rng.below(7), i => 200 * ((opens + i) % 8))
+    hours = Hours { from: 200 * opens, to: 200 * ((opens + open_times.size) % 8) }
+    plan.period = Period { ..plan.period, hours }
+    for edit today in days {
+      today.retain(one => open_times.has(one.taken_at.seconds() / 60 % 1_440))
+    }
+  }
+
+  expect plan.select(archive).cost == lowest_cost_by_trying_all(days, none)
 }

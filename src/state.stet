@@ -124,7 +124,7 @@ pub spec fn State.holds(self, camera: Str, shot: Shot) -> Bool {
 }
 
 pub fn State.shots_in(self, camera: Str, period: Period) -> List<Shot> {
-  // A selection sees all of this camera's frames in the period, and nothing else.
+  // A selection sees all of this camera's frames in the period's hours, and nothing else.
   claim every shot: Shot {
     if period.has(shot.taken_at) and @holds(camera, shot) { result.has(shot) }
   }
@@ -143,9 +143,9 @@ pub fn State.shots_in(self, camera: Str, period: Period) -> List<Shot> {
     }
 
     shot = row.value().shot(row.key().1)
-    prove row.key().0 == camera and period.has(row.key().1)
+    prove row.key().0 == camera
     prove @holds(camera, shot)
-    shots.push(shot)
+    if period.has(shot.taken_at) { shots.push(shot) }
   }
 
   shots
@@ -236,7 +236,8 @@ fn State.fits_plan(self, id: Str, sequence: Sequence) -> Bool {
     pick = @picks.get((id, picks_seen)) else return false
     frame = @frames.get(pick.frame) else return false
     shot = frame.shot(pick.frame.1)
-    is_in_interval = period.start_of(interval) <= shot.taken_at < period.start_of(interval + 1)
+    is_in_interval = period.has(shot.taken_at)
+      and period.start_of(interval) <= shot.taken_at < period.end_of(interval)
     if not (is_in_interval and limits.allow(shot)) { return false }
   }
 

@@ -2,6 +2,7 @@
 // would notice if a rule were weakened or removed.
 import random
 import tasks
+import ./hours { Hours }
 import ./samples { at, shot }
 
 // When these tests make their changes.
@@ -160,6 +161,10 @@ test "a saved sequence is never altered" {
     Sequence { ..saved, plan: Plan { period: Period { ..period, to: period.to + 1h }, limits } },
     Sequence {
       ..saved,
+      plan: Plan { period: Period { ..period, hours: Hours { from: 0, to: 780 } }, limits },
+    },
+    Sequence {
+      ..saved,
       plan: Plan { period, limits: selection.Limits { ..limits, min_clarity: 0 } },
     },
   )
@@ -217,19 +222,36 @@ test "a sequence fits its plan, and runs forward in time" {
   expect broken_by_saving([(1, 0), (2, 2)], [1, 2]) == rule      // both a gap and a frame
 }
 
+test "a sequence has no frame from outside its hours, even in an interval that spans the night" {
+  (hours, expected): (Hours, Text?) = each(
+    (Hours { from: 12 * 60, to: 11 * 60 }, none),
+    (Hours { from: 13 * 60, to: 12 * 60 }, "a sequence fits its plan, and runs forward in time"),
+  )
+
+  var sequence = sample_sequence()
+  sequence.plan.period = Period { ..sequence.plan.period, hours }
+  expect broken_rule("editor:edda", state => state.save_sequence("other", sequence, [saved_shot]))
+    == expected
+}
+
 // A rule that's too strict would refuse editors. Tiny periods put most frames on an edge, and can
 // have intervals with no time in them.
-test "the rules accept any selection" (seed: u64) {
+test "the rules accept any selection" (seed: u64, has_hours: Bool) {
   var rng = random.new(seed), before = State {}
-  from = at("2026-01-01T00:00")
-  for micros in -1..=20 {
+
+  // The hours close for a minute, from the period's tenth microsecond.
+  hours: Hours? = if has_hours { Hours { from: 1, to: 0 } } else { none }
+  from = at("2026-01-01T00:00") - 10us
+  times =
+    List.filled_by(22, i => from + 1us * (i - 1) + if has_hours and i > 12 { 1m - 3us } else { 0s })
+  for taken_at in times {
     if rng.below(2) == 0 { continue }
     (brightness, clarity, is_struck) = (rng.below(101), 45 + rng.below(20), rng.below(5) == 0)
     frame = Frame { ..sample_frame(), brightness, clarity, is_struck }
-    before.frames.insert(("gullfoss", from + 1us * micros), frame)
+    before.frames.insert(("gullfoss", taken_at), frame)
   }
 
-  period = Period { from, to: from + 1us * (1 + rng.below(20)), intervals: 1 + rng.below(25) }
+  period = Period { from, to: times[2 + rng.below(20)], intervals: 1 + rng.below(25), hours }
   plan = Plan { period, limits: selection.usual_limits }
   chosen = plan.select(before.shots_in("gullfoss", period))
   sequence = Sequence { ..sample_sequence(), plan, gaps: chosen.gaps, cost: chosen.cost }
