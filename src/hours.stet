@@ -4,6 +4,25 @@ import ./shots { MinuteOfDay, minutes_per_day }
 const micros_per_minute = 60_000_000
 const micros_per_day = minutes_per_day * micros_per_minute
 
+// A time of day as callers write it, from 00:00 to 23:59.
+pub data ClockTime { minute: MinuteOfDay }
+
+pub ClockTime is Shown, FromText {
+  misfit = "must be HH:MM, from 00:00 to 23:59"
+
+  fn text(self) -> Text { "{(@minute / 60).zero_pad(2)}:{(@minute % 60).zero_pad(2)}" }
+
+  fn read(text: Str) -> ClockTime? {
+    (hour_digits, rest) = text.cut(':')
+    (hour, minute) = (try two_digits(hour_digits), try two_digits(try rest))
+    if hour < 24 and minute < 60 { ClockTime { minute: 60 * hour + minute } } else { none }
+  }
+}
+
+fn two_digits(text: Str) -> Int? {
+  if text.size == 2 { Int(try text.to_u64()) } else { none }
+}
+
 // These are in UTC, and include their start and not their end. If `to` is the earlier, they run
 // past midnight.
 pub data Hours { from: MinuteOfDay, to: MinuteOfDay } where from != to

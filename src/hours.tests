@@ -22,3 +22,22 @@ test "the clock stands still from a closing to the next opening" {
     expect hours.time_at(at_closing) == opening + 24h
   }
 }
+
+test "just the times from 00:00 to 23:59 are read, and each is written as it was read" {
+  for hour in 0..100 {
+    for minute in 0..100 {
+      text = "{hour.zero_pad(2)}:{minute.zero_pad(2)}"
+      time = ClockTime.read(text)
+      expect (time is not none) == (hour < 24 and minute < 60)
+      if time is some(valid) {
+        expect valid.minute == 60 * hour + minute and "{valid}" == text
+      }
+    }
+  }
+
+  for text in [
+    "", ":", "12", "1200", "9:00", "09:0", "+9:00", "-0:00", " 9:00", "12:00:00", "é:00",
+  ] {
+    expect ClockTime.read(text) is none
+  }
+}

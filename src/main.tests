@@ -192,6 +192,8 @@ test "a preview knows the same names as a save, and refuses any other in the sam
     ("min_brightness", "0"),
     ("max_brightness", "100"),
     ("min_clarity", "0"),
+    ("daily_from", "12:00"),
+    ("daily_to", "14:00"),
   ]
 
   with_archive(two_days, _ => {
@@ -465,8 +467,12 @@ const two_days: List<Shot> = [first_day, broken, beside_broken]
 
 // Starts a fresh archive at the end of those two days, and passes `scene` the frames' camera.
 fn with_archive(archive: [Shot], scene: fn(TestClient)) {
+  with_archive_at(at("2026-01-03T00:00"), archive, scene)
+}
+
+fn with_archive_at(now: Moment, archive: [Shot], scene: fn(TestClient)) {
   scenarios.run(main, autostart: false, settings: clients.token_settings, () => {
-    move_clock(at("2026-01-03T00:00") - Clock.now())
+    move_clock(now - Clock.now())
     start([])
     scene(camera_with("gullfoss", archive))
   })
@@ -967,6 +973,160 @@ test "no upload waits while frames that were mended that day are thinned" {
   })
 }
 
+// ## Daily hours
+
+// These are called A to G.
+const seven_frames: List<Shot> = [
+  shot("2026-01-01T13:00", 40),
+  shot("2026-01-01T13:50", 44, 90),
+  shot("2026-01-01T14:00", 45),
+  shot("2026-01-02T12:00", 45),
+  shot("2026-01-02T23:30", 20),
+  shot("2026-01-03T00:30", 22),
+  shot("2026-01-03T13:30", 46),
+]
+
+fn lettered(letters: Str) -> List<Shot> { letters.bytes.map(letter => seven_frames[letter - 'A']) }
+
+fn with_seven_frames(scene: fn(TestClient)) {
+  with_archive_at(at("2026-01-05T00:00"), seven_frames, scene)
+}
+
+// A request that can be sent as a preview or as a save.
+data Film {
+  frame_count: Int,
+  title: Text = "A film",
+  camera: Text = "gullfoss",
+  from: Moment = at("2026-01-01T00:00"),
+  to: Moment = at("2026-01-04T00:00"),
+  daily_from: Text? = "12:00",
+  daily_to: Text? = "14:00",
+}
+
+Film is json.Json { writes_null = true }
+
+fn Film.preview(self) -> Reply {
+  var query = "from={@from}&to={@to}&frame_count={@frame_count}"
+  if @daily_from is some(time) { query.add("&daily_from={time}") }
+  if @daily_to is some(time) { query.add("&daily_to={time}") }
+  editor().get("/cameras/{@camera}/preview?{query}")
+}
+
+fn Film.save(self, caller: TestClient = editor()) -> Reply {
+  caller.post("/sequences", json.encode(self))
+}
+
+// Returns the preview, once a save has been seen to give the same frames, gaps and cost.
+fn Film.preview_and_save(self) -> Reply {
+  (preview, saved) = (@preview(), partner().get("/sequences/{@save().text_at("id")}"))
+  for field in ["cost", "frames", "gaps"] { expect saved.json_at(field) == preview.json_at(field) }
+  preview
+}
+
+fn of_each_frame(manifest: Reply, field: Str) -> Text {
+  count = manifest.int_at("frames.size")
+  List.filled_by(count, i => manifest.json_at("frames.{i}.{field}")).join(" ")
+}
+
+data ShownGap { interval: Int, from: Moment, to: Moment }
+data Gaps is json.Json { gaps: List<ShownGap> }
+
+fn gaps_in(manifest: Reply) -> List<ShownGap> { json.decode<Gaps>(manifest.body).gaps }
+
+fn gap(interval: Int, from: Str, to: Str) -> ShownGap {
+  ShownGap { interval, from: at("2026-01-{from}"), to: at("2026-01-{to}") }
+}
+
+test "only the daily hours count, and a gap that ends as they close says so" {
+  with_seven_frames(_ => {
+    six = Film { frame_count: 6 }.preview_and_save()
+    expect frames_in(six) == lettered("ADG") and six.int_at("cost") == 210
+    expect of_each_frame(six, "number") == "1 2 3" and of_each_frame(six, "interval") == "2 3 6"
+    expect gaps_in(six) == [
+      gap(1, "01T12:00", "01T13:00"),
+      gap(4, "02T13:00", "02T14:00"),
+      gap(5, "03T12:00", "03T13:00"),
+    ]
+  })
+}
+
+test "an interval may span a night, and a period may start and end within the hours" {
+  with_seven_frames(_ => {
+    four = Film { frame_count: 4 }.preview_and_save()
+    expect frames_in(four) == lettered("ABG") and four.int_at("cost") == 130
+    expect gaps_in(four) == [gap(3, "02T13:00", "03T12:30")]
+
+    (from, to) = (at("2026-01-01T13:30"), at("2026-01-02T12:30"))
+    two = Film { frame_count: 2, from, to }.preview_and_save()
+    expect frames_in(two) == lettered("BD") and two.int_at("cost") == 120
+  })
+}
+
+test "the hours may run past midnight" {
+  with_seven_frames(_ => {
+    six = Film { frame_count: 6, daily_from: "23:00", daily_to: "01:00" }.preview_and_save()
+    expect frames_in(six) == lettered("EF") and six.int_at("cost") == 80
+    expect of_each_frame(six, "interval") == "4 5"
+    expect gaps_in(six) == [
+      gap(1, "01T00:00", "01T01:00"),
+      gap(2, "01T23:00", "02T00:00"),
+      gap(3, "02T00:00", "02T01:00"),
+      gap(6, "03T23:00", "04T00:00"),
+    ]
+  })
+}
+
+test "hours need two well-formed times that differ, and some of the period" {
+  cases: List<(Text?, Text?, Text)> = [
+    ("12:00", none, "bad_hours"),
+    (none, "14:00", "bad_hours"),
+    ("12:00", "12:00", "bad_hours"),
+    ("12:00", "24:00", "bad_request"),
+    ("9:00", "14:00", "bad_request"),
+    ("", "", "bad_request"),
+  ]
+
+  with_seven_frames(_ => {
+    var films = cases.map(
+      ((daily_from, daily_to, code)) => (Film { frame_count: 6, daily_from, daily_to }, code)
+    )
+    night = Film { frame_count: 6, from: at("2026-01-01T14:00"), to: at("2026-01-02T12:00") }
+    films.push((night, "empty_period"))
+    for (film, code) in films {
+      for reply in [film.preview(), film.save()] {
+        expect reply.status() == 400 and reply.text_at("error") == code
+      }
+    }
+
+    expect partner().get("/sequences").int_at("items.size") == 0
+  })
+}
+
+// Checks these fields in the reply to a save, and after a restart in the list and the sequence.
+fn expect_summary(film: Film, fields: [(Str, Str)]) -> Text {
+  saved = film.save()
+  id = saved.text_at("id")
+  power_loss()
+  start([])
+  (listed, shown) = (partner().get("/sequences"), partner().get("/sequences/{id}"))
+  for (field, value) in fields {
+    expect saved.json_at(field) == value and shown.json_at(field) == value
+    expect listed.json_at("items.0.{field}") == value
+  }
+
+  id
+}
+
+test "a sequence is summed up with its hours, or with nulls" {
+  (daily_from, daily_to): (Text?, Text?) = each(("23:05", "01:00"), (none, none))
+  with_seven_frames(_ => {
+    _ = expect_summary(Film { frame_count: 6, daily_from, daily_to }, [
+      ("daily_from", json.encode(daily_from)),
+      ("daily_to", json.encode(daily_to)),
+    ])
+  })
+}
+
 // ## Races and failures
 
 test "whatever fails during a repeat, a sound picture stays, and a lost one is mended by a 200" {
@@ -1165,6 +1325,8 @@ fn set_up_customer(name: Str) -> Customer {
   _ = editor().get("/cameras/{name}/frames/{four_days[0].taken_at}")
   id = editor().post("/sequences", four_days_body.replace("gullfoss", name)).text_at("id")
   _ = editor().get("/sequences/{id}/frames/1")
+  film = Film { frame_count: 6, camera: name }
+  _ = (film.preview(), film.save())
   _ = editor().put(strike_path(four_days[1]).replace("gullfoss", name), "")
   Customer {
     people: [editor(), partner(), camera],

@@ -8,9 +8,10 @@ import server/http { Request, Response }
 import server/verbs { Verbs }
 import ./access { Editor, EditorOrPartner }
 import ./frames
+import ./hours { ClockTime, Hours }
 import ./manifest { Manifest }
 import ./paging { Page, PageQuery }
-import ./periods { CalendarTime, FrameCount, Period }
+import ./periods { CalendarTime, FrameCount, Period, micros_within }
 import ./selection { Limits, Plan, Selection, usual_limits }
 import ./shots { Score }
 import ./state { Sequence, State, Title, database }
@@ -37,26 +38,54 @@ data PlanInput {
   min_brightness: Score = usual_limits.min_brightness,
   max_brightness: Score = usual_limits.max_brightness,
   min_clarity: Score = usual_limits.min_clarity,
+  daily_from: ClockTime? = none,
+  daily_to: ClockTime? = none,
 }
 
-PlanInput is http.Query
+PlanInput is http.Query { null_is_none = false }  // An empty time is a badly formed one.
 PlanInput is Json
 
 spec fn PlanInput.asks_for(self, plan: Plan) -> Bool {
   plan.period.from == @from
     and plan.period.to == @to
     and plan.period.intervals == @frame_count
+    and plan.period.hours?.from == @daily_from?.minute
+    and plan.period.hours?.to == @daily_to?.minute
     and plan.limits.min_brightness == @min_brightness
     and plan.limits.max_brightness == @max_brightness
     and plan.limits.min_clarity == @min_clarity
 }
 
+fn PlanInput.hours(self) -> Hours? {
+  match (@daily_from, @daily_to) {
+    (none, none) => none
+    (some(from), some(to)) if from != to => Hours { from: from.minute, to: to.minute }
+    else => fail error.bad_request(
+      "daily_from and daily_to go together, and must differ",
+      code: "bad_hours",
+    )
+  }
+}
+
 fn PlanInput.plan(self) -> Plan {
-  claim succeeds == (@from < @to and @min_brightness <= @max_brightness)
+  claim succeeds
+    == (@from < @to and @min_brightness <= @max_brightness and match (@daily_from, @daily_to) {
+      (some(opens), some(closes)) => opens != closes
+        and micros_within(Hours { from: opens.minute, to: closes.minute }, @from, @to) > 0
+      (none, none) => true
+      else => false
+    })
+
   claim if succeeds { @asks_for(result) }
 
-  PlanInput { from, to, frame_count, min_brightness, max_brightness, min_clarity } = self
+  PlanInput { from, to, frame_count, min_brightness, max_brightness, min_clarity, .. } = self
   error.check(from < to, "from must be before to", code: "empty_period")
+  hours = @hours()
+  error.check(
+    micros_within(hours, from, to) > 0,
+    "the period has no time within those hours",
+    code: "empty_period",
+  )
   error.check(
     min_brightness <= max_brightness,
     "min_brightness is over max_brightness",
@@ -64,7 +93,7 @@ fn PlanInput.plan(self) -> Plan {
   )
 
   Plan {
-    period: Period { from, to, intervals: frame_count },
+    period: Period { from, to, intervals: frame_count, hours },
     limits: Limits { min_brightness, max_brightness, min_clarity },
   }
 }
@@ -127,12 +156,14 @@ data Summary {
   to: Moment,
   frame_count: Int,
   limits: Flat<Limits>,
+  daily_from: ClockTime?,
+  daily_to: ClockTime?,
   selected_count: Int,
   gap_count: Int,
   saved_at: Moment,
 }
 
-Summary is Json
+Summary is Json { writes_null = true }
 
 fn Summary.new(id: Str, sequence: Sequence) -> Summary {
   Plan { period, limits } = sequence.plan
@@ -144,6 +175,8 @@ fn Summary.new(id: Str, sequence: Sequence) -> Summary {
     to: period.to,
     frame_count: period.intervals,
     limits: Flat(limits),
+    daily_from: period.hours.map(hours => ClockTime { minute: hours.from }),
+    daily_to: period.hours.map(hours => ClockTime { minute: hours.to }),
     selected_count: period.intervals - sequence.gaps.size,
     gap_count: sequence.gaps.size,
     saved_at: sequence.saved_at,
