@@ -30,7 +30,7 @@ pub spec fn Plan.is_eligible(self, shot: Shot, interval: Int) -> Bool {
 }
 
 // Whether `intervals` lists, in order, all those that have an eligible shot.
-pub spec fn Plan.are_filled(self, intervals: [Int], archive: [Shot]) -> Bool {
+pub spec fn Plan.are_occupied(self, intervals: [Int], archive: [Shot]) -> Bool {
   (every i in 1..intervals.size { intervals[i - 1] < intervals[i] })
     and every interval in 0..@period.intervals {
       intervals.has(interval) == any shot in archive { @is_eligible(shot, interval) }
@@ -44,13 +44,13 @@ pub spec fn Plan.covers(self, sequence: [Shot], intervals: [Int], archive: [Shot
   }
 }
 
-// `shots[i]` stands for the interval `filled[i]`, and `gaps` has the other intervals.
-pub data Selection { shots: List<Shot>, filled: List<Int>, gaps: List<Int>, cost: Int }
+// `shots[i]` stands for the interval `occupied[i]`, and `gaps` has the other intervals.
+pub data Selection { shots: List<Shot>, occupied: List<Int>, gaps: List<Int>, cost: Int }
 
 // The archive may be in any order, and may have shots from outside the period.
 pub fn Plan.select(self, archive: [Shot]) -> Selection {
   // Each interval that has a usable shot gets exactly one.
-  claim @are_filled(result.filled, archive) and @covers(result.shots, result.filled, archive)
+  claim @are_occupied(result.occupied, archive) and @covers(result.shots, result.occupied, archive)
 
   // An interval is a gap just when it has none, and no interval is left out or reported twice.
   claim every interval in 0..@period.intervals {
@@ -66,15 +66,15 @@ pub fn Plan.select(self, archive: [Shot]) -> Selection {
   // The cost is the true one, and no other sequence has a lower.
   claim result.cost == total_cost(result.shots)
   claim every other: List<Shot> {
-    if @covers(other, result.filled, archive) { result.cost <= total_cost(other) }
+    if @covers(other, result.occupied, archive) { result.cost <= total_cost(other) }
   }
 
   by_interval = @group_by_interval(archive)
-  (filled, gaps) = split_by_emptiness(by_interval)
-  groups = filled.map(interval => by_interval[interval])
+  (occupied, gaps) = split_by_emptiness(by_interval)
+  groups = occupied.map(interval => by_interval[interval])
   choice = smoothing.smoothest(groups)
 
-  prove @covers(choice.shots, filled, archive)
+  prove @covers(choice.shots, occupied, archive)
   prove every i in 1..choice.shots.size {
     choice.shots[i - 1].taken_at < choice.shots[i].taken_at
   } by {
@@ -83,10 +83,10 @@ pub fn Plan.select(self, archive: [Shot]) -> Selection {
 
   // Any rival sequence is one of those that `smoothest` chose among.
   prove every other: List<Shot> {
-    if @covers(other, filled, archive) { smoothing.has_one_from_each(other, groups) }
+    if @covers(other, occupied, archive) { smoothing.has_one_from_each(other, groups) }
   }
 
-  Selection { shots: choice.shots, filled, gaps, cost: choice.cost }
+  Selection { shots: choice.shots, occupied, gaps, cost: choice.cost }
 }
 
 // Returns the eligible shots of each interval.
@@ -123,10 +123,10 @@ fn split_by_emptiness(groups: [List<Shot>]) -> (List<Int>, List<Int>) {
 
   claim result.0.size + result.1.size == groups.size
 
-  var filled = List<Int>(), empty = List<Int>()
+  var occupied = List<Int>(), empty = List<Int>()
   for at, group in groups {
-    if group.is_empty() { empty.push(at) } else { filled.push(at) }
+    if group.is_empty() { empty.push(at) } else { occupied.push(at) }
   }
 
-  (filled, empty)
+  (occupied, empty)
 }

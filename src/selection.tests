@@ -19,11 +19,12 @@ test "darkness, glare, fog and silence are gaps, and the jump across them counts
   ]
 
   expect days_of_january(6).select(archive)
-    == Selection { shots: [first, last], filled: [0, 5], gaps: [1, 2, 3, 4], cost: 830 }
+    == Selection { shots: [first, last], occupied: [0, 5], gaps: [1, 2, 3, 4], cost: 830 }
 }
 
 test "an empty archive is all gaps" {
-  expect days_of_january(2).select([]) == Selection { shots: [], filled: [], gaps: [0, 1], cost: 0 }
+  expect days_of_january(2).select([])
+    == Selection { shots: [], occupied: [], gaps: [0, 1], cost: 0 }
 }
 
 // Tries every sequence. It's written from README.md, and calls none of the program's code.
