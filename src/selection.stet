@@ -15,7 +15,7 @@ pub fn Limits.allow_scores(self, shot: Shot) -> Bool {
 }
 
 // What an editor asks for.
-pub data Plan { period: Period, limits: Limits }
+pub data Plan { period: Period, limits: Limits, fills_gaps: Bool = false }
 
 // Whether `shot` may stand for that interval. This spells out the limits, so that it doesn't share
 // a slip with the code.

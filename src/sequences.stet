@@ -166,7 +166,7 @@ data Summary {
 Summary is Json { writes_null = true }
 
 fn Summary.new(id: Str, sequence: Sequence) -> Summary {
-  Plan { period, limits } = sequence.plan
+  Plan { period, limits, .. } = sequence.plan
   Summary {
     id,
     title: sequence.title,

@@ -82,7 +82,7 @@ pub fn Frame.fingerprint(self, key: FrameKey) -> Fingerprint {
 // This outlasts its frame, which a camera may send again after it's thinned.
 pub data Strike {}
 
-// A saved selection. Its frames are its picks.
+// A saved selection. Its frames are its picks, and a held frame is one more pick of its picture.
 pub data Sequence {
   title: Title,
   camera: Text,
@@ -222,12 +222,20 @@ fn State.frame_of(self, pick: Pick) -> Frame {
 }
 
 // Whether each interval, in order, is either a gap or has the next numbered frame, which was taken
-// in it and is within the limits.
+// in it and is within the limits. A filled gap has a number too, and repeats its neighbor's frame.
 fn State.fits_plan(self, id: Str, sequence: Sequence) -> Bool {
-  Plan { period, limits } = sequence.plan
+  Plan { period, limits, fills_gaps } = sequence.plan
   var picks_seen = 0, gaps_seen = 0
   for interval in 0..period.intervals {
     if sequence.gaps.get(gaps_seen) == interval {
+      if fills_gaps {
+        picks_seen += 1
+        is_at_start = gaps_seen == interval
+        neighbor = if is_at_start { picks_seen + 1 } else { picks_seen - 1 }
+        held = @picks.get((id, picks_seen)) else return false
+        if @picks.get((id, neighbor)) != held { return false }
+      }
+
       gaps_seen += 1
       continue
     }

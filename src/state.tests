@@ -2,6 +2,7 @@
 // would notice if a rule were weakened or removed.
 import random
 import tasks
+import ./filling
 import ./hours { Hours }
 import ./samples { at, shot }
 
@@ -153,10 +154,11 @@ test "a saved sequence keeps its frames and their numbers" {
 
 test "a saved sequence is never altered" {
   saved = sample_sequence()
-  Plan { period, limits } = saved.plan
+  Plan { period, limits, .. } = saved.plan
   altered = each(
     Sequence { ..saved, gaps: [0] },
     Sequence { ..saved, cost: 1 },
+    Sequence { ..saved, plan: Plan { ..saved.plan, fills_gaps: true } },
     Sequence { ..saved, camera: "dettifoss" },
     Sequence { ..saved, plan: Plan { period: Period { ..period, to: period.to + 1h }, limits } },
     Sequence {
@@ -187,7 +189,7 @@ test "a sequence has only its own camera's frames" {
 
 // Returns the rule that's broken by saving three days with these gaps, and with the frames of these
 // days under these numbers. The second day's frame is too dark.
-fn broken_by_saving(picks: [(Int, Int)], gaps: List<Int>) -> Text? {
+fn broken_by_saving(picks: [(Int, Int)], gaps: List<Int>, fills_gaps: Bool = false) -> Text? {
   from = at("2026-03-01T00:00")
   var before = sample_state()
   for day, brightness in [50, 9, 50, 50] {
@@ -197,6 +199,7 @@ fn broken_by_saving(picks: [(Int, Int)], gaps: List<Int>) -> Text? {
   plan = Plan {
     period: Period { from, to: from + 72h, intervals: 3 },
     limits: selection.usual_limits,
+    fills_gaps,
   }
 
   broken_rule_from(before, "editor:edda", state => {
@@ -222,6 +225,30 @@ test "a sequence fits its plan, and runs forward in time" {
   expect broken_by_saving([(1, 0), (2, 2)], [1, 2]) == rule      // both a gap and a frame
 }
 
+test "a filled sequence has a frame for each interval, and a gap holds the right one" {
+  expect broken_by_saving([(1, 0), (2, 0), (3, 2)], [1], fills_gaps: true) is none
+  expect broken_by_saving([(1, 0), (2, 0), (3, 0)], [1, 2], fills_gaps: true) is none
+  expect broken_by_saving([(1, 2), (2, 2), (3, 2)], [0, 1], fills_gaps: true) is none
+
+  rule = "a sequence fits its plan, and runs forward in time"
+  expect broken_by_saving([(1, 0), (2, 0), (3, 2)], [1]) == rule  // filled, though not asked to be
+  bad: List<(List<(Int, Int)>, List<Int>)> = [
+    ([(1, 0), (2, 2)], [1]),                  // too short
+    ([(1, 0), (2, 0), (3, 2), (4, 2)], [1]),  // too long
+    ([(1, 0), (3, 2)], [1]),                  // a hole in the numbers
+    ([(1, 0), (2, 2), (3, 2)], [1]),          // the frame after the gap
+    ([(1, 0), (2, 1), (3, 2)], [1]),          // a frame that wasn't selected
+    ([(1, 0), (2, 0), (3, 2)], [0, 1]),       // the same, at the very start
+    ([(1, 0), (2, 0), (3, 2)], []),           // a gap that filling hides
+    ([(1, 0), (2, 0), (3, 0)], [0, 1, 2]),    // nothing selected
+    ([], [0, 1, 2]),                          // nothing to hold
+  ]
+
+  for (picks, gaps) in bad {
+    expect broken_by_saving(picks, gaps, fills_gaps: true) == rule
+  }
+}
+
 test "a sequence has no frame from outside its hours, even in an interval that spans the night" {
   (hours, expected): (Hours, Text?) = each(
     (Hours { from: 12 * 60, to: 11 * 60 }, none),
@@ -236,7 +263,7 @@ test "a sequence has no frame from outside its hours, even in an interval that s
 
 // A rule that's too strict would refuse editors. Tiny periods put most frames on an edge, and can
 // have intervals with no time in them.
-test "the rules accept any selection" (seed: u64, has_hours: Bool) {
+test "the rules accept any selection" (seed: u64, has_hours: Bool, fills_gaps: Bool) {
   var rng = random.new(seed), before = State {}
 
   // The hours close for a minute, from the period's tenth microsecond.
@@ -252,13 +279,15 @@ test "the rules accept any selection" (seed: u64, has_hours: Bool) {
   }
 
   period = Period { from, to: times[2 + rng.below(20)], intervals: 1 + rng.below(25), hours }
-  plan = Plan { period, limits: selection.usual_limits }
+  var plan = Plan { period, limits: selection.usual_limits }
   chosen = plan.select(before.shots_in("gullfoss", period))
+  plan.fills_gaps = fills_gaps and not chosen.shots.is_empty()
+  film = filling.film_of(plan, chosen)
   sequence = Sequence { ..sample_sequence(), plan, gaps: chosen.gaps, cost: chosen.cost }
   expect broken_rule_from(
     before,
     "editor:edda",
-    state => state.save_sequence("film", sequence, chosen.shots),
+    state => state.save_sequence("film", sequence, film),
   ) is none
 }
 
