@@ -147,7 +147,8 @@ test "a preview numbers the smoothest frames, and reports a foggy day as a gap" 
     preview = editor().get(preview_path)
     expect preview.int_at("cost") == 35 and preview.int_at("frames.size") == 3
     expect preview.json_at("frames.1")
-      == `{"number":2,"interval":3,"taken_at":"2026-01-03T12:05:00.000Z","brightness":52,"clarity":80}`
+      == `{"number":2,"interval":3,"taken_at":"2026-01-03T12:05:00.000Z","brightness":52,`
+        + `"clarity":80,"held":false}`
     expect preview.json_at("gaps")
       == `[{"interval":2,"from":"2026-01-02T00:00:00.000Z","to":"2026-01-03T00:00:00.000Z"}]`
 
@@ -194,6 +195,7 @@ test "a preview knows the same names as a save, and refuses any other in the sam
     ("min_clarity", "0"),
     ("daily_from", "12:00"),
     ("daily_to", "14:00"),
+    ("fill_gaps", "false"),
   ]
 
   with_archive(two_days, _ => {
@@ -1001,12 +1003,13 @@ data Film {
   to: Moment = at("2026-01-04T00:00"),
   daily_from: Text? = "12:00",
   daily_to: Text? = "14:00",
+  fill_gaps: Bool = false,
 }
 
 Film is json.Json { writes_null = true }
 
 fn Film.preview(self) -> Reply {
-  var query = "from={@from}&to={@to}&frame_count={@frame_count}"
+  var query = "from={@from}&to={@to}&frame_count={@frame_count}&fill_gaps={@fill_gaps}"
   if @daily_from is some(time) { query.add("&daily_from={time}") }
   if @daily_to is some(time) { query.add("&daily_to={time}") }
   editor().get("/cameras/{@camera}/preview?{query}")
@@ -1042,6 +1045,7 @@ test "only the daily hours count, and a gap that ends as they close says so" {
     six = Film { frame_count: 6 }.preview_and_save()
     expect frames_in(six) == lettered("ADG") and six.int_at("cost") == 210
     expect of_each_frame(six, "number") == "1 2 3" and of_each_frame(six, "interval") == "2 3 6"
+    expect of_each_frame(six, "held") == "false false false"
     expect gaps_in(six) == [
       gap(1, "01T12:00", "01T13:00"),
       gap(4, "02T13:00", "02T14:00"),
@@ -1127,7 +1131,141 @@ test "a sequence is summed up with its hours, or with nulls" {
   })
 }
 
+// ## Filled gaps
+
+const filled_six = Film { frame_count: 6, fill_gaps: true }
+
+test "a filled film has a frame for each interval, and hides no gap" {
+  with_seven_frames(_ => {
+    (filled, unfilled) = (filled_six.preview_and_save(), Film { frame_count: 6 }.preview())
+    expect frames_in(filled) == lettered("AADDDG")
+    for field in ["number", "interval"] { expect of_each_frame(filled, field) == "1 2 3 4 5 6" }
+    expect of_each_frame(filled, "held") == "true false false true true false"
+    for field in ["cost", "gaps"] { expect filled.json_at(field) == unfilled.json_at(field) }
+  })
+}
+
+test "after a restart, a film has as many frames to download as its summary says" {
+  (fill_gaps, letters) = each((true, "AADDDG"), (false, "ADG"))
+  with_seven_frames(_ => {
+    id = expect_summary(Film { frame_count: 6, fill_gaps }, [
+      ("fill_gaps", "{fill_gaps}"),
+      ("selected_count", "3"),
+      ("gap_count", "3"),
+      ("film_length", "{letters.size}"),
+    ])
+
+    expect_downloads(id, lettered(letters))
+  })
+}
+
+test "a filled film outlasts a strike and two years of thinning, and once deleted protects nothing" {
+  with_seven_frames(_ => {
+    id = filled_six.save().text_at("id")
+    saved = partner().get("/sequences/{id}")
+    strike(seven_frames[3])
+    preview = filled_six.preview()
+    expect frames_in(preview) == lettered("BBBBBG") and preview.int_at("cost") == 40
+    expect of_each_frame(preview, "held") == "true false true true true false"
+
+    wait(24h * 731, jumps: 200)
+    expect archived("gullfoss") == lettered("AB") + [struck(seven_frames[3])] + lettered("EFG")
+    expect partner().get("/sequences/{id}").body == saved.body
+    expect_downloads(id, lettered("AADDDG"))
+
+    expect editor().delete("/sequences/{id}").status() == 204
+    skip_days(7)
+    expect archived("gullfoss") == lettered("B") + [struck(seven_frames[3])] + lettered("EFG")
+  })
+}
+
+test "gaps are filled without hours too" {
+  with_seven_frames(_ => {
+    four =
+      Film { frame_count: 4, daily_from: none, daily_to: none, fill_gaps: true }.preview_and_save()
+    expect frames_in(four) == lettered("AADG") and four.int_at("cost") == 210
+    expect of_each_frame(four, "held") == "false true false false"
+  })
+}
+
+test "a film that's all gaps can't be filled" {
+  with_seven_frames(_ => {
+    empty = Film { frame_count: 3, daily_from: "15:00", daily_to: "16:00" }
+    expect frames_in(empty.preview()).is_empty() and gaps_in(empty.preview()).size == 3
+
+    filled = Film { ..empty, fill_gaps: true }
+    for reply in [filled.preview(), filled.save()] {
+      expect reply.status() == 409 and reply.text_at("error") == "no_usable_frame"
+    }
+
+    expect partner().get("/sequences").int_at("items.size") == 0
+  })
+}
+
+test "a retry of a filled save gets the first reply, even if no usable frame is left" {
+  with_seven_frames(_ => {
+    retrying = editor().with_header("idempotency-key", "film")
+    first = filled_six.save(retrying)
+    for frame in seven_frames { strike(frame) }
+    retry = filled_six.save(retrying)
+    expect retry.status() == 201 and retry.body == first.body
+    expect filled_six.save().text_at("error") == "no_usable_frame"
+  })
+}
+
+test "fill_gaps is true or false" {
+  with_archive(two_days, _ => {
+    for value in ["", "1", "2", "yes", "off", "True", "maybe"] {
+      expect editor().get("{two_days_preview}&fill_gaps={value}").status() == 400
+      body = two_days_body.replace("}", ",{json.quote("fill_gaps")}:{json.quote(value)}}")
+      expect editor().post("/sequences", body).status() == 400
+    }
+  })
+}
+
+test "held frames take none of the quota, and one repeat mends them all" {
+  (quota, refusal) = each(
+    (frames.Quota { ..camera_quota, max_frames: 7 }, "too_many_files"),
+    (frames.Quota { ..camera_quota, max_bytes: 7 * picture_of(broken).size }, "over_quota"),
+  )
+
+  with_quota(quota, () => {
+    camera = camera_with("gullfoss", lettered("ABCDEG"))
+    id = filled_six.save().text_at("id")
+    expect upload(camera, seven_frames[5]).status() == 201
+    expect upload(camera, broken).text_at("error") == refusal
+
+    damage_picture(seven_frames[3], :lost)
+    for number in 3..=5 {
+      expect partner().get("/sequences/{id}/frames/{number}").status() == 503
+    }
+
+    expect upload(camera, seven_frames[3]).status() == 200
+    expect_downloads(id, lettered("AADDDG"))
+  })
+}
+
 // ## Races and failures
+
+test "a filled save that races with a strike of its held frame is whole, or isn't saved" {
+  with_seven_frames(_ => {
+    (saved, striking) = simulate(only: [], () => {
+      tasks.all(() => filled_six.save(), () => editor().put(strike_path(seven_frames[3]), ""))
+    })
+
+    expect striking.status() == 204
+    if saved.status() == 409 {
+      expect saved.text_at("error") == "frame_struck"
+      expect partner().get("/sequences").int_at("items.size") == 0
+    } else {
+      was_saved_first = saved.int_at("selected_count") == 3
+      expect_downloads(
+        saved.text_at("id"),
+        lettered(if was_saved_first { "AADDDG" } else { "BBBBBG" }),
+      )
+    }
+  })
+}
 
 test "whatever fails during a repeat, a sound picture stays, and a lost one is mended by a 200" {
   set_time_limit(5m)
@@ -1321,12 +1459,12 @@ test "the server doesn't start if a partner's token is also an editor's" {
 // Everyone shares one archive, so a "customer" is just a camera with a sequence.
 fn set_up_customer(name: Str) -> Customer {
   camera = camera_with(name, four_days)
+  film = Film { frame_count: 6, camera: name, fill_gaps: true }
+  _ = (film.preview(), film.save())
   _ = editor().get(preview_path.replace("gullfoss", name))
   _ = editor().get("/cameras/{name}/frames/{four_days[0].taken_at}")
   id = editor().post("/sequences", four_days_body.replace("gullfoss", name)).text_at("id")
   _ = editor().get("/sequences/{id}/frames/1")
-  film = Film { frame_count: 6, camera: name }
-  _ = (film.preview(), film.save())
   _ = editor().put(strike_path(four_days[1]).replace("gullfoss", name), "")
   Customer {
     people: [editor(), partner(), camera],

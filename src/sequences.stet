@@ -7,6 +7,7 @@ import server/attachments
 import server/http { Request, Response }
 import server/verbs { Verbs }
 import ./access { Editor, EditorOrPartner }
+import ./filling { film_of, is_film_of }
 import ./frames
 import ./hours { ClockTime, Hours }
 import ./manifest { Manifest }
@@ -40,6 +41,7 @@ data PlanInput {
   min_clarity: Score = usual_limits.min_clarity,
   daily_from: ClockTime? = none,
   daily_to: ClockTime? = none,
+  fill_gaps: Bool = false,
 }
 
 PlanInput is http.Query { null_is_none = false }  // An empty time is a badly formed one.
@@ -54,6 +56,7 @@ spec fn PlanInput.asks_for(self, plan: Plan) -> Bool {
     and plan.limits.min_brightness == @min_brightness
     and plan.limits.max_brightness == @max_brightness
     and plan.limits.min_clarity == @min_clarity
+    and plan.fills_gaps == @fill_gaps
 }
 
 fn PlanInput.hours(self) -> Hours? {
@@ -95,6 +98,7 @@ fn PlanInput.plan(self) -> Plan {
   Plan {
     period: Period { from, to, intervals: frame_count, hours },
     limits: Limits { min_brightness, max_brightness, min_clarity },
+    fills_gaps: @fill_gaps,
   }
 }
 
@@ -117,31 +121,37 @@ fn select(request: Request, camera: Str, plan: Plan) -> Selection {
 }
 
 fn preview(_: Editor, request: Request, id: Str, query: http.Later<PlanInput>) -> Manifest {
-  // A preview shows the selection for the camera, the period and the limits that were asked for.
+  // A preview shows the selection for the camera and the options that were asked for.
   claim if succeeds {
     any read_plan_input(_, _) returned input {
       any select(_, camera, selected_for) returned selected {
-        camera == id
-          and input.asks_for(selected_for)
-          and result == Manifest(selected_for.period, selected.shots, selected.gaps, selected.cost)
+        camera == id and input.asks_for(selected_for) and any film_of(_, _) returned film {
+          is_film_of(film, selected_for, selected)
+            and result == Manifest(selected_for, film, selected.gaps, selected.cost)
+        }
       }
     }
   }
 
   plan = read_plan_input(request, query).plan()
   chosen = select(request, id, plan)
-  Manifest(plan.period, chosen.shots, chosen.gaps, chosen.cost)
+  Manifest(plan, film_of(plan, chosen), chosen.gaps, chosen.cost)
 }
 
 const plan_input_names: List<Text> =
   format.names_of<PlanInput, http.InQuery>().map(name => copy name)
 
-// The library refuses an unknown name in a save's body, but ignores one in a query.
+// The library refuses an unknown name in a save's body, but ignores one in a query. It would also
+// take other words for true and false there.
 fn read_plan_input(request: Request, query: http.Later<PlanInput>) -> PlanInput {
   (_, query_text) = request.target().cut('?')
-  for url.Param { name, .. } in url.parse_query(query_text else "") {
+  for url.Param { name, value } in url.parse_query(query_text else "") {
     if not plan_input_names.has(name) {
       fail error.with_field(error.bad_request("isn't a known field", code: "unknown_name"), name)
+    }
+
+    if name == "fill_gaps" and value != "true" and value != "false" {
+      fail error.with_field(error.bad_request("must be true or false"), name)
     }
   }
 
@@ -158,15 +168,18 @@ data Summary {
   limits: Flat<Limits>,
   daily_from: ClockTime?,
   daily_to: ClockTime?,
+  fill_gaps: Bool,
   selected_count: Int,
   gap_count: Int,
+  film_length: Int,
   saved_at: Moment,
 }
 
 Summary is Json { writes_null = true }
 
 fn Summary.new(id: Str, sequence: Sequence) -> Summary {
-  Plan { period, limits, .. } = sequence.plan
+  Plan { period, limits, fills_gaps } = sequence.plan
+  selected_count = period.intervals - sequence.gaps.size
   Summary {
     id,
     title: sequence.title,
@@ -177,8 +190,10 @@ fn Summary.new(id: Str, sequence: Sequence) -> Summary {
     limits: Flat(limits),
     daily_from: period.hours.map(hours => ClockTime { minute: hours.from }),
     daily_to: period.hours.map(hours => ClockTime { minute: hours.to }),
-    selected_count: period.intervals - sequence.gaps.size,
+    fill_gaps: fills_gaps,
+    selected_count,
     gap_count: sequence.gaps.size,
+    film_length: if fills_gaps { period.intervals } else { selected_count },
     saved_at: sequence.saved_at,
   }
 }
@@ -186,23 +201,27 @@ fn Summary.new(id: Str, sequence: Sequence) -> Summary {
 data NewSequence is Json { title: Title, camera: Text, input: Flat<PlanInput> }
 
 fn save(editor: Editor, request: Request, new: NewSequence) -> Response {
-  // What's saved is the selection for the camera, the period and the limits that were asked for.
+  // What's saved is the selection for the camera and the options that were asked for.
   claim before State.save_sequence(_, _, sequence, _) {
     sequence.title == new.title
       and sequence.camera == new.camera
       and new.input.value.asks_for(sequence.plan)
   }
 
-  claim before State.save_sequence(_, _, sequence, shots) {
+  claim before State.save_sequence(_, _, sequence, film) {
     any select(_, camera, selected_for) returned chosen {
       (camera, selected_for) == (sequence.camera, sequence.plan)
-        and (shots, sequence.gaps, sequence.cost) == (chosen.shots, chosen.gaps, chosen.cost)
+        and (sequence.gaps, sequence.cost) == (chosen.gaps, chosen.cost)
+        and is_film_of(film, sequence.plan, chosen)
     }
   }
 
   plan = new.input.value.plan()
-  Selection { shots, gaps, cost, .. } = select(request, new.camera, plan)
+  chosen = select(request, new.camera, plan)
+  Selection { gaps, cost, .. } = chosen
   database.write(request, editor, (state, tx) => {
+    // This may refuse, so it's in the change. A retry of a save that worked doesn't get this far.
+    shots = film_of(plan, chosen)
     id = tx.new_id()
     sequence = Sequence { title: new.title, camera: new.camera, plan, gaps, cost, saved_at: tx.now }
     state.save_sequence(id, sequence, shots)
@@ -233,17 +252,14 @@ fn SequenceView.new(state: State, id: Str) -> SequenceView {
     state.sequences.row(id) is some(saved)
       and any State.shots_of(_, read_id) returned saved_shots {
         read_id == id
-          and result.manifest.value
-            == Manifest(saved.plan.period, saved_shots, saved.gaps, saved.cost)
+          and result.manifest.value == Manifest(saved.plan, saved_shots, saved.gaps, saved.cost)
       }
   }
 
   sequence = error.found(state.sequences.get(id))
   SequenceView {
     summary: Flat(Summary(id, sequence)),
-    manifest: Flat(
-      Manifest(sequence.plan.period, state.shots_of(id), sequence.gaps, sequence.cost)
-    ),
+    manifest: Flat(Manifest(sequence.plan, state.shots_of(id), sequence.gaps, sequence.cost)),
   }
 }
 
