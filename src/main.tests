@@ -1188,6 +1188,30 @@ test "gaps are filled without hours too" {
   })
 }
 
+// The build from before daily hours wrote this, and only its padding has been cut. It has the seven
+// frames, and a sequence of four from their three days.
+const old_archive = embed "../test/old_archive/"
+
+test "a sequence from before daily hours keeps its pictures and numbers" {
+  scenarios.run(main, autostart: false, settings: clients.token_settings, () => {
+    for (name, bytes) in old_archive { scenarios.write_file("data/{name}", bytes) }
+    id = "066492d0e9a5c01bd906a7bbb3dc2378"
+    for _ in 0..2 {
+      start([])
+      saved = partner().get("/sequences/{id}")
+      expect frames_in(saved) == lettered("ADG")
+        and of_each_frame(saved, "held") == "false false false"
+      expect gaps_in(saved) == [gap(2, "01T18:00", "02T12:00")]
+      expect saved.int_at("film_length") == 3 and saved.json_at("fill_gaps") == "false"
+      expect saved.json_at("daily_from") == "null" and saved.json_at("daily_to") == "null"
+      expect_downloads(id, lettered("ADG"))
+
+      expect_downloads(filled_six.save().text_at("id"), lettered("AADDDG"))
+      power_loss()
+    }
+  })
+}
+
 test "a film that's all gaps can't be filled" {
   with_seven_frames(_ => {
     empty = Film { frame_count: 3, daily_from: "15:00", daily_to: "16:00" }
