@@ -19,6 +19,7 @@ import urllib.parse
 FRAMES = 1_000_000
 UPLOADERS = 32
 YEAR_SECONDS = 365 * 86_400
+ALL_TIME = {"from": "0000-01-01T00:00:00Z", "to": "9999-12-31T23:59:59.999999Z"}
 EDITOR = "[REDACTED]"
 PORT = int(sys.argv[2]) if len(sys.argv) > 2 else 18080
 
@@ -46,7 +47,7 @@ def upload_share(key, first):
         call(connection, key, "POST", f"/frames?taken_at={taken_at}Z&{scores}", picture, 201)
 
 
-def select(frame_count):
+def select(frame_count, **options):
     plan = {
         "from": "2025-01-01T00:00:00Z",
         "to": "2026-01-01T00:00:00Z",
@@ -54,12 +55,16 @@ def select(frame_count):
         "min_brightness": 0,
         "max_brightness": 100,
         "min_clarity": 0,
+        **options,
     }
     started = time.monotonic()
-    path = "/cameras/gullfoss/preview?" + urllib.parse.urlencode(plan)
+    query = {name: "true" if value is True else value for name, value in plan.items()}
+    path = "/cameras/gullfoss/preview?" + urllib.parse.urlencode(query)
     preview = call(connect(), EDITOR, "GET", path, None, 200)
-    print(f"{frame_count} frames: {time.monotonic() - started:.1f} s", flush=True)
-    assert len(preview["frames"]) == frame_count and preview["gaps"] == []
+    print(f"{frame_count} frames {options}: {time.monotonic() - started:.1f} s", flush=True)
+    assert len(preview["frames"]) == frame_count
+    held = [frame["interval"] for frame in preview["frames"] if frame["held"]]
+    assert held == [gap["interval"] for gap in preview["gaps"]]
 
     body = json.dumps({"title": "A year", "camera": "gullfoss", **plan})
     saved = call(connect(), EDITOR, "POST", "/sequences", body, 201)
@@ -81,6 +86,9 @@ def main():
                 pool.starmap(upload_share, [(key, first) for first in range(UPLOADERS)])
             for frame_count in [1, 2, 12, 365, 1_440, 10_000]:
                 select(frame_count)
+                select(frame_count, daily_from="12:01", daily_to="12:00", fill_gaps=True)
+            for hours in [("12:00", "12:01"), ("12:01", "12:00")]:
+                select(10_000, daily_from=hours[0], daily_to=hours[1], fill_gaps=True, **ALL_TIME)
         finally:
             server.terminate()
             server.wait()

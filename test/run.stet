@@ -8,8 +8,8 @@ import time
 import web
 
 data Registered is Json { key: Text }
-data Saved is Json { id: Text, selected_count: Int, gap_count: Int }
-data NumberedFrame { number: Int, taken_at: Moment }
+data Saved is Json { id: Text, selected_count: Int, gap_count: Int, film_length: Int }
+data NumberedFrame { number: Int, taken_at: Moment, held: Bool = false }
 data Manifest is Json { cost: Int, frames: List<NumberedFrame> }
 
 const editor_token = "edda-token-0123456789"
@@ -39,6 +39,34 @@ fn picture_of(hour: Int) -> List<u8> {
   picture.extend("the picture of hour {hour}")
   if hour == 0 { picture.grow_to(largest_picture, 7) }
   picture
+}
+
+// The period is the longest there is, so its intervals are about a year each, and only those of
+// 2020 and 2021 have frames. The largest picture is the first at midnight, and is held until then.
+fn try_longest_hold(editor: web.Client) {
+  wanted = json.object()
+    .put("title", "All time")
+    .put("camera", "gullfoss")
+    .put("from", "0000-01-01T00:00:00Z")
+    .put("to", "9999-12-31T23:59:59.999999Z")
+    .put("frame_count", longest_sequence)
+    .put("daily_from", "00:00")
+    .put("daily_to", "00:01")
+    .put("fill_gaps", true)
+  saved = editor.post_json<Saved>("/sequences", wanted.finish())
+  if saved.selected_count != 2 or saved.film_length != longest_sequence {
+    panic("the filled film has the wrong length")
+  }
+
+  frames = editor.get_json<Manifest>("/sequences/{saved.id}").frames
+  if frames.size != longest_sequence or frames.count(frame => not frame.held) != 2 {
+    panic("the filled manifest is wrong")
+  }
+
+  download =
+    editor.request("/sequences/{saved.id}/frames/1", web.Request { max_body: largest_picture })
+  if download.body != picture_of(0) { panic("a held picture is wrong") }
+  _ = editor.request("/sequences/{saved.id}", web.Request { method: "DELETE" })
 }
 
 fn main() {
@@ -96,5 +124,6 @@ fn main() {
   }
 
   _ = editor.request("/sequences/{saved.id}", web.Request { method: "DELETE" })
+  try_longest_hold(editor)
   if exec.stop(server, :term, 30s) is not :exited(0) { panic("the server didn't stop cleanly") }
 }
