@@ -4,6 +4,7 @@ import ./selection { Plan, Selection }
 import ./shots { Shot }
 
 pub fn film_of(plan: Plan, chosen: Selection) -> List<Shot> {
+  require chosen.occupied.size == chosen.shots.size and chosen.occupied.is_sorted()
   claim fails == (plan.fills_gaps and chosen.shots.is_empty())
   claim if succeeds { is_film_of(result, plan, chosen) }
 
@@ -53,4 +54,18 @@ pub proof fn a_filled_film_is_sound(plan: Plan, archive: [Shot], film: [Shot]) {
 
   // Just where a gap is reported, its picture is from another interval.
   claim every i, shot in film { chosen.gaps.has(i) == not plan.is_eligible(shot, i) }
+
+  holding_keeps_the_order(plan, chosen, film)
+}
+
+proof fn holding_keeps_the_order(plan: Plan, chosen: Selection, film: [Shot]) {
+  require plan.fills_gaps, is_film_of(film, plan, chosen), chosen.occupied.size == chosen.shots.size
+  require every interval in chosen.occupied { 0 <= interval < film.size }
+  require every i in 1..chosen.shots.size { chosen.occupied[i - 1] < chosen.occupied[i] }
+  require every i in 1..chosen.shots.size {
+    chosen.shots[i - 1].taken_at < chosen.shots[i].taken_at
+  }
+
+  claim every at, interval in chosen.occupied { film[interval] == chosen.shots[at] }
+  claim every i in 1..film.size { film[i - 1].taken_at <= film[i].taken_at }
 }

@@ -85,6 +85,17 @@ pub proof fn time_is_within_its_interval(period: Period, time: Moment, interval:
   require period.has(time), 0 <= interval < period.intervals
   claim (period.start_of(interval) <= time < period.end_of(interval))
     == (period.interval_of(time) == interval)
+
+  spec offset = period.offset_of(time)
+  prove (period.edge(interval) <= offset < period.edge(interval + 1))
+    == (period.interval_of(time) == interval)
+  offsets_run_forward(period, time, period.start_of(interval))
+  offsets_run_forward(period, time, period.end_of(interval))
+}
+
+proof fn offsets_run_forward(period: Period, time: Moment, other: Moment) {
+  require period.has(time)
+  claim (time < other) == (period.offset_of(time) < period.offset_of(other))
 }
 
 pub proof fn intervals_run_forward(period: Period, a: Moment, b: Moment) {
