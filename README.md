@@ -34,9 +34,14 @@ In another shell, in a folder that has a picture called falls.jpg:
     curl -s -H "$AS_PARTNER" $URL/sequences/$ID                    # two frames, and a gap on the 2nd
     curl -s -H "$AS_PARTNER" -OJ "$URL/sequences/$ID/frames/[1-2]" # 00001.jpg and 00002.jpg
 
-For a year in one minute, at 24 frames a second, ask for 1,440 frames. Each interval is then about
-six hours, so winter nights are gaps, and the film swings through the day. With 365 frames, each
-interval is a day, and the light can hold still.
+A year in one minute, at 24 frames a second, is 1,440 frames. Choose daily hours that are light all
+year, so that the film doesn't swing through the day, and fill the gaps to get exactly that length:
+
+    ID=$(curl -s -H "$AS_EDITOR" $URL/sequences --json '{"title":"A year","camera":"gullfoss",
+      "from":"2026-01-01T00:00:00Z","to":"2027-01-01T00:00:00Z","frame_count":1440,
+      "daily_from":"12:00","daily_to":"15:00","fill_gaps":true}' | field id)
+    curl -s -H "$AS_PARTNER" -OJ --output-dir year --create-dirs \
+      "$URL/sequences/$ID/frames/[1-1440]"
 
 ## Routes
 
@@ -51,10 +56,10 @@ interval is a day, and the light can hold still.
 | `PUT /cameras/:id/frames/:taken_at/struck` | editor | Strikes a frame out, as when its picture is broken |
 | `DELETE /cameras/:id/frames/:taken_at/struck` | editor | Takes the strike back |
 | `GET /cameras/:id/preview?from&to&frame_count` | editor | Selects without saving, and gives `cost`, `frames` and `gaps` |
-| `POST /sequences` | editor | Selects and saves `{title, camera, from, to, frame_count}`, and gives its `id`, `selected_count` and `gap_count` |
+| `POST /sequences` | editor | Selects and saves `{title, camera, from, to, frame_count}`, and gives its `id`, `selected_count`, `gap_count` and `film_length` |
 | `GET /sequences` | editor, partner | Lists the saved sequences |
 | `GET /sequences/:id` | editor, partner | Gives one, with its `cost`, `frames` and `gaps` |
-| `GET /sequences/:id/frames/:number` | editor, partner | Downloads a frame, from 1 to `selected_count` |
+| `GET /sequences/:id/frames/:number` | editor, partner | Downloads a frame, from 1 to `film_length` |
 | `DELETE /sequences/:id` | editor | Deletes a sequence, so that its frames may be thinned |
 | `GET /thinning` | editor | Says whether thinning is `paused` |
 | `POST /thinning/resume` | editor | Vouches for the clock, which ends a pause |
@@ -72,6 +77,26 @@ frame is usable if it isn't struck, and meets `min_brightness` (10), `max_bright
 Each of the others gives one frame, chosen so that the sum of the jumps between neighbors is lowest:
 
     jump = 10 × difference in brightness + minutes between the times of day, the short way round
+
+A preview or a save may also set daily hours, filled gaps or both. A saved sequence's summary gives
+`daily_from` and `daily_to` (null if not set), `fill_gaps`, and `film_length`, which is how many
+frames there are to download.
+
+**Daily hours.** `daily_from` and `daily_to` are two different times of day in UTC, as `HH:MM` from
+`00:00` to `23:59`. The hours include their start and not their end, and run past midnight if
+`daily_to` is the earlier. Only the parts of the period within them count. Those are laid end to end
+and cut into equal intervals, so an interval may span a night. A gap's `from` is its first moment
+within the hours, and its `to` is the end of its last stretch within them. A period with no time in
+the hours gets 400 `empty_period`.
+
+Narrow hours can leave more gaps once frames have been thinned, since the frame that thinning keeps
+may lie outside them. So save a film while its frames are young.
+
+**Filled gaps.** With `fill_gaps` true, every interval has a frame, whose number is the interval's.
+A gap holds the last selected picture before it, or at the very start the first one. Its entry in
+`frames` has `held` true, and that picture's time and scores. It downloads like any other, and takes
+no quota. The selected frames, `cost`, `gaps`, `selected_count` and `gap_count` are as without
+filling. If every interval is a gap, the preview or the save gets 409 `no_usable_frame`.
 
 ## Thinning
 
@@ -94,27 +119,35 @@ thin frames that much early. A stop of over 7 days looks like a leap, so it need
 
 The server makes no backup by itself, so back up `DATA` (`stet doc BACKUPS`). A picture that the
 disk has lost or damaged gets 503. To mend it, have its camera send the same picture and scores
-again. After that 200, it's back in every sequence that has the frame.
+again. After that 200, it's back in every sequence that has the frame, under all of its numbers.
 
 ## Sizes
 
 A picture may have 20 MiB, a sequence 10,000 frames, and a camera a million frames or 1 TiB.
 Pictures are on disk. The rest is in memory, at about 600 MB for a million frames, or 850 MB if
 they've all been sent again. Selecting from all of them takes up to 10 seconds and another 200 MB.
-Several such selections at once take longer, and a preview gets 504 after 30 seconds.
+That holds with daily hours and filled gaps too, however long the period. Several such selections
+at once take longer, and a preview gets 504 after 30 seconds.
 
 ## What's proved, and what's tested
 
 Proved, for every input:
-- A selection is made from all of the camera's frames in the period, and no others. Each interval
-  gives one usable frame of its own, or is a gap just when it has none.
+- A selection is made from all of the camera's frames in the period and its daily hours, and no
+  others. Each interval gives one usable frame of its own, or is a gap just when it has none.
+- The intervals share the time within the hours equally, to a microsecond. A gap is shown from its
+  first moment within them to the end of its last.
 - The selected frames run strictly forward in time. The cost is the sum of their jumps, by the
-  formula above, and no other choice of usable frames costs less.
-- A preview shows, and a save stores, that selection for the camera, period, count and limits in the
-  request. A save numbers the frames in order, and refuses if one has gone or been struck. Reading
-  the request, with its default limits, and sending the reply are only tested.
+  formula above, and no other choice of usable frames within the hours costs less.
+- A filled film has exactly `frame_count` frames, shows all of the selected pictures and no others,
+  and never steps back in time. Each gap holds the picture that's described above, and is still
+  reported. Filling is refused just when nothing was selected.
+- A preview shows, and a save stores, that selection and its film for the camera, period, count,
+  limits, hours and `fill_gaps` in the request. A save numbers the frames in order, and refuses if
+  one has gone or been struck. Reading the request, with its defaults and its times of day, and
+  sending the reply are only tested.
 - A saved sequence's manifest has its own period, gaps and cost, and all of its frames under their
-  numbers. A download sends only the picture with that number in that sequence, and with its type.
+  numbers. A frame is marked as held just when it's from another interval. A download sends only the
+  picture with that number in that sequence, and with its type.
 - Storing an upload leaves its frame with the file that was just sent, or else fails. At a time that
   has a frame, it succeeds just when the scores and the picture's SHA-256 are the same. That the
   file reaches the disk and then downloads, even with the quota full, is only tested.
@@ -132,8 +165,8 @@ Proved of every route and job:
 Proved of every route and job, and also checked at each change:
 - A frame in a saved sequence is never removed, and a sequence is saved only with frames that exist,
   aren't struck and are its own camera's.
-- A saved sequence keeps its frames, their numbers, its period, limits, gaps and cost until it's
-  deleted. Then it no longer protects any frame.
+- A saved sequence keeps its frames, their numbers, its period, hours, limits, gaps and cost until
+  it's deleted. Then it no longer protects any frame.
 - A frame's type and scores never change, and its picture is only replaced by a file with the same
   SHA-256, which doesn't move its next review. It isn't removed within 30 days of being taken or of
   first being uploaded.
@@ -146,8 +179,9 @@ Proved of every route and job, and also checked at each change:
   too. That a strike stays on record after its frame is thinned is only tested.
 
 Checked at each change, for any route that's added later: a new sequence has, for each interval in
-turn, either a gap or a frame from that interval that's within its limits. Nothing checks that such
-a route chose the smoothest frames, or that its gaps had none.
+turn, either a gap or a frame from that interval that's within its hours and limits. If it's filled,
+each gap holds the right frame. Nothing checks that such a route chose the smoothest frames, or that
+its gaps had none.
 
 The proofs trust the store, and measure a frame's age by the machine's clock. They don't say that a
 request finishes. These are only tested:
@@ -157,7 +191,10 @@ request finishes. These are only tested:
 - That a preview refuses unknown names, and that a strike is accepted and outlives a repeat.
 - That valid uploads and saves are accepted, and that a frame is stored with the scores that were
   sent.
-- Lists, the summary that comes with a manifest, a download's file name, and that its bytes arrive.
+- Lists, a sequence's summary with its `film_length`, a download's file name, and that its bytes
+  arrive.
+- That a held frame takes no quota and is mended with its picture, and that an archive from before
+  daily hours opens.
 - A camera's quota, that a thinned picture leaves it and the disk, and that a saved picture outlives
   thinned copies of the same bytes.
 - That uploads don't wait for thinning to finish, and that a crowded stretch doesn't slow a review.
