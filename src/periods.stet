@@ -89,8 +89,10 @@ pub proof fn time_is_within_its_interval(period: Period, time: Moment, interval:
   spec offset = period.offset_of(time)
   prove (period.edge(interval) <= offset < period.edge(interval + 1))
     == (period.interval_of(time) == interval)
+
+  // Comparing the time with the interval's start or end is the same as comparing their offsets.
   offsets_run_forward(period, time, period.start_of(interval))
-  offsets_run_forward(period, time, period.end_of(interval))
+  offsets_run_forward(period, time, period.end_of(interval))  // The prover can do without this one.
 }
 
 proof fn offsets_run_forward(period: Period, time: Moment, other: Moment) {
