@@ -80,6 +80,14 @@ pub fn Period.interval_of(self, time: Moment) -> Int {
   Int(i128(@offset_of(time)) * @intervals / @micros())
 }
 
+// The claims on edges are in offsets, so this says what those are: they count each of the period's
+// microseconds once, and nothing else.
+pub proof fn offsets_count_the_period(period: Period, time: Moment, next: Moment) {
+  require period.from <= time < period.to, next.micros() == time.micros() + 1
+  claim period.offset_of(period.from) == 0 and period.micros() == period.offset_of(period.to)
+  claim period.offset_of(next) - period.offset_of(time) == if period.has(time) { 1 } else { 0 }
+}
+
 // A time lies between the edges that are reported for its interval, and for no other.
 pub proof fn time_is_within_its_interval(period: Period, time: Moment, interval: Int) {
   require period.has(time), 0 <= interval < period.intervals
