@@ -125,7 +125,7 @@ again. After that 200, it's back in every sequence that has the frame, under all
 
 A picture may have 20 MiB, a sequence 10,000 frames, and a camera a million frames or 1 TiB.
 Pictures are on disk. The rest is in memory, at about 600 MB for a million frames, or 850 MB if
-they've all been sent again. Selecting from all of them takes up to 10 seconds and another 200 MB.
+they've all been sent again. Selecting from all of them takes up to 10 seconds and another 220 MB.
 That holds with daily hours and filled gaps too, however long the period. Several such selections
 at once take longer, and a preview gets 504 after 30 seconds.
 
