@@ -1,4 +1,3 @@
-import arrays
 import random
 import ./samples { at }
 
@@ -69,7 +68,8 @@ test "the edges are those of laying the hours end to end" (seed: u64) {
 
   period = Period { from, to, intervals: 1 + rng.below(14), hours }
   for i in 0..period.intervals {
-    [start, end] = arrays.map([i, i + 1], edge => (total * edge).ceil_div(period.intervals))
+    start = (total * i).ceil_div(period.intervals)
+    end = (total * (i + 1)).ceil_div(period.intervals)
     expect period.start_of(i) == minutes[start / 60_000_000] + 1us * (start % 60_000_000)
     expect period.end_of(i) == minutes[(end - 1) / 60_000_000] + 1us * ((end - 1) % 60_000_000 + 1)
     expect period.interval_of(period.start_of(i)) == i
