@@ -1,7 +1,10 @@
 # Notes
 
 ## Open questions for the owner
-None.
+- Should erasing reach a frame that's in a saved sequence? The ticket doesn't say, and rule 5 says
+  that a sequence keeps its pictures. So for now you get 409 `frame_in_sequence`, which names a
+  sequence, and nothing is erased. Delete each sequence that has the frame, erase it, and save them
+  again, which gives them new ids. To erase in one step, say what partners should get in its place.
 
 ## Rules that must always hold
 1. Every selected frame lies within my hours, and no other choice of one usable frame for each
@@ -12,16 +15,20 @@ None.
 4. Thinning never removes a frame from a saved sequence.
 5. A saved sequence downloads the same pictures, under the same numbers, until it's deleted. They're
    its own camera's, and its period, hours, gaps and cost never change. Once deleted, it protects
-   nothing. Neither striking nor mending a frame changes any of that.
+   nothing. No striking, mending or erasing of a frame changes any of that.
 6. Thinning only takes frames that were both taken and first uploaded 30 days ago or more, and never
    the best one of its stretch of the day.
 7. Only a camera adds to or mends its own archive, and only editors change cameras and sequences.
 8. However much there is to thin, my camera's uploads don't wait for that to finish.
-9. While thinning is paused, I lose no frame. Only the clock's return or an editor ends a pause.
+9. While thinning is paused, I lose no frame but one that I erase. Only the clock's return or an
+   editor's word ends a pause.
 10. A struck frame is never newly selected, and never causes the removal of a frame that isn't
     struck. Only editors strike.
 11. A filled film has exactly the number of frames that I asked for, numbered without holes, and
     shows only selected pictures.
+12. Once I'm told that a frame is erased, the service gives its picture to no later request, unless
+    the camera sends it again.
+13. Only an editor erases, and only the frame that I named goes.
 
 ## Other rules
 - Thinning's stages, the weight of brightness against time of day, and the default limits are as
@@ -47,8 +54,8 @@ None.
   and `to` are both the end of the interval before it.
 - Equally smooth sequences are told apart by a fixed order, so the same archive gives the same one.
 - A sequence is selected from the archive as it was when the request began. Later uploads don't
-  change it. If a chosen frame is thinned or struck before it's saved, the editor gets 409
-  `frame_thinned` or `frame_struck`, and asks again.
+  change it. If a chosen frame is thinned or erased before it's saved, the editor gets 409
+  `frame_thinned`, or if it's struck `frame_struck`, and asks again.
 - A sequence may be all gaps, unless it's filled. A preview protects nothing.
 - A filled save that's retried with its `Idempotency-Key` gets the first reply, even if no usable
   frame is left by then.
@@ -59,7 +66,12 @@ None.
   was over 7 days slow pauses thinning when it's put right, and an editor has to resume it.
 - A frame that's uploaded while the clock is ahead has its first review 30 days after that wrong
   time, so it's thinned late.
-- A struck frame that's thinned, and then sent again with the same picture and scores, gets 201 and
-  is still struck. Any other frame at that time isn't.
+- A struck frame that's thinned or erased, and then sent again with the same picture and scores,
+  gets 201 and is still struck. Any other frame at that time isn't.
+- A retry that reuses its `Idempotency-Key` within a day only gets the first reply. So a retried
+  erasure gets 204 and spares a frame that has come since, and a retried upload doesn't bring back
+  one that was erased.
+- Erasing doesn't stop a download that has begun, or bring back the frames that were thinned in
+  favor of the erased one.
 - Only a preview refuses a query parameter that it doesn't know. Lists and uploads ignore one.
 - A camera can't be deleted. To shut one out, issue a new key and don't use it.
