@@ -79,8 +79,12 @@ pub fn Frame.fingerprint(self, key: FrameKey) -> Fingerprint {
   }
 }
 
-// This outlasts its frame, which a camera may send again after it's thinned.
+// This outlasts its frame, which a camera may send again after it's thinned or erased.
 pub data Strike {}
+
+// A change that erases a frame has to name it in one of these, which is how the rules tell it from
+// thinning. They count from 1, since a frame may be sent again and erased again.
+pub data Erasure { number: Int, frame: FrameKey }
 
 // A saved selection. Its frames are its picks, and a held frame is one more pick of its picture.
 pub data Sequence {
@@ -109,6 +113,7 @@ pub type State {
   pub picks: store.Table<PickKey, Pick, store.InMemory, PickIndexes> = store.Table(),
   pub strikes: store.Table<Fingerprint, Strike> = store.Table(),
   pub noted_at: Moment? = none,  // The last time that the clock was trusted.
+  pub last_erasure: Erasure? = none,
 }
 
 pub State is store.Tables
@@ -151,6 +156,22 @@ pub fn State.shots_in(self, camera: Str, period: Period) -> List<Shot> {
   shots
 }
 
+// This takes a frame that thinning would have to keep, unless a saved sequence has it.
+pub fn State.erase_frame(edit self, key: FrameKey) {
+  _ = error.found(@frames.get(key))
+  if @picks.count_by(it => it.frame, key) > 0 {
+    fail error.conflict(
+      "first delete the saved sequences that have this frame",
+      code: "frame_in_sequence",
+    )
+  }
+
+  @frames.remove(key)
+  @last_erasure = Erasure { number: @erasure_count() + 1, frame: key }
+}
+
+fn State.erasure_count(self) -> Int { @last_erasure?.number else 0 }
+
 // Selecting takes too long to do in a change, so a chosen frame may have gone or been struck by
 // now.
 pub fn State.save_sequence(edit self, id: Str, take sequence: Sequence, shots: [Shot]) {
@@ -179,7 +200,10 @@ pub fn State.save_sequence(edit self, id: Str, take sequence: Sequence, shots: [
     }
 
     if current != shot {
-      fail error.conflict("a chosen frame was just thinned, so ask again", code: "frame_thinned")
+      fail error.conflict(
+        "a chosen frame was just thinned or erased, so ask again",
+        code: "frame_thinned",
+      )
     }
 
     @picks.insert((id, i + 1), Pick { frame: key })
@@ -264,7 +288,22 @@ pub State is saved_state.Stored {
 
   fn rules(before: State, after: State, edit tx: Tx) {
     // A new table won't compile until it's listed here.
-    State { cameras, frames, sequences, picks, strikes, noted_at } = after
+    State { cameras, frames, sequences, picks, strikes, noted_at, last_erasure } = after
+
+    // Thinning's rules, below, cover every frame but this one, even in an editor's change.
+    erased = if last_erasure != before.last_erasure { last_erasure?.frame } else { none }
+
+    only_editors_erase = tx.role >= editor_role or last_erasure == before.last_erasure
+    kept_only_editors_erase = tx.keeps_rule("only editors erase frames", only_editors_erase)
+    proved require kept_only_editors_erase
+
+    erasure_is_exact = erased is not some(named)
+      or (not frames.has(named) and frames.all_changes(before.frames, (key, _, _) => key == named))
+    kept_erasure_is_exact = tx.keeps_rule(
+      "an erasure removes the frame that it names, and touches no other",
+      erasure_is_exact,
+    )
+    proved require kept_erasure_is_exact
 
     only_editors = tx.role >= editor_role
       or (cameras.all_changes(before.cameras, (_, _, _) => false)
@@ -352,14 +391,14 @@ pub State is saved_state.Stored {
       tx.keeps_rule("a frame in a saved sequence is never removed", saved_frames_stay)
     proved require kept_saved_frames_stay
 
-    frames_are_fixed = frames.all_changes(before.frames, ((_, taken_at), old_frame, new_frame) => {
+    frames_are_fixed = frames.all_changes(before.frames, (key, old_frame, new_frame) => {
       match (old_frame, new_frame) {
         (none, _) => true
         (some(earlier), some(later)) => later == Frame { ..earlier, review_at: later.review_at }
           or later == Frame { ..earlier, is_struck: later.is_struck }
           or (later == Frame { ..earlier, picture: later.picture }
             and later.picture.sha256 == earlier.picture.sha256)
-        (some(_), none) => tx.now - taken_at >= grace_period
+        (some(_), none) => erased == key or tx.now - key.1 >= grace_period
       }
     })
 
@@ -369,10 +408,11 @@ pub State is saved_state.Stored {
 
     // A frame's first review is 30 days off, and until a review is due nothing moves it or removes
     // the frame. The number is spelled out, so that a shorter `grace_period` doesn't pass.
-    frames_wait = frames.all_changes(before.frames, (_, old_frame, new_frame) => {
+    frames_wait = frames.all_changes(before.frames, (key, old_frame, new_frame) => {
       match old_frame {
         none => new_frame?.review_at is some(first) and first >= tx.now + 24h * 30
-        some(earlier) => (earlier.review_at is some(due) and due <= tx.now)
+        some(earlier) => erased == key
+          or (earlier.review_at is some(due) and due <= tx.now)
           or (new_frame is some(later) and later.review_at == earlier.review_at)
       }
     })
@@ -383,10 +423,11 @@ pub State is saved_state.Stored {
 
     // This is spelled out too, so that it can't share a slip with thinning's own test.
     is_paused = before.noted_at is some(noted) and tx.now - noted > 24h * 7
-    pause_holds = not is_paused or frames.all_changes(before.frames, (_, old_frame, new_frame) => {
-      earlier = old_frame else return true
-      new_frame is some(later) and later.review_at == earlier.review_at
-    })
+    pause_holds = not is_paused
+      or frames.all_changes(before.frames, (key, old_frame, new_frame) => {
+        earlier = old_frame else return true
+        erased == key or (new_frame is some(later) and later.review_at == earlier.review_at)
+      })
 
     kept_pause_holds =
       tx.keeps_rule("no frame is removed or reviewed while thinning is paused", pause_holds)
@@ -408,9 +449,9 @@ pub State is saved_state.Stored {
         }
       }
 
-      // A frame goes only if its stretch is left with a better one.
+      // A frame that isn't erased goes only if its stretch is left with a better one.
       proved require every key: FrameKey {
-        if before.frames.row(key) is some(removed) and frames.row(key) is none {
+        if before.frames.row(key) is some(removed) and frames.row(key) is none and erased != key {
           retention.is_spare(after, key.0, removed.shot(key.1), tx.now)
         }
       }

@@ -365,6 +365,70 @@ test "only the present is noted, and in a pause only by an editor" {
   expect broken_rule_from(running, "editor:edda", state => state.noted_at = none) == rule
 }
 
+// It's the only frame of its stretch, and is in no sequence.
+const young_key: FrameKey = ("gullfoss", now - 1h)
+
+fn state_with_young_frame() -> State {
+  var state = sample_state()
+  state.frames.insert(young_key, sample_frame())
+  state
+}
+
+test "only editors erase, and they may at any age, between reviews and in a pause" {
+  var before = state_with_young_frame()
+  before.noted_at = now - 24h * each(0, 8)
+  before.frames.put(young_key, Frame { ..sample_frame(), review_at: each(none, now, now + 1h) })
+
+  // This frame may be the last that was erased, and have been sent again since.
+  before.last_erasure = each(none, Erasure { number: 1, frame: young_key })
+  expect broken_rule_from(before, "editor:edda", state => state.erase_frame(young_key)) is none
+  for caller in ["camera:gullfoss", "partner:pall", ""] {
+    expect broken_rule_from(before, caller, state => state.erase_frame(young_key))
+      == "only editors erase frames"
+  }
+}
+
+test "an erasure removes the frame that it names, and touches no other" {
+  rule = "an erasure removes the frame that it names, and touches no other"
+  old_key: FrameKey = ("gullfoss", at("2020-01-01T12:00"))
+  var before = state_with_young_frame()
+  before.frames.insert(old_key, Frame { ..sample_frame(), review_at: now })
+
+  slip = each("keeps the frame", "removes another", "reviews another")
+  broken = broken_rule_from(before, "editor:edda", state => {
+    state.erase_frame(young_key)
+    match slip {
+      "keeps the frame" => state.frames.put(young_key, sample_frame())
+      "removes another" => state.frames.remove(old_key)
+      else => state.frames.put(old_key, sample_frame())
+    }
+  })
+
+  expect broken == rule
+}
+
+test "an earlier erasure doesn't let its frame be removed again" {
+  before = State {
+    ..state_with_young_frame(),
+    last_erasure: Erasure { number: 1, frame: young_key },
+  }
+
+  expect broken_rule_from(before, each("editor:edda", ""), state => state.frames.remove(young_key))
+    == "a frame is never altered, and only an old one is removed"
+}
+
+test "not even an erasure removes a frame that's in a saved sequence" {
+  var refusing = sample_state()
+  expect refusing.erase_frame(saved_key) fails e and e.client_code() == "frame_in_sequence"
+
+  broken = broken_rule("editor:edda", state => {
+    state.frames.remove(saved_key)
+    state.last_erasure = Erasure { number: 1, frame: saved_key }
+  })
+
+  expect broken == "a frame in a saved sequence is never removed"
+}
+
 // A million frames once took more memory than a request may have.
 test "reading a period's shots doesn't hold its whole frames" {
   var state = State {}
