@@ -1,4 +1,4 @@
-// The routes that take frames from cameras, and let editors look at them and strike them out.
+// The routes that take frames from cameras, and let editors look at, strike out and erase them.
 import error
 import json { Json }
 import settings
@@ -30,6 +30,7 @@ pub fn add_routes(edit router: http.Router<Text>) {
   router.with(uploads, group => group.write_stream("POST /frames", upload))
   router.read("GET /cameras/:id/frames", list)
   router.stream("GET /cameras/:id/frames/:taken_at", show_picture)
+  router.write("DELETE /cameras/:id/frames/:taken_at", erase)
   router.write("PUT /cameras/:id/frames/:taken_at/struck", strike)
   router.write("DELETE /cameras/:id/frames/:taken_at/struck", take_strike_back)
 }
@@ -186,6 +187,13 @@ pub fn send_latest(
 
     return
   }
+}
+
+fn erase(editor: Editor, request: Request, id: Str, taken_at: Moment) -> Response {
+  database.write(request, editor, (state, _) => {
+    state.erase_frame((id, taken_at))
+    http.empty(204)
+  })
 }
 
 fn strike(editor: Editor, request: Request, id: Str, taken_at: Moment) -> Response {

@@ -598,7 +598,7 @@ test "the time is noted again once a failing disk has recovered" {
 
 // ## Strikes
 
-fn strike_path(frame: Shot) -> Text { "/cameras/gullfoss/frames/{frame.taken_at}/struck" }
+fn strike_path(frame: Shot) -> Text { "{frame_path(frame)}/struck" }
 
 fn strike(frame: Shot) { expect editor().put(strike_path(frame), "").status() == 204 }
 
@@ -1269,6 +1269,167 @@ test "held frames take none of the quota, and one repeat mends them all" {
   })
 }
 
+// ## Erasing
+
+const frame_a = shot("2026-01-01T12:00", 40)
+const frame_b = shot("2026-01-02T12:00", 42)
+const frame_c = shot("2026-01-02T12:30", 45)
+const frame_d = shot("2026-01-03T12:00", 44)
+const four_frames: List<Shot> = [frame_a, frame_b, frame_c, frame_d]
+const all_but_b: List<Shot> = [frame_a, frame_c, frame_d]
+const three_days = Film { frame_count: 3, daily_from: none, daily_to: none }
+
+fn with_four_frames(scene: fn(TestClient)) {
+  with_archive_at(at("2026-01-05T00:00"), four_frames, scene)
+}
+
+fn frame_path(frame: Shot) -> Text { "/cameras/gullfoss/frames/{frame.taken_at}" }
+
+fn erase(frame: Shot) {
+  reply = editor().delete(frame_path(frame))
+  expect reply.status() == 204 and reply.body == ""
+}
+
+fn expect_preview(film: Film, expected: [Shot], cost: Int) {
+  preview = film.preview()
+  expect frames_in(preview) == expected and preview.int_at("cost") == cost
+}
+
+test "an erased frame isn't listed, shown or selected, and leaves the disk" {
+  with_four_frames(_ => {
+    expect_preview(three_days, [frame_a, frame_b, frame_d], 40)
+    erase(frame_b)
+    for restarts in [false, true] {
+      if restarts {
+        power_loss()
+        start([])
+      }
+
+      expect editor().get(frame_path(frame_b)).status() == 404
+      expect archived("gullfoss") == all_but_b
+      expect_preview(three_days, all_but_b, 120)
+    }
+
+    expect four_frames.map(files_with_picture) == [1, 0, 1, 1]
+    expect_downloads(three_days.save().text_at("id"), all_but_b)
+  })
+}
+
+test "an interval whose frames are all erased is a gap" {
+  with_four_frames(_ => {
+    erase(frame_b)
+    erase(frame_c)
+    expect_preview(three_days, [frame_a, frame_d], 40)
+    expect gaps_in(three_days.preview()) == [gap(2, "02T00:00", "03T00:00")]
+    expect_preview(Film { ..three_days, fill_gaps: true }, [frame_a, frame_a, frame_d], 40)
+  })
+}
+
+test "only an editor erases, and only the frame that's named, if it's there" {
+  with_four_frames(camera => {
+    _ = camera_with("gullfoss-2", four_frames)
+    path = frame_path(frame_b)
+    expect partner().delete(path).status() == 403
+    for caller in [camera, anonymous()] { expect caller.delete(path).status() == 401 }
+    for (good, bad) in [("12:00", "12:01"), (".000Z", ".000001Z"), ("gullfoss", "dettifoss")] {
+      expect editor().delete(path.replace(good, bad)).status() == 404
+    }
+
+    expect archived("gullfoss") == four_frames
+    erase(frame_b)
+    expect editor().delete(path).status() == 404
+    expect archived("gullfoss") == all_but_b and archived("gullfoss-2") == four_frames
+    expect editor().get(path.replace("gullfoss", "gullfoss-2")).bytes() == picture_of(frame_b)
+  })
+}
+
+test "an erased frame's time is free again" {
+  with_four_frames(camera => {
+    (other, picture) = (Shot { ..frame_b, brightness: 39 }, picture_of(broken))
+    refusal = camera.call_with_bytes("POST", upload_path(other), picture)
+    expect refusal.status() == 409 and refusal.text_at("error") == "frame_exists"
+
+    erase(frame_b)
+    expect camera.call_with_bytes("POST", upload_path(other), picture).status() == 201
+    expect_preview(three_days, [frame_a, other, frame_d], 60)
+    expect editor().get(frame_path(other)).bytes() == picture
+    erase(other)
+  })
+}
+
+test "a struck frame that's erased is still struck if its camera sends it again" {
+  with_four_frames(camera => {
+    strike(frame_b)
+    erase(frame_b)
+    expect upload(camera, frame_b).status() == 201
+    expect archived("gullfoss") == [frame_a, struck(frame_b), frame_c, frame_d]
+    expect_preview(three_days, all_but_b, 120)
+  })
+}
+
+test "thinning goes on among the frames that are left" {
+  is_erased = each(true, false)
+  with_four_frames(_ => {
+    if is_erased { erase(frame_b) }
+    wait(24h * 731, jumps: 200)
+    expect not is_paused()
+    expect archived("gullfoss") == [frame_a, if is_erased { frame_c } else { frame_b }, frame_d]
+
+    erase(frame_a)  // By now it's kept for good.
+    expect archived("gullfoss").size == 2
+  })
+}
+
+test "a frame is erased while thinning is paused, and the pause goes on" {
+  with_four_frames(_ => {
+    move_clock(24h * 8)
+    expect is_paused()
+    erase(frame_b)
+    wait(1m)
+    expect archived("gullfoss") == all_but_b and files_with_picture(frame_b) == 0 and is_paused()
+  })
+}
+
+test "an erased frame makes room at once, and another with the same bytes keeps its picture" {
+  (quota, status) = each(
+    (frames.Quota { ..camera_quota, max_frames: 4 }, 507),
+    (frames.Quota { ..camera_quota, max_bytes: 4 * picture_of(frame_b).size }, 403),
+  )
+
+  fault = each(scenarios.DiskFault.ok, :slow(1s))
+  with_quota(quota, () => {
+    move_clock(at("2026-01-05T00:00") - Clock.now())
+    camera = camera_with("gullfoss", four_frames[1..])
+    expect camera.call_with_bytes("POST", upload_path(frame_a), picture_of(frame_b)).status() == 201
+    fifth = shot("2026-01-04T12:00", 44)
+    expect upload(camera, fifth).status() == status
+
+    set_disk_fault(fault)
+    erase(frame_b)
+    expect upload(camera, fifth).status() == 201 and upload(camera, frame_b).status() == status
+    wait(1m)
+    expect editor().get(frame_path(frame_a)).bytes() == picture_of(frame_b)
+    expect files_with_picture(frame_b) == 1
+  })
+}
+
+test "a frame isn't erased until the last sequence that has it is deleted" {
+  with_four_frames(_ => {
+    ids = List.filled_by(2, _ => three_days.save().text_at("id"))
+    erase(frame_c)  // It's in their period, but wasn't selected.
+    for id in ids {
+      refusal = editor().delete(frame_path(frame_b))
+      expect refusal.status() == 409 and refusal.text_at("error") == "frame_in_sequence"
+      wait(1m)
+      expect_downloads(id, [frame_a, frame_b, frame_d])
+      expect editor().delete("/sequences/{id}").status() == 204
+    }
+
+    erase(frame_b)
+    expect archived("gullfoss") == [frame_a, frame_d]
+  })
+}
+
 // ## Races and failures
 
 test "a filled save that races with a strike of its held frame is whole, or isn't saved" {
@@ -1461,6 +1622,7 @@ test "partners and other cameras can't tell that a frame was uploaded, or a key 
 
     // Another camera's frame at the same time is no conflict.
     _ = upload(neighbor, four_days[4])
+    for outsider in outsiders { _ = outsider.delete(frame_path(four_days[4])) }
   })
 }
 
@@ -1482,7 +1644,7 @@ test "the server doesn't start if a partner's token is also an editor's" {
 
 // Everyone shares one archive, so a "customer" is just a camera with a sequence.
 fn set_up_customer(name: Str) -> Customer {
-  camera = camera_with(name, four_days)
+  camera = camera_with(name, four_days + [frame_c])
   film = Film { frame_count: 6, camera: name, fill_gaps: true }
   _ = (film.preview(), film.save())
   _ = editor().get(preview_path.replace("gullfoss", name))
@@ -1490,6 +1652,7 @@ fn set_up_customer(name: Str) -> Customer {
   id = editor().post("/sequences", four_days_body.replace("gullfoss", name)).text_at("id")
   _ = editor().get("/sequences/{id}/frames/1")
   _ = editor().put(strike_path(four_days[1]).replace("gullfoss", name), "")
+  _ = editor().delete(frame_path(frame_c).replace("gullfoss", name))
   Customer {
     people: [editor(), partner(), camera],
     refused: [
