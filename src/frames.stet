@@ -72,12 +72,14 @@ fn upload(caller: CameraCaller, edit out: http.Stream, request: Request, reading
 
 // The library holds up an upload until its owner's removed files have left the disk. So each day's
 // new frames have an owner, and today's never has any that are being thinned. A repeat may be
-// thinned at once, so it has an owner to itself.
+// thinned at once, so it has an owner to itself. An erasure may take one of today's, so the frames
+// that come after it get a new owner.
 fn file_owner(caller_id: Str, taken_at: Moment) -> Text {
-  if database.state().frames.has((camera_calling(caller_id), taken_at)) {
+  state = database.state()
+  if state.frames.has((camera_calling(caller_id), taken_at)) {
     "{caller_id} frame {taken_at}"
   } else {
-    "{caller_id} {Clock.now().round_down(24h)}"
+    "{caller_id} {Clock.now().round_down(24h)} {state.erasure_count()}"
   }
 }
 

@@ -1430,6 +1430,34 @@ test "a frame isn't erased until the last sequence that has it is deleted" {
   })
 }
 
+test "no upload waits for thinning because that day's frames were erased" {
+  with_archive(shots_up_to(shot("2026-01-02T12:00", 50), 1s, 500), camera => {
+    kill()
+    wait(24h * 31)
+    start([])
+    visit = shots_up_to(shot("2026-02-02T12:00", 50), 1m, 200)
+    for frame in visit { expect upload(camera, frame).status() == 201 }
+    set_disk_fault(:slow(1s))
+    resume()
+
+    // This picture is still arriving as they're erased.
+    began_at = Clock.now()
+    (arriving, _) = tasks.all(
+      () => upload(camera.with_slow_body(10s), shot("2026-02-02T13:00", 50)),
+      () => {
+        wait(5s)
+        _ = tasks.map_index(visit.size, i => erase(visit[i]))
+      },
+    )
+
+    expect arriving.status() == 201 and Clock.now() - began_at < 10s + 6s
+    for frame in shots_up_to(shot("2026-02-02T18:00", 50), 1h, 4) {
+      sent_at = Clock.now()
+      expect upload(camera, frame).status() == 201 and Clock.now() - sent_at < 6s
+    }
+  })
+}
+
 // ## Races and failures
 
 test "a filled save that races with a strike of its held frame is whole, or isn't saved" {

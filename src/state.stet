@@ -170,7 +170,7 @@ pub fn State.erase_frame(edit self, key: FrameKey) {
   @last_erasure = Erasure { number: @erasure_count() + 1, frame: key }
 }
 
-fn State.erasure_count(self) -> Int { @last_erasure?.number else 0 }
+pub fn State.erasure_count(self) -> Int { @last_erasure?.number else 0 }
 
 // Selecting takes too long to do in a change, so a chosen frame may have gone or been struck by
 // now.
