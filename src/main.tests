@@ -1430,6 +1430,31 @@ test "a frame isn't erased until the last sequence that has it is deleted" {
   })
 }
 
+test "a retry erases nothing more, and brings nothing back" {
+  with_archive([], camera => {
+    (sending, erasing) =
+      (camera.with_header("idempotency-key", "b"), editor().with_header("idempotency-key", "b"))
+    for _ in 0..2 { expect upload(sending, frame_b).status() == 201 }
+    expect erasing.delete(frame_path(frame_b)).status() == 204
+    expect upload(sending, frame_b).status() == 201
+    wait(1m)
+    expect archived("gullfoss").is_empty() and files_with_picture(frame_b) == 0
+
+    expect upload(camera, frame_b).status() == 201
+    expect erasing.delete(frame_path(frame_b)).status() == 204 and archived("gullfoss") == [frame_b]
+  })
+}
+
+test "a browser isn't told that its copy of an erased picture is still good" {
+  with_four_frames(_ => {
+    tag = editor().get(frame_path(frame_b)).header("etag")
+    browser = editor().with_header("if-none-match", tag)
+    expect browser.get(frame_path(frame_b)).status() == 304
+    erase(frame_b)
+    expect browser.get(frame_path(frame_b)).status() == 404
+  })
+}
+
 test "no upload waits for thinning because that day's frames were erased" {
   with_archive(shots_up_to(shot("2026-01-02T12:00", 50), 1s, 500), camera => {
     kill()
@@ -1611,6 +1636,126 @@ test "whatever fails during thinning, it finishes and spares the saved pictures"
     wait(5m)
     expect archived("gullfoss") == four_days
     expect_downloads(id, [four_days[0], four_days[3], four_days[4]])
+  })
+}
+
+test "of two erasures that race with a save, one wins, or the sequence keeps its frame" {
+  with_four_frames(_ => {
+    replies = simulate(only: [], () => tasks.map_index(3, i => {
+      if i == 0 { return three_days.save() }
+      erasing = editor().delete(frame_path(frame_b))
+      expect editor().get(frame_path(frame_b)).status()
+        == if erasing.status() == 409 { 200 } else { 404 }
+      erasing
+    }))
+
+    wait(1m)
+    (saved, statuses) = (replies[0], replies[1..].map(reply => reply.status()).sorted())
+    if statuses == [409, 409] {
+      expect_downloads(saved.text_at("id"), [frame_a, frame_b, frame_d])
+      return
+    }
+
+    expect statuses == [204, 404] and files_with_picture(frame_b) == 0
+    if saved.status() == 409 {
+      expect saved.text_at("error") == "frame_thinned"
+      expect partner().get("/sequences").int_at("items.size") == 0
+    } else {
+      expect_downloads(saved.text_at("id"), all_but_b)
+    }
+  })
+}
+
+test "a repeat that races with an erasure is erased too, or is a new upload" {
+  delay = each(0ms, 5ms, 10ms, 1s)
+  with_four_frames(camera => {
+    (repeat, _) = simulate(
+      only: [],
+      () => tasks.all(
+        () => upload(camera, frame_b),
+        () => {
+          wait(delay)
+          erase(frame_b)
+        },
+      ),
+    )
+
+    wait(1m)
+    if repeat.status() == 200 {
+      expect archived("gullfoss") == all_but_b and files_with_picture(frame_b) == 0
+    } else {
+      expect repeat.status() == 201 and files_with_picture(frame_b) == 1
+      expect editor().get(frame_path(frame_b)).bytes() == picture_of(frame_b)
+    }
+  })
+}
+
+// Thinning is about to take C, because B is better.
+test "a frame that's erased just as it or its neighbor is due doesn't upset thinning" {
+  (erased, lead) = (each(frame_b, frame_c), each(-1s, -1ms, 0ms, 1ms, 2ms, 1s))
+  with_archive([frame_b], camera => {
+    expect upload(camera, frame_c).status() == 201
+    due = frame_c.taken_at + 24h * 180
+    skip_days(31)
+    kill()
+    wait(due - Clock.now() - 1m)
+    start_and_resume()
+    wait(due - Clock.now() - 2s)
+
+    since = checkpoint()
+    reply = simulate(only: [], () => {
+      wait(2s - lead)
+      editor().delete(frame_path(erased))
+    })
+
+    wait(1m)
+    expect not since.was_logged("panic")
+    left = archived("gullfoss")
+    if erased == frame_c {
+      expect left == [frame_b] and (reply.status() == 204 or (reply.status() == 404 and lead < 1s))
+    } else {
+      expect reply.status() == 204
+      expect (left == [frame_c] and lead > -1s) or (left.is_empty() and lead < 1s)
+    }
+  })
+}
+
+test "an erasure that can't be saved is refused, and works once the disk does" {
+  with_four_frames(_ => {
+    set_disk_fault(:full)
+    expect editor().delete(frame_path(frame_b)).status() == 507
+    wait(1m)
+    expect editor().get(frame_path(frame_b)).bytes() == picture_of(frame_b)
+
+    set_disk_fault(:ok)
+    wait(1m)
+    erase(frame_b)
+    wait(1m)
+    expect archived("gullfoss") == all_but_b and files_with_picture(frame_b) == 0
+  })
+}
+
+test "whatever fails, a frame is whole or is erased from the disk, and a 204 means erased" {
+  set_time_limit(5m)
+  with_four_frames(_ => {
+    reply = simulate(() => {
+      erasing = editor().delete(frame_path(frame_b))
+      wait(5s)  // This lets the faults reach the removal of its file.
+      erasing
+    })
+
+    wait(1m)
+    power_loss()
+    start([])
+    wait(5m)
+    picture = editor().get(frame_path(frame_b))
+    if picture.status() == 404 {
+      expect archived("gullfoss") == all_but_b
+        and four_frames.map(files_with_picture) == [1, 0, 1, 1]
+    } else {
+      expect reply.end is not :status(204)
+      expect archived("gullfoss") == four_frames and picture.bytes() == picture_of(frame_b)
+    }
   })
 }
 
