@@ -4,6 +4,7 @@ import json { Json }
 import settings
 import server/attachments
 import server/http { Request, Response }
+import server/saved_state
 import server/verbs { Verbs }
 import ./access { CameraCaller, Editor }
 import ./paging { Page, PageSize }
@@ -157,6 +158,13 @@ fn list(_: Editor, request: Request, id: Str, query: FrameQuery) -> Page<Shot> {
 }
 
 fn show_picture(_: Editor, edit out: http.Stream, request: Request, id: Str, taken_at: Moment) {
+  // What's sent is the picture of a frame that this request found in the archive, at that time.
+  claim before attachments.show(_, _, picture, _, _) {
+    any saved_state.Database<State>.state(_) returned archive {
+      archive.frames.row((id, taken_at)) is some(frame) and picture == frame.picture
+    }
+  }
+
   send_latest(
     edit out,
     () => error.found(database.state().frames.get((id, taken_at))),
@@ -192,6 +200,9 @@ pub fn send_latest(
 }
 
 fn erase(editor: Editor, request: Request, id: Str, taken_at: Moment) -> Response {
+  // No frame is erased but the one that the editor named.
+  claim before State.erase_frame(_, key) { key == (id, taken_at) }
+
   database.write(request, editor, (state, _) => {
     state.erase_frame((id, taken_at))
     http.empty(204)

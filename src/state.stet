@@ -158,6 +158,14 @@ pub fn State.shots_in(self, camera: Str, period: Period) -> List<Shot> {
 
 // This takes a frame that thinning would have to keep, unless a saved sequence has it.
 pub fn State.erase_frame(edit self, key: FrameKey) {
+  claim succeeds
+    == (old @frames.row(key) is not none and @picks.rows_with(it => it.frame, key).size() == 0)
+
+  // That frame goes, and nothing else changes: no other frame, no strike, no sequence and no pause.
+  claim if succeeds { @frames.row(key) is none }
+  claim @frames.differs_only_at(old @frames, key)
+  claim identical(self, State { ..old self, frames: @frames, last_erasure: @last_erasure })
+
   _ = error.found(@frames.get(key))
   if @picks.count_by(it => it.frame, key) > 0 {
     fail error.conflict(
