@@ -1,5 +1,5 @@
 #!/usr/bin/env python3
-"""Fills a camera's quota of a million frames, and times selections from all of them.
+"""Fills a camera's quota of a million frames, and times selections from all of them and erasures.
 
 Usage: slow/largest_archive.py PROGRAM [PORT]
 It takes about ten minutes, and 5 GB of the disk.
@@ -34,7 +34,7 @@ def call(connection, token, method, path, body, status):
     response = connection.getresponse()
     reply = response.read()
     assert response.status == status, (path, response.status, reply[:200])
-    return json.loads(reply)
+    return json.loads(reply) if reply else None
 
 
 def upload_share(key, first):
@@ -72,6 +72,23 @@ def select(frame_count, **options):
     assert manifest["frames"] == preview["frames"]
 
 
+def erase(key):
+    """The archive is full, so each erasure makes room for just one frame."""
+    connection, slowest = connect(), 0
+    for sequence in call(connection, EDITOR, "GET", "/sequences", None, 200)["items"]:
+        call(connection, EDITOR, "DELETE", "/sequences/" + sequence["id"], None, 204)
+    path = "/cameras/gullfoss/frames"
+    for frame in call(connection, EDITOR, "GET", path + "?limit=100", None, 200)["items"]:
+        upload = f"/frames?taken_at=2020{frame['taken_at'][4:]}&brightness=50&clarity=80"
+        call(connect(), key, "POST", upload, b"\xff\xd8\xff\xe0 a new picture", 507)
+        started = time.monotonic()
+        call(connection, EDITOR, "DELETE", f"{path}/{frame['taken_at']}", None, 204)
+        slowest = max(slowest, time.monotonic() - started)
+        call(connection, EDITOR, "GET", f"{path}/{frame['taken_at']}", None, 404)
+        call(connection, key, "POST", upload, b"\xff\xd8\xff\xe0 a new picture", 201)
+    print(f"the slowest erasure: {slowest:.3f} s", flush=True)
+
+
 def main():
     with tempfile.TemporaryDirectory() as data:
         env = {**os.environ, "PORT": str(PORT), "DATA": data, "EDITOR_TOKENS": "edda:" + EDITOR}
@@ -89,6 +106,7 @@ def main():
                 select(frame_count, daily_from="12:01", daily_to="12:00", fill_gaps=True)
             for hours in [("12:00", "12:01"), ("12:01", "12:00")]:
                 select(10_000, daily_from=hours[0], daily_to=hours[1], fill_gaps=True, **ALL_TIME)
+            erase(key)
         finally:
             server.terminate()
             server.wait()

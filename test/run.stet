@@ -69,6 +69,11 @@ fn try_longest_hold(editor: web.Client) {
   _ = editor.request("/sequences/{saved.id}", web.Request { method: "DELETE" })
 }
 
+// Returns the status that the editor gets for the largest picture.
+fn status_of_largest(editor: web.Client, method: Str) -> u16? {
+  editor.send("/cameras/gullfoss/frames/{time_of(0)}", web.Request { method }).status()
+}
+
 fn main() {
   url = settings.url("URL") else panic("URL isn't set")
   var server = start()
@@ -123,7 +128,13 @@ fn main() {
     if download.body != picture_of(hour) { panic("a picture is wrong") }
   }
 
+  if status_of_largest(editor, "DELETE") != 409 { panic("a saved frame wasn't protected") }
   _ = editor.request("/sequences/{saved.id}", web.Request { method: "DELETE" })
   try_longest_hold(editor)
+
+  if status_of_largest(editor, "DELETE") != 204 { panic("a frame wasn't erased") }
+  _ = exec.stop(server, :kill, 0s)
+  server = start()
+  if status_of_largest(editor, "GET") != 404 { panic("an erased frame came back") }
   if exec.stop(server, :term, 30s) is not :exited(0) { panic("the server didn't stop cleanly") }
 }
