@@ -53,6 +53,7 @@ year, so that the film doesn't swing through the day, and fill the gaps to get e
 | `POST /frames?taken_at&brightness&clarity` | camera | Stores the body, a JPEG, PNG or WebP. Scores are whole numbers from 0 to 100 |
 | `GET /cameras/:id/frames?from&to` | editor | Lists frames in order of time, and says which are `struck`. Both ends are optional |
 | `GET /cameras/:id/frames/:taken_at` | editor | Shows a picture |
+| `DELETE /cameras/:id/frames/:taken_at` | editor | Erases a frame and its picture for good, unless a saved sequence has it |
 | `PUT /cameras/:id/frames/:taken_at/struck` | editor | Strikes a frame out, as when its picture is broken |
 | `DELETE /cameras/:id/frames/:taken_at/struck` | editor | Takes the strike back |
 | `GET /cameras/:id/preview?from&to&frame_count` | editor | Selects without saving, and gives `cost`, `frames` and `gaps` |
@@ -60,7 +61,7 @@ year, so that the film doesn't swing through the day, and fill the gaps to get e
 | `GET /sequences` | editor, partner | Lists the saved sequences |
 | `GET /sequences/:id` | editor, partner | Gives one, with its `cost`, `frames` and `gaps` |
 | `GET /sequences/:id/frames/:number` | editor, partner | Downloads a frame, from 1 to `film_length` |
-| `DELETE /sequences/:id` | editor | Deletes a sequence, so that its frames may be thinned |
+| `DELETE /sequences/:id` | editor | Deletes a sequence, so that its frames may be thinned or erased |
 | `GET /thinning` | editor | Says whether thinning is `paused` |
 | `POST /thinning/resume` | editor | Vouches for the clock, which ends a pause |
 | `GET /healthz` | anyone | Says whether the server is ready |
@@ -115,6 +116,20 @@ is paused, and the log says so. Everything else works. The pause ends when the c
 or when an editor checks it and calls `POST /thinning/resume`. Smaller leaps go unnoticed, and can
 thin frames that much early. A stop of over 7 days looks like a leap, so it needs an editor's word.
 
+## Erasing
+
+An editor may erase a frame of any age, struck or not, even while thinning is paused. After the 204,
+it isn't listed, shown or selected, and takes no quota. Its file leaves the disk shortly afterward.
+Another frame with the same bytes keeps its picture. Whatever the camera then sends for that time is
+a new upload, so remove the picture from the camera too.
+
+**Erasing doesn't reach backups,** or copies that have been downloaded. If you restore a backup from
+before an erasure, erase the frame again.
+
+A frame that's in a saved sequence gets 409 `frame_in_sequence`, and stays, since a sequence keeps
+its pictures. `GET /sequences` gives each one's camera and period, and `GET /sequences/:id` the
+times of its frames. Delete those that have the frame, erase it, and then save them again.
+
 ## Lost pictures
 
 The server makes no backup by itself, so back up `DATA` (`stet doc BACKUPS`). A picture that the
@@ -155,23 +170,29 @@ Proved, for every input:
   has a better frame in its stretch, by the table above. Otherwise its next review is set for
   the day that its stretch grows, or in 7 days if only a sequence keeps it. That reviews run is only
   tested.
-- A removed frame leaves another in that quarter of the day, which isn't struck unless the removed
-  one was, and is usable by the default limits if the removed one was.
+- A thinned frame leaves another in that quarter of the day, which isn't struck unless the thinned
+  one was, and is usable by the default limits if the thinned one was.
+- Erasing removes a frame just when it's there and in no saved sequence. It touches no frame but the
+  one in the request's path, and no strike, sequence or pause.
+- A request for a frame's picture only sends one that it found in the archive, at that camera and
+  time. That a 204 means that the erasure has been saved, so that no later request finds the frame,
+  is only tested.
 
 Proved of every route and job:
-- A frame is removed only if its stretch is left with a better one, so the best is never removed.
-  A struck frame never counts as better than one that isn't.
+- Unless it's erased, a frame is removed only if its stretch is left with a better one, so thinning
+  never removes the best. A struck frame never counts as better than one that isn't.
 
 Proved of every route and job, and also checked at each change:
+- Only a caller signed in as an editor erases, and a change that erases a frame touches no other.
 - A frame in a saved sequence is never removed, and a sequence is saved only with frames that exist,
   aren't struck and are its own camera's.
 - A saved sequence keeps its frames, their numbers, its period, hours, limits, gaps and cost until
   it's deleted. Then it no longer protects any frame.
 - A frame's type and scores never change, and its picture is only replaced by a file with the same
-  SHA-256, which doesn't move its next review. It isn't removed within 30 days of being taken or of
-  first being uploaded.
-- While the clock is more than 7 days past the note, no frame is removed or has its review moved,
-  and only an editor changes the note. It's only ever set to the present time.
+  SHA-256, which doesn't move its next review. Unless it's erased, it isn't removed within 30 days
+  of being taken or of first being uploaded.
+- While the clock is more than 7 days past the note, no frame has its review moved or is removed,
+  unless it's erased, and only an editor changes the note. It's only ever set to the present time.
 - Only a caller signed in as a camera adds or mends that camera's frames, and only one signed in as
   an editor changes cameras and sequences, or strikes a frame or takes that back. A strike changes
   nothing else about the frame, such as its next review.
@@ -195,11 +216,11 @@ request finishes. These are only tested:
   arrive.
 - That a held frame takes no quota and is mended with its picture, and that an archive from before
   daily hours opens.
-- A camera's quota, that a thinned picture leaves it and the disk, and that a saved picture outlives
-  thinned copies of the same bytes.
+- A camera's quota, that a thinned or erased picture leaves it and the disk, and that another frame
+  with the same bytes keeps its picture.
 - That uploads don't wait for thinning to finish, and that a crowded stretch doesn't slow a review.
-- Crashes, power cuts, full disks, a save that races with thinning or a strike, and a download that
-  races with a repeat.
+- Crashes, power cuts, full disks, a save that races with thinning, a strike or an erasure, and a
+  download or an erasure that races with a repeat.
 
 test/run.stet tries the largest picture and sequence on the built server, and
 `slow/largest_archive.py tmp/main` tries the largest archive.
