@@ -146,7 +146,11 @@ at once take longer, and a preview gets 504 after 30 seconds.
 
 ## What's proved, and what's tested
 
-Proved, for every input:
+The proofs trust the store, and measure a frame's age by the machine's clock. They don't say that a
+request finishes. Below, a frame's *stretch* is its 10 minutes, hour or 6 hours, by the table under
+Thinning. Its *review* is when thinning looks at it, first 30 days after it's uploaded.
+
+Proved of selecting and downloading:
 - A selection is made from all of the camera's frames in the period and its daily hours, and no
   others. Each interval gives one usable frame of its own, or is a gap just when it has none.
 - The intervals share the time within the hours equally, to a microsecond. A gap is shown from its
@@ -156,71 +160,74 @@ Proved, for every input:
 - A filled film has exactly `frame_count` frames, shows all of the selected pictures and no others,
   and never steps back in time. Each gap holds the picture that's described above, and is still
   reported. Filling is refused just when nothing was selected.
-- A preview shows, and a save stores, that selection and its film for the camera, period, count,
-  limits, hours and `fill_gaps` in the request. A save numbers the frames in order, and refuses if
-  one has gone or been struck. Reading the request, with its defaults and its times of day, and
-  sending the reply are only tested.
-- A saved sequence's manifest has its own period, gaps and cost, and all of its frames under their
-  numbers. A frame is marked as held just when it's from another interval. A download sends only the
-  picture with that number in that sequence, and with its type.
-- Storing an upload leaves its frame with the file that was just sent, or else fails. At a time that
-  has a frame, it succeeds just when the scores and the picture's SHA-256 are the same. That the
-  file reaches the disk and then downloads, even with the quota full, is only tested.
-- When a frame's review runs, it's removed just when it's 30 days old, is in no saved sequence, and
-  has a better frame in its stretch, by the table above. Otherwise its next review is set for
-  the day that its stretch grows, or in 7 days if only a sequence keeps it. That reviews run is only
-  tested.
-- A thinned frame leaves another in that quarter of the day, which isn't struck unless the thinned
-  one was, and is usable by the default limits if the thinned one was.
-- Erasing removes a frame just when it's there and in no saved sequence. It touches no frame but the
-  one in the request's path, and no strike, sequence or pause.
+- What a preview shows, and whatever a save stores, is that selection, for the camera and options
+  that were asked for. A save numbers the frames in order, and refuses if one has gone or been
+  struck.
+- A saved sequence is shown with its own `cost`, `gaps` and numbered `frames`. A frame is marked as
+  `held` just when it's from another interval.
+- A download only sends the picture that has that number in that sequence, and with its type.
 - A request for a frame's picture only sends one that it found in the archive, at that camera and
-  time. That a 204 means that the erasure has been saved, so that no later request finds the frame,
-  is only tested.
+  time.
+
+Proved of the steps that store, thin and erase a frame:
+- Storing an upload leaves its frame with the file that was just sent, or else fails. At a time that
+  has a frame, it succeeds just when the scores and the picture's SHA-256 are the same.
+- A review removes a frame just when it's 30 days old, is in no saved sequence, and has a better
+  frame in its stretch. A frame that stays is reviewed again when its stretch next grows, or in 7
+  days if only a sequence keeps it.
+- When a frame is thinned, another is left in that quarter of the day. It isn't struck unless the
+  thinned one was, and is usable by the default limits if the thinned one was.
+- The erase route erases no frame but the one in its path. Erasing succeeds just when that frame is
+  there and in no saved sequence, and changes no other frame, and no strike, sequence or pause.
 
 Proved of every route and job:
 - Unless it's erased, a frame is removed only if its stretch is left with a better one, so thinning
   never removes the best. A struck frame never counts as better than one that isn't.
 
 Proved of every route and job, and also checked at each change:
-- Only a caller signed in as an editor erases, and a change that erases a frame touches no other.
+- Only an editor erases, and a change that erases a frame touches no other.
+- Only a camera adds or mends its own frames. Only an editor changes cameras and sequences, strikes
+  a frame or takes a strike back.
 - A frame in a saved sequence is never removed, and a sequence is saved only with frames that exist,
   aren't struck and are its own camera's.
 - A saved sequence keeps its frames, their numbers, its period, hours, limits, gaps and cost until
   it's deleted. Then it no longer protects any frame.
 - A frame's type and scores never change, and its picture is only replaced by a file with the same
-  SHA-256, which doesn't move its next review. Unless it's erased, it isn't removed within 30 days
-  of being taken or of first being uploaded.
-- While the clock is more than 7 days past the note, no frame has its review moved or is removed,
-  unless it's erased, and only an editor changes the note. It's only ever set to the present time.
-- Only a caller signed in as a camera adds or mends that camera's frames, and only one signed in as
-  an editor changes cameras and sequences, or strikes a frame or takes that back. A strike changes
-  nothing else about the frame, such as its next review.
+  SHA-256. Neither mending nor striking changes anything else about it, such as its next review.
+- Unless it's erased, a frame isn't removed within 30 days of being taken or first uploaded.
+- While thinning is paused, no frame is reviewed, and none is removed unless it's erased. Only an
+  editor can then note the time, which ends the pause. The time that's noted is always the clock's.
 - A frame that arrives with the time, scores and picture of one that's on record as struck is struck
-  too. That a strike stays on record after its frame is thinned is only tested.
+  too.
 
 Checked at each change, for any route that's added later: a new sequence has, for each interval in
 turn, either a gap or a frame from that interval that's within its hours and limits. If it's filled,
 each gap holds the right frame. Nothing checks that such a route chose the smoothest frames, or that
 its gaps had none.
 
-The proofs trust the store, and measure a frame's age by the machine's clock. They don't say that a
-request finishes. These are only tested:
-- That the time gets noted, that a pause is shown and logged, and that thinning catches up after it.
+Only tested:
+- **That a success means it was done.** The proofs say what an upload, a save or an erasure may
+  change. They don't say that a valid one is accepted, or that it's on the disk once you're told so.
+  So it's only tested that no request finds a frame after its erasure's 204.
+- That a route does nothing more than its job. For example, no proof stops another of the editors'
+  routes from erasing a frame, or the erase route from ending a pause.
 - Signing in, and who may read what. No key or token reaches the disk or the log, and a partner or
   another camera can't tell from any reply that a frame was uploaded or a key replaced.
-- That a preview refuses unknown names, and that a strike is accepted and outlives a repeat.
-- That valid uploads and saves are accepted, and that a frame is stored with the scores that were
-  sent.
-- Lists, a sequence's summary with its `film_length`, a download's file name, and that its bytes
-  arrive.
-- That a held frame takes no quota and is mended with its picture, and that an archive from before
-  daily hours opens.
-- A camera's quota, that a thinned or erased picture leaves it and the disk, and that another frame
-  with the same bytes keeps its picture.
+- Reading a request, with its defaults, times of day and unknown names, and that a frame is stored
+  with the time and scores that were sent.
+- Lists, a download's file name, that its bytes arrive, and a sequence's summary, which has its
+  period, hours and `film_length`.
+- That reviews run, that the time gets noted, that a pause is shown and logged, and that thinning
+  catches up after it.
+- That a strike is accepted, and stays on record after a repeat or thinning.
+- That a repeat mends a picture, even a held one or with the quota full.
+- A camera's quota, that a held frame takes none of it, that a thinned or erased picture leaves it
+  and the disk, and that another frame with the same bytes keeps its picture.
 - That uploads don't wait for thinning to finish, and that a crowded stretch doesn't slow a review.
+- That an archive from before daily hours opens.
 - Crashes, power cuts, full disks, a save that races with thinning, a strike or an erasure, and a
   download or an erasure that races with a repeat.
 
 test/run.stet tries the largest picture and sequence on the built server, and
-`slow/largest_archive.py tmp/main` tries the largest archive.
+`slow/largest_archive.py tmp/main` tries the largest archive. REVIEWS.md has what a review found,
+including cases of damaged pictures and of slow disks that the tests miss.
