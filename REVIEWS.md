@@ -62,3 +62,74 @@ All on the built server, and all were right:
   the pictures behind a link, with memory full, and in test/old_archive.
 
 I didn't try a backup and restore, since this copy of Stet leaves out `stet doc BACKUPS`.
+
+## 2027-01-09, at 8c12886
+A second review, of what the first didn't try. One more bug, which needs the pictures' disk to be
+away. The code hasn't changed, so the two above are still open.
+
+### Bugs
+**3. A picture that's erased while its disk is away gets 204, and stays on that disk for good.**
+- Input, on the built server: link DATA/blobs to a folder under `MORE_DATA`, as package.stet allows
+  for a second disk, and upload three frames. Move that folder aside and leave an empty one, which
+  is how a mount point looks without its disk. The second frame's picture now gets 503. Erase that
+  frame, put the folder back 5 s later, and restart.
+- Right: the file goes once its disk is back, or else the erasure is refused. TICKET.md says "Its
+  picture leaves the disk", and the editor tells a visitor so on the strength of that 204.
+- Seen: 204, and the frame then gets 404, but its file is still there after the restart. The log
+  doesn't say that a file was left. It's the same with no link, if the server starts while
+  DATA/blobs is empty. In a scene, such a file was still there 80 days later. If the link dangles
+  instead, the log does say so, and the file goes once the folder is back.
+
+### For the owner to decide
+I tried each of these too: 7 and 8 in scenes, and the rest on the built server.
+
+7. **README.md's way to erase a face from a saved film can lose the rest of that film.** It says to
+   delete the sequence, erase, and save again, but thinning goes on between those steps.
+   - I uploaded 20 days, each with a frame at 12:00 (brightness 50, clarity 70) and one at 12:05
+     (brightness 20 and 80 by turns, clarity 90). A film of 20 had the noon frames, at cost 0.
+   - Two minutes before their weekly review, I deleted it and erased its first frame. When I saved
+     it again 5 minutes later, the other 19 had been thinned for good, and it cost 11,400.
+   - That's the worst timing, but frames that were uploaded together, or fell due during a long
+     stop, are reviewed together.
+   - Another order kept all 19, at cost 305: strike the frame, save the new film, delete the old
+     one, and then erase.
+8. **Thinning puts gaps in README.md's own "year in one minute", even in perfect weather.** With a
+   usable frame every 10 minutes from 12:00 to 15:00 all through 2026, that request had no gaps
+   before thinning, and 203 of 1,440 on 31 January 2027. Its intervals are 46 minutes, and frames
+   over 180 days old are an hour apart. README.md's advice is to save while the frames are young,
+   but by the end of a year, half of a live camera's are already that old.
+9. **Restoring just the pictures brings back erased ones, which then can't be erased.** Copy DATA,
+   erase a frame, lose DATA/blobs, and put that folder back from the copy. "Erase the frame again",
+   as README.md says, gets 404. The file isn't served, but it stays on the disk, even if the camera
+   sends that frame again and it's erased again. After a restore of all of DATA, erasing works.
+10. **A restore brings back a camera's replaced key.** The old key got 201 and the new one 401, so a
+    camera that was shut out is let in again. README.md only warns about erasures.
+11. **A plain copy of a running archive can lack pictures.** README.md says to back up DATA, and not
+    to stop the server first. Of ten copies by `cp -a`, amid constant uploads, repeats and erasures,
+    all opened, but six listed one or two frames whose pictures got 503. `cp` did exit with 1 for
+    those six.
+12. **Losing the empty file DATA/blobs/-kit stops all uploads,** as a copy that skips empty files
+    would. They get 500, even after a restart, while `/healthz` says ok. The log says how to mend it.
+13. **A camera that sends an `Idempotency-Key` with each frame can upload only 100,000 a day.** The
+    next got 429, with a `retry-after` of nearly a day, and 201 without a key. That's the library's
+    default, which a big import would meet, and README.md's Sizes doesn't give it.
+
+### What else I tried
+All were right. They were on the built server, but for the last.
+- Archives that the builds at 7ffa857 and 209a6fd wrote, opened by this one. Sequences, downloads,
+  a retried save, repeats and erasures all held. Those builds then refuse the newer data.
+- Eight callers saving, downloading, deleting, striking, uploading and erasing the same 600 frames,
+  through five kills and five clean stops, with 756 saves. No sequence lost or changed a picture, no
+  deleted one came back, and just one file was left for each frame.
+- Pictures' files swapped, lost, or replaced by a link or a folder, and all of DATA/blobs lost, with
+  and without a restart. Each got 503, and a repeat mended it. With DATA replaced under the running
+  server, writes got 503.
+- Up to 16 previews or saves at once from 999,000 frames, with `STET_MEMORY` unset, 2G, 1200M and
+  1G. At the last two, many were refused as low on memory, but one alone always worked. The server
+  stayed up, and another camera's uploads all got 201 within 0.2 s. It also restarts with memory full.
+- Resumed and conditional downloads, HEAD, chunked, partial and encoded uploads, retries of a
+  registration and of a new key, doubled or empty parameters, and odd scores and frame numbers.
+- In scenes: an upload across midnight, and erasing with the clock decades slow, 1,000 days ahead,
+  or while 3,000 frames were being thinned.
+
+Stet's own backup tool is still untried, since this copy of Stet leaves it out.
