@@ -1483,6 +1483,72 @@ test "no upload waits for thinning because that day's frames were erased" {
   })
 }
 
+// ## Damaged pictures
+
+const noon_a = shot("2026-01-01T12:00", 50)
+const noon_b = shot("2026-01-02T12:00", 50)
+const noon_c = shot("2026-01-03T12:00", 50)
+const three_noons: List<Shot> = [noon_a, noon_b, noon_c]
+
+fn with_january_archive(archive: [Shot], scene: fn(TestClient)) {
+  with_archive_at(at("2026-01-05T00:00"), archive, scene)
+}
+
+fn padded_picture(frame: Shot, size: Int) -> List<u8> {
+  var picture = picture_of(frame)
+  picture.grow_to(size, 7)
+  picture
+}
+
+fn upload_padded(camera: TestClient, frame: Shot, size: Int) -> Reply {
+  camera.call_with_bytes("POST", upload_path(frame), padded_picture(frame, size))
+}
+
+fn edit_file_of(frame: Shot, change: fn(edit List<u8>)) {
+  (path, stored) = file_of(frame)
+  var contents = stored
+  change(edit contents)
+  scenarios.write_file(path, contents)
+}
+
+fn expect_whole(path: Str, picture: [u8]) {
+  reply = editor().get(path)
+  is_whole = reply.bytes() == picture  // So that a failure doesn't print it.
+  expect reply.status() == 200 and is_whole
+}
+
+test "a picture that's damaged far into its file gets 503, until it's mended" {
+  (size, flipped): (Int, Int?) = (300_009, each(200_000, 60_000, 70_000, none))
+  with_january_archive([], camera => {
+    for frame in three_noons { expect upload_padded(camera, frame, size).status() == 201 }
+    film = "/sequences/{three_days.save().text_at("id")}/frames"
+    edit_file_of(noon_b, file => {
+      if flipped is some(place) { file[place] ^= 1 } else { file.truncate(file.size - 1_000) }
+    })
+
+    expect partner().get("{film}/2").end is :status(503)
+    expect editor().get(frame_path(noon_b)).end is :status(503)
+    expect_whole("{film}/1", padded_picture(noon_a, size))
+    expect_whole("{film}/3", padded_picture(noon_c, size))
+
+    expect upload_padded(camera, noon_b, size).status() == 200
+    expect_whole("{film}/2", padded_picture(noon_b, size))
+  })
+}
+
+test "the largest picture arrives whole, or gets 503 if just its last byte is damaged" {
+  set_time_limit(5m)
+  size = 20 << 20
+  with_january_archive([noon_a, noon_c], camera => {
+    expect upload_padded(camera, noon_b, size).status() == 201
+    path = "/sequences/{three_days.save().text_at("id")}/frames/2"
+    expect_whole(path, padded_picture(noon_b, size))
+
+    edit_file_of(noon_b, file => file[size - 1] ^= 1)
+    expect partner().get(path).end is :status(503)
+  })
+}
+
 // ## Races and failures
 
 test "a filled save that races with a strike of its held frame is whole, or isn't saved" {
