@@ -5,6 +5,7 @@ import cores
 import settings
 import system
 import server/attachments
+import server/blobs
 import server/config
 import server/http
 import server/saved_state
@@ -18,6 +19,15 @@ import ./thinning
 
 // A camera that sends a megabyte every minute stays far under these, once its frames are thinned.
 const camera_quota = frames.Quota { max_bytes: 1 << 40, max_frames: 1_000_000 }
+
+// No route begins to send a picture until all of it has been read back from the disk.
+claim before attachments.send(_, _, picture, _, _, _) {
+  blobs.read(_, picture.blob, 0, picture.blob.size, _) returned _
+}
+
+claim before attachments.show(_, _, picture, _, _) {
+  blobs.read(_, picture.blob, 0, picture.blob.size, _) returned _
+}
 
 fn add_routes(edit router: http.Router<Text>) {
   cameras.add_routes(edit router)

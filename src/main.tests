@@ -1,5 +1,6 @@
 // These tests run the real server on a simulated network, disk and clock.
 import json
+import random
 import tasks
 import server/access_test { Customer }
 import server/request_search
@@ -1546,6 +1547,40 @@ test "the largest picture arrives whole, or gets 503 if just its last byte is da
 
     edit_file_of(noon_b, file => file[size - 1] ^= 1)
     expect partner().get(path).end is :status(503)
+  })
+}
+
+test "a sound picture arrives whole and any other gets 503, however it's asked for" (seed: u64) {
+  var rng = random.new(seed)
+  size = 40 + rng.below([100, 70_000, 400_000][rng.below(3)])
+  with_january_archive([], camera => {
+    expect upload_padded(camera, noon_a, size).status() == 201
+    paths: List<Text> = [
+      frame_path(noon_a),
+      "/sequences/{three_days.save().text_at("id")}/frames/1",
+    ]
+    for path in paths { expect_whole(path, padded_picture(noon_a, size)) }
+    tag = editor().get(paths[0]).header("etag")
+
+    edit_file_of(noon_a, file => {
+      place = rng.below(file.size)
+      match rng.below(4) {
+        0 => file.truncate(place)
+        1 => file.insert(place, 0)
+        else => file[place] ^= u8(1 + rng.below(255))
+      }
+    })
+
+    since = checkpoint()
+    resuming =
+      editor().with_header("range", "bytes={rng.below(size)}-").with_header("if-range", tag)
+    for path in paths {
+      for asker in [editor(), resuming, editor().with_header("if-none-match", tag)] {
+        for method in ["GET", "HEAD"] { expect asker.call(method, path, "").end is :status(503) }
+      }
+    }
+
+    expect since.was_logged("is damaged")
   })
 }
 
