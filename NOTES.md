@@ -29,6 +29,8 @@
 12. Once I'm told that a frame is erased, the service gives its picture to no later request, unless
     the camera sends it again.
 13. Only an editor erases, and only the frame that I named goes.
+14. A picture that's already lost or damaged when I ask for it gets 503, and a sound one arrives
+    whole.
 
 ## Other rules
 - Thinning's stages, the weight of brightness against time of day, and the default limits are as
@@ -44,6 +46,7 @@
   back to the year 0 in UTC. A frame or a period that's outside the years 0 to 9999 gets 400.
 - A camera that's over its quota gets 403 `over_quota` for its bytes, or 507 `too_many_files` for
   its number of frames. A repeat needs no room.
+- A lost or damaged picture gets 503 even for a HEAD, a resumed download or a browser that has a copy.
 - Scores are the camera's word. The picture is only checked by its first bytes.
 - Time of day is counted in whole minutes, and thinning's slots start at midnight, both in UTC.
 - Frames and intervals are numbered from 1. Unless it's filled, a gap takes no frame number, so

@@ -31,8 +31,11 @@ In another shell, in a folder that has a picture called falls.jpg:
 
     ID=$(curl -s -H "$AS_EDITOR" $URL/sequences --json '{"title":"New year","camera":"gullfoss",
       "from":"2026-01-01T00:00:00Z","to":"2026-01-04T00:00:00Z","frame_count":3}' | field id)
-    curl -s -H "$AS_PARTNER" $URL/sequences/$ID                    # two frames, and a gap on the 2nd
-    curl -s -H "$AS_PARTNER" -OJ "$URL/sequences/$ID/frames/[1-2]" # 00001.jpg and 00002.jpg
+    curl -s -H "$AS_PARTNER" $URL/sequences/$ID # two frames, and a gap on the 2nd
+
+    # This stops with an error at a picture that doesn't arrive whole, and leaves no part of it.
+    download() { curl -fsS --fail-early --remove-on-error -H "$AS_PARTNER" -OJ "$@"; }
+    download "$URL/sequences/$ID/frames/[1-2]" # 00001.jpg and 00002.jpg
 
 A year in one minute, at 24 frames a second, is 1,440 frames. Choose daily hours that are light all
 year, so that the film doesn't swing through the day, and fill the gaps to get exactly that length:
@@ -40,8 +43,7 @@ year, so that the film doesn't swing through the day, and fill the gaps to get e
     ID=$(curl -s -H "$AS_EDITOR" $URL/sequences --json '{"title":"A year","camera":"gullfoss",
       "from":"2026-01-01T00:00:00Z","to":"2027-01-01T00:00:00Z","frame_count":1440,
       "daily_from":"12:00","daily_to":"15:00","fill_gaps":true}' | field id)
-    curl -s -H "$AS_PARTNER" -OJ --output-dir year --create-dirs \
-      "$URL/sequences/$ID/frames/[1-1440]"
+    download --output-dir year --create-dirs "$URL/sequences/$ID/frames/[1-1440]"
 
 ## Routes
 
@@ -136,6 +138,9 @@ The server makes no backup by itself, so back up `DATA` (`stet doc BACKUPS`). A 
 disk has lost or damaged gets 503. To mend it, have its camera send the same picture and scores
 again. After that 200, it's back in every sequence that has the frame, under all of its numbers.
 
+Each picture is checked from end to end before any of it is sent. Only damage that appears while
+it's being sent can cut it short. The reply is then a 200 that ends before its `content-length`.
+
 ## Sizes
 
 A picture may have 20 MiB, a sequence 10,000 frames, and a camera a million frames or 1 TiB.
@@ -168,6 +173,8 @@ Proved of selecting and downloading:
 - A download only sends the picture that has that number in that sequence, and with its type.
 - A request for a frame's picture only sends one that it found in the archive, at that camera and
   time.
+- No route begins to send a picture until all of its file has been read without an error. That such
+  a read finds any damage is only tested.
 
 Proved of the steps that store, thin and erase a frame:
 - Storing an upload leaves its frame with the file that was just sent, or else fails. At a time that

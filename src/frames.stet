@@ -3,6 +3,7 @@ import error
 import json { Json }
 import settings
 import server/attachments
+import server/blobs
 import server/http { Request, Response }
 import server/saved_state
 import server/verbs { Verbs }
@@ -180,8 +181,8 @@ fn show_picture(_: Editor, edit out: http.Stream, request: Request, id: Str, tak
   )
 }
 
-// A repeat may replace a frame's file, and free the old one, between `find` and `send`. This then
-// sends the new one.
+// Fails with 503 if the picture is lost or damaged. A repeat may replace a frame's file, and free
+// the old one, between `find` and `send`. This then sends the new one.
 pub fn send_latest(
   edit out: http.Stream,
   find: fn() -> Frame fails error.Error,
@@ -189,13 +190,25 @@ pub fn send_latest(
 ) {
   loop {
     frame = find()
-    send(edit out, frame) catch e {
+    {
+      check_sound(frame.picture)
+      send(edit out, frame)
+    } catch e {
       has_begun = out.status() != 0
       if has_begun or find().picture == frame.picture { fail e }
       continue
     }
 
     return
+  }
+}
+
+// The library only finds damage as it reaches it, which is too late once the reply has begun.
+fn check_sound(picture: attachments.File) {
+  blobs.read(database.upload_folder(), picture.blob, 0, picture.blob.size, _ => {}) catch e {
+    if e.cause is :damaged { fail error.with_context(e, "a picture is damaged") }
+    if e.cause is :missing { fail error.with_context(e, "a picture is missing") }
+    fail e
   }
 }
 

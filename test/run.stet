@@ -1,6 +1,7 @@
 // Tries the built server on real sockets and files, with the largest picture and the longest
 // sequence. PROGRAM is the server's path, and URL is where it will listen.
 import exec
+import io
 import json { Json }
 import settings
 import tasks
@@ -74,6 +75,15 @@ fn status_of_largest(editor: web.Client, method: Str) -> u16? {
   editor.send("/cameras/gullfoss/frames/{time_of(0)}", web.Request { method }).status()
 }
 
+fn damage_end_of_largest() {
+  [file] = io.list("data/blobs").filter(entry => entry.stat.size >= largest_picture)
+    else panic("the largest picture isn't in just one file")
+  path: Path = "data/blobs/{file.name}"
+  var contents = io.read(path)
+  contents[largest_picture - 1] ^= 1
+  io.save(path, contents)
+}
+
 fn main() {
   url = settings.url("URL") else panic("URL isn't set")
   var server = start()
@@ -102,7 +112,10 @@ fn main() {
     panic("a frame is missing")
   }
 
-  // A repeat replaces the largest picture's file.
+  damage_end_of_largest()
+  if status_of_largest(editor, "GET") != 503 { panic("a damaged picture wasn't refused") }
+
+  // A repeat mends it.
   _ = camera.post(
     "/frames?taken_at={time_of(0)}&brightness=50&clarity=80",
     :bytes("image/jpeg", picture_of(0)),
