@@ -1584,6 +1584,66 @@ test "a sound picture arrives whole and any other gets 503, however it's asked f
   })
 }
 
+// ## Erasing a picture that can't be found
+
+// Leaves `to` with just the files that `from` had, and `from` empty.
+fn move_files(from: Str, to: Str) {
+  for path in scenarios.main_host().edit_disk(disk => disk.files.keys()) {
+    if path.starts_with(to) { scenarios.remove_file(path) }
+  }
+
+  for path in scenarios.main_host().edit_disk(disk => disk.files.keys()) {
+    name = path.strip_prefix(from) else continue
+    contents = scenarios.read_file_bytes(path) else panic("it was just listed")
+    scenarios.write_file("{to}{name}", contents)
+    scenarios.remove_file(path)
+  }
+}
+
+fn take_pictures_away() { move_files("data/blobs/", "away/") }
+fn put_pictures_back() { move_files("away/", "data/blobs/") }
+
+fn erasure_status(frame: Shot, caller: TestClient = editor()) -> Int {
+  caller.delete(frame_path(frame)).status()
+}
+
+test "a frame isn't erased while its picture's disk is away, and is once that's back" {
+  starts_without_disk = each(false, true)
+  with_january_archive(three_noons, _ => {
+    take_pictures_away()
+    if starts_without_disk { start([]) }
+    expect erasure_status(noon_b) == 503 and archived("gullfoss") == three_noons
+
+    wait(5s)
+    put_pictures_back()
+    start([])
+    expect_whole(frame_path(noon_b), picture_of(noon_b))
+    erase(noon_b)
+    wait(1m)
+    expect three_noons.map(files_with_picture) == [1, 0, 1]
+  })
+}
+
+test "a damaged picture is erased, but a lost one only once it's mended" {
+  with_january_archive(three_noons, camera => {
+    damage_picture(noon_a, :one_byte)
+    damage_picture(noon_b, :lost)
+    erase(noon_a)
+    wait(1m)
+    expect count_files_containing("pictury") == 0
+
+    expect erasure_status(noon_b, partner()) == 403 and erasure_status(noon_b) == 503
+    strike(noon_b)
+    expect_downloads(three_days.save().text_at("id"), [noon_c])
+    damage_picture(noon_c, :lost)
+    refusal = editor().delete(frame_path(noon_c))
+    expect refusal.status() == 409 and refusal.text_at("error") == "frame_in_sequence"
+
+    expect upload(camera, noon_b).status() == 200
+    erase(noon_b)
+  })
+}
+
 // ## Races and failures
 
 test "a filled save that races with a strike of its held frame is whole, or isn't saved" {
