@@ -1603,6 +1603,13 @@ fn move_files(from: Str, to: Str) {
 fn take_pictures_away() { move_files("data/blobs/", "away/") }
 fn put_pictures_back() { move_files("away/", "data/blobs/") }
 
+// The library's own files there begin with a hyphen.
+fn picture_file_count() -> Int {
+  scenarios.main_host().edit_disk(disk => {
+    disk.files.count((path, _) => path.starts_with("data/blobs/") and not path.contains("/-"))
+  })
+}
+
 fn erasure_status(frame: Shot, caller: TestClient = editor()) -> Int {
   caller.delete(frame_path(frame)).status()
 }
@@ -1641,6 +1648,61 @@ test "a damaged picture is erased, but a lost one only once it's mended" {
 
     expect upload(camera, noon_b).status() == 200
     erase(noon_b)
+  })
+}
+
+test "whatever befalls the disk, an erased picture leaves it, and a refusal changes nothing" (
+  seed: u64,
+) {
+  var rng = random.new(seed), left = copy three_noons, is_away = false
+  var lost = Set<Moment>(), damaged = Set<Moment>()
+  with_january_archive(three_noons, camera => {
+    for _ in 0..12 {
+      frame = three_noons[rng.below(3)]
+      is_stored = left.has(frame) and not is_away and not lost.has(frame.taken_at)
+      match rng.below(8) {
+        0 | 1 => {
+          if is_away { put_pictures_back() } else { take_pictures_away() }
+          is_away = not is_away
+        }
+        2 => start([])
+        3 => if is_stored and not damaged.has(frame.taken_at) {
+          damage = Damage.all[rng.below(Damage.all.size)]
+          damage_picture(frame, damage)
+          if damage is :lost { lost.add(frame.taken_at) } else { damaged.add(frame.taken_at) }
+        }
+        4 => if left.has(frame) and not is_away {
+          expect upload(camera, frame).status() == 200
+          _ = (lost.swap_remove(frame.taken_at), damaged.swap_remove(frame.taken_at))
+        }
+        else => {
+          expect erasure_status(frame)
+            == if is_stored { 204 } else if left.has(frame) { 503 } else { 404 }
+          if is_stored { left.retain(other => other != frame) }
+        }
+      }
+
+      wait(5s)
+      expect archived("gullfoss") == left
+    }
+
+    if is_away { put_pictures_back() }
+    expect picture_file_count() == left.size - lost.size
+  })
+}
+
+test "a retry of an erasure gets its 204 while the disk is away, and a retry of a 503 erases" {
+  with_january_archive(three_noons, camera => {
+    (first, second) =
+      (editor().with_header("idempotency-key", "a"), editor().with_header("idempotency-key", "b"))
+    expect erasure_status(noon_a, first) == 204 and upload(camera, noon_a).status() == 201
+    wait(1m)
+    take_pictures_away()
+    expect erasure_status(noon_a, first) == 204 and erasure_status(noon_b, second) == 503
+    expect erasure_status(noon_b, anonymous()) == 401 and archived("gullfoss") == three_noons
+
+    put_pictures_back()
+    expect erasure_status(noon_b, second) == 204 and archived("gullfoss") == [noon_a, noon_c]
   })
 }
 
