@@ -31,6 +31,8 @@
 13. Only an editor erases, and only the frame that I named goes.
 14. A picture that's already lost or damaged when I ask for it gets 503, and a sound one arrives
     whole.
+15. When I'm told that a frame is erased, its stored picture leaves the disk. When I'm refused,
+    nothing has changed.
 
 ## Other rules
 - Thinning's stages, the weight of brightness against time of day, and the default limits are as
@@ -74,6 +76,8 @@
 - A retry that reuses its `Idempotency-Key` within a day only gets the first reply. So a retried
   erasure gets 204 and spares a frame that has come since, and a retried upload doesn't bring back
   one that was erased.
+- For erasing, a file that the disk won't open or read counts as one that can't be found, and so
+  does a folder in its place.
 - Erasing doesn't stop a download that has begun, or bring back the frames that were thinned in
   favor of the erased one.
 - Only a preview refuses a query parameter that it doesn't know. Lists and uploads ignore one.

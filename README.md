@@ -125,8 +125,16 @@ it isn't listed, shown or selected, and takes no quota. Its file leaves the disk
 Another frame with the same bytes keeps its picture. Whatever the camera then sends for that time is
 a new upload, so remove the picture from the camera too.
 
-**Erasing doesn't reach backups,** or copies that have been downloaded. If you restore a backup from
-before an erasure, erase the frame again.
+**If a frame's stored picture can't be found, erasing gets 503 and changes nothing,** since its disk
+may only be away. It works once the disk is back, or a repeat has mended the picture. A picture
+that's there but damaged is erased like any other. The refusals 401, 403, 404 and 409 come first,
+and a retry with its `Idempotency-Key` still gets the first reply.
+
+**Erasing doesn't reach backups,** or copies that have been downloaded. If you restore all of a
+backup from before an erasure, erase the frame again. Nor can erasing reach a file that's put back
+afterward, as when only the pictures are restored. That includes the old file of a picture that was
+mended while its disk was away, and one whose disk went away just after the 204. Such a file is
+never served, but it stays on the disk.
 
 A frame that's in a saved sequence gets 409 `frame_in_sequence`, and stays, since a sequence keeps
 its pictures. `GET /sequences` gives each one's camera and period, and `GET /sequences/:id` the
@@ -184,8 +192,9 @@ Proved of the steps that store, thin and erase a frame:
   days if only a sequence keeps it.
 - When a frame is thinned, another is left in that quarter of the day. It isn't struck unless the
   thinned one was, and is usable by the default limits if the thinned one was.
-- The erase route erases no frame but the one in its path. Erasing succeeds just when that frame is
-  there and in no saved sequence, and changes no other frame, and no strike, sequence or pause.
+- The erase route erases no frame but the one in its path. The step that removes it succeeds just
+  when that frame is there and in no saved sequence, and changes no other frame, and no strike,
+  sequence or pause. Refusing an erasure whose picture can't be found is only tested.
 
 Proved of every route and job:
 - Unless it's erased, a frame is removed only if its stretch is left with a better one, so thinning

@@ -216,10 +216,29 @@ fn erase(editor: Editor, request: Request, id: Str, taken_at: Moment) -> Respons
   // No frame is erased but the one that the editor named.
   claim before State.erase_frame(_, key) { key == (id, taken_at) }
 
+  // A change can't look at the disk, but a retry's first reply, a 404 and a 409 have to come first.
+  refusal = refusal_unless_stored((id, taken_at))
   database.write(request, editor, (state, _) => {
     state.erase_frame((id, taken_at))
+    if refusal is some(reason) { fail reason }
     http.empty(204)
   })
+}
+
+// Returns none if the frame's file is there, sound or damaged. One that can't be found may be on a
+// disk that's away, and the library would take it for removed.
+fn refusal_unless_stored(key: FrameKey) -> error.Error? {
+  loop {
+    frame = database.state().frames.get(key) else return error.not_found()
+    blobs.read(database.upload_folder(), frame.picture.blob, 0, 0, _ => {}) catch e {
+      if e.cause is :damaged { return none }
+      was_replaced = database.state().frames.get(key)?.picture != frame.picture
+      if was_replaced { continue }
+      return error.with_client_message(e, "the picture can't be found, so nothing was erased")
+    }
+
+    return none
+  }
 }
 
 fn strike(editor: Editor, request: Request, id: Str, taken_at: Moment) -> Response {

@@ -1706,6 +1706,25 @@ test "a retry of an erasure gets its 204 while the disk is away, and a retry of 
   })
 }
 
+test "a frame whose file is replaced and freed just as it's being looked for is still erased" {
+  with_january_archive(three_noons, camera => {
+    (old_file, _) = file_of(noon_b)
+    set_disk_fault(:stalled(old_file))
+    _ = tasks.all(
+      () => erase(noon_b),
+      () => {
+        wait(1s)
+        expect upload(camera, noon_b).status() == 200
+        scenarios.remove_file(old_file)
+        set_disk_fault(:ok)
+      },
+    )
+
+    wait(1m)
+    expect three_noons.map(files_with_picture) == [1, 0, 1]
+  })
+}
+
 // ## Races and failures
 
 test "a filled save that races with a strike of its held frame is whole, or isn't saved" {
