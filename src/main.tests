@@ -1725,6 +1725,39 @@ test "a frame whose file is replaced and freed just as it's being looked for is 
   })
 }
 
+// ## Erasing a frame from a saved film
+
+// The film has the noon frames, though thinning prefers the clearer ones beside them.
+const dull_noons: List<Shot> = three_noons.map(noon => Shot { ..noon, clarity: 70 })
+
+const clear_neighbors: List<Shot> = [
+  shot("2026-01-01T12:05", 20, 90),
+  shot("2026-01-02T12:05", 80, 90),
+  shot("2026-01-03T12:05", 20, 90),
+]
+
+test "a film that's made again without a frame, as the refusal advises, keeps its other frames" {
+  with_january_archive(dull_noons + clear_neighbors, _ => {
+    old_id = three_days.save().text_at("id")
+    expect_preview(three_days, dull_noons, 0)
+    skip_days(31)
+    refusal = editor().delete(frame_path(noon_a))
+    expect refusal.status() == 409 and refusal.text_at("error") == "frame_in_sequence"
+    expect refusal.text_at("message")
+      .ends_with("strike the frame, save the new film, delete the old sequences, and then erase")
+
+    strike(noon_a)
+    id = three_days.save().text_at("id")
+    expect editor().delete("/sequences/{old_id}").status() == 204
+    erase(noon_a)
+
+    (film, expected) = (partner().get("/sequences/{id}"), [clear_neighbors[0]] + dull_noons[1..])
+    expect frames_in(film) == expected and film.int_at("cost") == 305
+    skip_days(8)
+    expect_downloads(id, expected)
+  })
+}
+
 // ## Races and failures
 
 test "a filled save that races with a strike of its held frame is whole, or isn't saved" {
