@@ -1758,6 +1758,43 @@ test "a film that's made again without a frame, as the refusal advises, keeps it
   })
 }
 
+type RemakingStep = erase | save | strike | delete
+
+test "however slowly the refusal's advice is followed, the new film can use the old one's frames" (
+  seed: u64,
+) {
+  var rng = random.new(seed)
+  archive = (dull_noons + clear_neighbors).map(frame => {
+    Shot { ..frame, brightness: 10 + rng.below(81) }
+  })
+
+  with_january_archive(archive, _ => {
+    old_path = "/sequences/{three_days.save().text_at("id")}"
+    var others = frames_in(partner().get(old_path))
+    unwanted = others.remove(rng.below(3))
+    skip_days(25 + rng.below(14))
+
+    // A step that the advice leaves out comes last.
+    advice = editor().delete(frame_path(unwanted)).text_at("message").words().list()
+    for step in RemakingStep.all.sorted_by(each => advice.find(each.name) else advice.size) {
+      is_there = archived("gullfoss").any(frame => frame.taken_at == unwanted.taken_at)
+      match step {
+        :strike => if is_there { strike(unwanted) }
+        :delete => expect editor().delete(old_path).status() == 204
+        :erase => expect erasure_status(unwanted) == if is_there { 204 } else { 404 }
+        :save => {
+          left = archived("gullfoss")
+          expect others.all(frame => left.has(frame)) and three_days.save().status() == 201
+        }
+      }
+
+      skip_days(rng.below(9))
+    }
+
+    expect files_with_picture(unwanted) == 0
+  })
+}
+
 // ## Races and failures
 
 test "a filled save that races with a strike of its held frame is whole, or isn't saved" {
