@@ -1,11 +1,5 @@
 # Notes
 
-## Open questions for the owner
-- Should erasing reach a frame that's in a saved sequence? The ticket doesn't say, and rule 5 says
-  that a sequence keeps its pictures. So for now you get 409 `frame_in_sequence`, and nothing is
-  erased. Delete each sequence that has the frame, erase it, and save them again, which gives them
-  new ids. To erase in one step, say what partners should get in its place.
-
 ## Rules that must always hold
 1. Every selected frame lies within my hours, and no other choice of one usable frame for each
    interval, within them, is smoother than the one that I'm given.

@@ -138,7 +138,10 @@ never served, but it stays on the disk.
 
 A frame that's in a saved sequence gets 409 `frame_in_sequence`, and stays, since a sequence keeps
 its pictures. `GET /sequences` gives each one's camera and period, and `GET /sequences/:id` the
-times of its frames. Delete those that have the frame, erase it, and then save them again.
+times of its frames. Keep to this order: **strike the frame, save the new film, delete the old
+sequences, and then erase.** An old sequence is all that keeps thinning from its other frames, so
+save each one's replacement before you delete it. If the last step gets 404, thinning has already
+taken the struck frame.
 
 ## Lost pictures
 

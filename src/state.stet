@@ -169,7 +169,7 @@ pub fn State.erase_frame(edit self, key: FrameKey) {
   _ = error.found(@frames.get(key))
   if @picks.count_by(it => it.frame, key) > 0 {
     fail error.conflict(
-      "first delete the saved sequences that have this frame",
+      "strike the frame, save the new film, delete the old sequences, and then erase",
       code: "frame_in_sequence",
     )
   }
