@@ -1795,6 +1795,53 @@ test "however slowly the refusal's advice is followed, the new film can use the 
   })
 }
 
+// ## Uploads on a very slow disk
+
+const crowd = shots_up_to(shot("2026-01-02T12:00", 50), 1s, 500)
+const best_of_crowd: List<Shot> = [crowd[499], crowd[0]]
+
+// Starts `scene` on 3 February, with all of the crowd due, and thinning paused.
+fn with_crowd_due(scene: fn(TestClient)) {
+  with_archive(crowd, camera => {
+    kill()
+    wait(24h * 31)
+    start([])
+    scene(camera)
+  })
+}
+
+fn expect_crowd_thinned() {
+  wait(5m)
+  expect archived("gullfoss").filter(frame => frame.taken_at < at("2026-01-03T00:00"))
+    == best_of_crowd
+  expect count_files_containing("picture at 2026-01") == 2
+}
+
+test "on a very slow disk, new frames are accepted during thinning and after it" {
+  with_crowd_due(camera => {
+    set_disk_fault(:slow(1s))
+    resume()
+    for frame in shots_up_to(shot("2026-02-02T12:00", 50), 1m, 60) {
+      expect upload(camera, frame).status() == 201
+    }
+
+    expect_crowd_thinned()
+  })
+}
+
+test "on a very slow disk, a new frame is accepted during thinning, after 400 repeats at once" {
+  with_crowd_due(camera => {
+    repeated = shots_up_to(shot("2026-02-02T12:00", 50), 1m, 400)
+    for frame in repeated { expect upload(camera, frame).status() == 201 }
+    wait(2m)
+    set_disk_fault(:slow(1s))
+    resume()
+    expect tasks.map(repeated, frame => upload(camera, frame).status()).all(status => status == 200)
+    expect upload(camera, shot("2026-02-02T13:00", 50)).status() == 201
+    expect_crowd_thinned()
+  })
+}
+
 // ## Races and failures
 
 test "a filled save that races with a strike of its held frame is whole, or isn't saved" {
