@@ -1842,6 +1842,53 @@ test "on a very slow disk, a new frame is accepted during thinning, after 400 re
   })
 }
 
+test "no moment of thinning, or of the tidying after it, refuses a new frame" {
+  set_time_limit(5m)
+  sync_time = each(1s, 1.5s, 3s)
+  with_crowd_due(camera => {
+    set_disk_fault(:slow(sync_time))
+    resume()
+
+    // They overlap, so that at any time there's one at each step of being stored.
+    frames = shots_up_to(shot("2026-02-02T12:00", 50), 1m, 300)
+    tasks.each_index(frames.size, i => {
+      wait(sync_time / 3 * i)
+      expect upload(camera, frames[i]).status() == 201
+    })
+
+    expect_crowd_thinned()
+  })
+}
+
+type Traffic = repeats | repeats_of_one | erasures
+
+test "whatever frees files just before or beside it, an upload doesn't wait for thinning" {
+  set_time_limit(5m)
+  traffic = each(Traffic.all)
+  with_crowd_due(camera => {
+    (kept, busy) =
+      (shot("2026-02-02T13:00", 50), shots_up_to(shot("2026-02-02T12:00", 50), 1m, 400))
+    new_frames = shots_up_to(shot("2026-02-02T18:00", 50), 1m, 20)
+    for frame in [kept] + busy { expect upload(camera, frame).status() == 201 }
+    set_disk_fault(:slow(1s))
+    resume()
+
+    _ = tasks.all(
+      () => tasks.each_index(busy.size, i => match traffic {
+        :repeats => expect upload(camera, busy[i]).status() == 200
+        :repeats_of_one => expect upload(camera, kept).status() == 200
+        :erasures => erase(busy[i])
+      }),
+      () => tasks.each_index(20, i => {
+        wait(400ms * i)
+        (frame, status) = if i % 2 == 0 { (new_frames[i], 201) } else { (kept, 200) }
+        sent_at = Clock.now()
+        expect upload(camera, frame).status() == status and Clock.now() - sent_at < 8s
+      }),
+    )
+  })
+}
+
 // ## Races and failures
 
 test "a filled save that races with a strike of its held frame is whole, or isn't saved" {
