@@ -1,4 +1,5 @@
 // The routes that take frames from cameras, and let editors look at, strike out and erase them.
+import codec
 import error
 import json { Json }
 import settings
@@ -45,7 +46,9 @@ data Receipt is Json { taken_at: Moment, brightness: Score, clarity: Score }
 fn upload(caller: CameraCaller, edit out: http.Stream, request: Request, reading: Reading) {
   Reading { taken_at, brightness, clarity } = reading
 
-  owner = file_owner(caller.id, taken_at)
+  // The library holds up an upload until its owner's removed files have left the disk, and those
+  // wait behind thinning's. So no two uploads share an owner.
+  owner = codec.hex(Random.bytes(8))
   attachments.receive_only(
     [:jpeg, :png, :webp],
     request,
@@ -70,19 +73,6 @@ fn upload(caller: CameraCaller, edit out: http.Stream, request: Request, reading
       http.json_of(if is_new { 201 } else { 200 }, Receipt { taken_at, brightness, clarity })
     },
   )
-}
-
-// The library holds up an upload until its owner's removed files have left the disk. So each day's
-// new frames have an owner, and today's never has any that are being thinned. A repeat may be
-// thinned at once, so it has an owner to itself. An erasure may take one of today's, so the frames
-// that come after it get a new owner.
-fn file_owner(caller_id: Str, taken_at: Moment) -> Text {
-  state = database.state()
-  if state.frames.has((camera_calling(caller_id), taken_at)) {
-    "{caller_id} frame {taken_at}"
-  } else {
-    "{caller_id} {Clock.now().round_down(24h)} {state.erasure_count()}"
-  }
 }
 
 fn camera_calling(caller_id: Str) -> Str {

@@ -51,7 +51,8 @@ fn serve(quota: frames.Quota) {
     logged_params: ["id"],
   }
 
-  // The library counts these for each owner. src/frames.stet counts a camera's whole archive.
+  // The library counts these for each owner, which here is one upload. src/frames.stet counts a
+  // camera's whole archive.
   files = attachments.Options {
     max_bytes_per_owner: quota.max_bytes,
     max_files_per_owner: quota.max_frames,

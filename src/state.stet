@@ -175,10 +175,8 @@ pub fn State.erase_frame(edit self, key: FrameKey) {
   }
 
   @frames.remove(key)
-  @last_erasure = Erasure { number: @erasure_count() + 1, frame: key }
+  @last_erasure = Erasure { number: (@last_erasure?.number else 0) + 1, frame: key }
 }
-
-pub fn State.erasure_count(self) -> Int { @last_erasure?.number else 0 }
 
 // Selecting takes too long to do in a change, so a chosen frame may have gone or been struck by
 // now.
