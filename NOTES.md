@@ -13,7 +13,8 @@
 6. Thinning only takes frames that were both taken and first uploaded 30 days ago or more, and never
    the best one of its stretch of the day.
 7. Only a camera adds to or mends its own archive, and only editors change cameras and sequences.
-8. However much there is to thin, my camera's uploads don't wait for that to finish.
+8. However much there is to thin, my camera's uploads don't wait for that to finish, and its new
+   frame is never refused because of thinning.
 9. While thinning is paused, I lose no frame but one that I erase. Only the clock's return or an
    editor's word ends a pause.
 10. A struck frame is never newly selected, and never causes the removal of a frame that isn't

@@ -242,7 +242,8 @@ Only tested:
 - That a repeat mends a picture, even a held one or with the quota full.
 - A camera's quota, that a held frame takes none of it, that a thinned or erased picture leaves it
   and the disk, and that another frame with the same bytes keeps its picture.
-- That uploads don't wait for thinning to finish, and that a crowded stretch doesn't slow a review.
+- That uploads don't wait for thinning to finish, and aren't refused because of it, with disk syncs
+  of up to 3 seconds. That a crowded stretch doesn't slow a review.
 - That an archive from before daily hours opens.
 - Crashes, power cuts, full disks, a save that races with thinning, a strike or an erasure, and a
   download or an erasure that races with a repeat.

@@ -3,6 +3,7 @@ import codec
 import error
 import json { Json }
 import settings
+import system
 import server/attachments
 import server/blobs
 import server/http { Request, Response }
@@ -10,6 +11,7 @@ import server/saved_state
 import server/verbs { Verbs }
 import ./access { CameraCaller, Editor }
 import ./paging { Page, PageSize }
+import ./patient_disk { PatientDisk }
 import ./periods { CalendarTime }
 import ./shots { Score, Shot }
 import ./state { Frame, FrameKey, PictureFormat, State, Strike, database, grace_period }
@@ -49,30 +51,34 @@ fn upload(caller: CameraCaller, edit out: http.Stream, request: Request, reading
   // The library holds up an upload until its owner's removed files have left the disk, and those
   // wait behind thinning's. So no two uploads share an owner.
   owner = codec.hex(Random.bytes(8))
-  attachments.receive_only(
-    [:jpeg, :png, :webp],
-    request,
-    caller,
-    database.upload_folder(),
-    max_picture_bytes,
-    edit out,
-    database,
-    (_, tx) => {
-      error.check(
-        taken_at <= tx.now + max_clock_lead,
-        "taken_at is in the future",
-        code: "future_frame",
-      )
-      owner
-    },
-    (state, tx, picture, file_type) => {
-      format = format_of(file_type)
-      sent = Frame { brightness, clarity, picture, format, review_at: tx.now + grace_period }
-      is_new = store_frame(edit state, (camera_calling(tx.user_id), taken_at), sent)
-      if not is_new { tx.allow_when_full() }
-      http.json_of(if is_new { 201 } else { 200 }, Receipt { taken_at, brightness, clarity })
-    },
-  )
+
+  // allow(bypassed-provider): it only changes syncs, and those all go through Disk.
+  with system.Disk = PatientDisk {} {
+    attachments.receive_only(
+      [:jpeg, :png, :webp],
+      request,
+      caller,
+      database.upload_folder(),
+      max_picture_bytes,
+      edit out,
+      database,
+      (_, tx) => {
+        error.check(
+          taken_at <= tx.now + max_clock_lead,
+          "taken_at is in the future",
+          code: "future_frame",
+        )
+        owner
+      },
+      (state, tx, picture, file_type) => {
+        format = format_of(file_type)
+        sent = Frame { brightness, clarity, picture, format, review_at: tx.now + grace_period }
+        is_new = store_frame(edit state, (camera_calling(tx.user_id), taken_at), sent)
+        if not is_new { tx.allow_when_full() }
+        http.json_of(if is_new { 201 } else { 200 }, Receipt { taken_at, brightness, clarity })
+      },
+    )
+  }
 }
 
 fn camera_calling(caller_id: Str) -> Str {

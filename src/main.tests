@@ -1860,6 +1860,17 @@ test "no moment of thinning, or of the tidying after it, refuses a new frame" {
   })
 }
 
+test "an upload that waited out a slow sync outlasts a power cut" {
+  with_january_archive([noon_a], camera => {
+    set_disk_fault(:slow(6s))
+    expect upload(camera, noon_b).status() == 201
+    power_loss()
+    set_disk_fault(:ok)
+    start([])
+    expect_whole(frame_path(noon_b), picture_of(noon_b))
+  })
+}
+
 type Traffic = repeats | repeats_of_one | erasures
 
 test "whatever frees files just before or beside it, an upload doesn't wait for thinning" {
