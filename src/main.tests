@@ -381,9 +381,9 @@ test "each route accepts a time just when it can be sent back as RFC 3339" {
 
 data Listed is json.Json { items: List<Shot> }
 
-fn archived(camera: Str) -> List<Shot> {
-  json.decode<Listed>(editor().get("/cameras/{camera}/frames").body).items
-}
+fn shots_listed(page: Reply) -> List<Shot> { json.decode<Listed>(page.body).items }
+
+fn archived(camera: Str) -> List<Shot> { shots_listed(editor().get("/cameras/{camera}/frames")) }
 
 test "frames are thinned in three stages, even if the server was down at the time" {
   with_server(() => {
@@ -1897,6 +1897,39 @@ test "whatever frees files just before or beside it, an upload doesn't wait for 
         expect upload(camera, frame).status() == status and Clock.now() - sent_at < 8s
       }),
     )
+  })
+}
+
+// ## Cursors
+
+const frame_list = "/cameras/gullfoss/frames"
+
+fn expect_bad_cursor(list: Str, cursor: Str) {
+  refusal = editor().get("{list}?cursor={cursor}")
+  expect refusal.status() == 400 and refusal.text_at("error") == "bad_cursor"
+}
+
+test "a real cursor outlasts a restart and its item, and a bad one is refused" {
+  with_january_archive(three_noons, _ => {
+    first = editor().get("{frame_list}?limit=2")
+    expect shots_listed(first) == [noon_a, noon_b]
+    cursor = first.text_at("next")
+    for is_erased in [false, true] {
+      if is_erased {
+        erase(noon_b)
+        start([])
+      }
+
+      second = editor().get("{frame_list}?limit=2&cursor={cursor}")
+      expect shots_listed(second) == [noon_c] and second.json_at("next") == "null"
+    }
+
+    expect shots_listed(editor().get("{frame_list}?limit=2&cursor=")) == [noon_a, noon_c]
+    for list in [frame_list, "/cameras", "/sequences"] {
+      for bad in ["zz", "null"] { expect_bad_cursor(list, bad) }
+    }
+
+    expect_bad_cursor(frame_list, cursor[..cursor.size - 1])
   })
 }
 
