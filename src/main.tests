@@ -1933,6 +1933,72 @@ test "a real cursor outlasts a restart and its item, and a bad one is refused" {
   })
 }
 
+// Returns the field of each item in the list, read one to a page, and the cursors that led to them.
+fn read_in_pages(list: Str, field: Str, filter: Str = "") -> (List<Text>, List<Text>) {
+  var values = List<Text>(), cursors = List<Text>()
+  loop {
+    page = editor().get("{list}?limit=1&cursor={cursors.last() else ""}{filter}")
+    expect page.int_at("items.size") == 1 and not values.has(page.text_at("items.0.{field}"))
+    values.push(page.text_at("items.0.{field}"))
+    if page.json_at("next") == "null" { return (values, cursors) }
+    cursors.push(page.text_at("next"))
+  }
+}
+
+test "each list gives each item once, and takes no cursor but its own" (seed: u64) {
+  var rng = random.new(seed)
+
+  // Some ids begin with others, and the times are from either side of 1970.
+  ids: List<Text> = ["-", "gullfoss", "gullfoss-2", "null", "z", "zz"]
+  start_time = [at("0000-01-01T00:00"), Moment.epoch() - 2us, noon_a.taken_at][rng.below(3)]
+  archive = List.filled_by(4, i => Shot { ..noon_a, taken_at: start_time + 1us * i })
+  with_january_archive(archive, _ => {
+    for id in ids.filter(id => id != "gullfoss") { _ = camera_with(id, archive[..2]) }
+    films = List.filled_by(3, _ => three_days.save().text_at("id"))
+    times = archive.map(frame => "{frame.taken_at}")
+    lists: List<(Text, Text, List<Text>)> = [
+      ("/cameras", "id", ids),
+      ("/sequences", "id", films),
+      (frame_list, "taken_at", times),
+      ("/cameras/gullfoss-2/frames", "taken_at", copy times[..2]),
+    ]
+
+    expect read_in_pages(frame_list, "taken_at", "&from={times[1]}&to={times[3]}").0 == times[1..3]
+    for (list, field, expected) in lists {
+      (values, cursors) = read_in_pages(list, field)
+      expect values == expected
+
+      real = cursors[rng.below(cursors.size)]
+      for (other, _, _) in lists {
+        if other != list { expect_bad_cursor(other, real) }
+      }
+
+      place = rng.below(real.size)
+      (head, rest) = (real[..place], real[place + 1..])
+      extra = ["0", "f", ".", "-", "%20", "%00", "%C3%A9"][rng.below(7)]
+      mangled: List<Text> = [
+        "{head}{rest}",
+        "{head}{extra}{rest}",
+        "{real}{extra}",
+        "{extra}{real}",
+      ]
+      for bad in mangled + [copy head, copy rest, copy extra, real.upper_ascii(), copy values[0]] {
+        if bad != "" and bad != real { expect_bad_cursor(list, bad) }
+      }
+    }
+  })
+}
+
+test "a cursor of sequences outlasts a restart, and the sequence that it follows" {
+  with_january_archive([], _ => {
+    ids = List.filled_by(2, _ => three_days.save().text_at("id"))
+    cursor = partner().get("/sequences?limit=1").text_at("next")
+    expect editor().delete("/sequences/{ids[0]}").status() == 204
+    start([])
+    expect partner().get("/sequences?cursor={cursor}").text_at("items.0.id") == ids[1]
+  })
+}
+
 // ## Races and failures
 
 test "a filled save that races with a strike of its held frame is whole, or isn't saved" {
