@@ -75,5 +75,8 @@
   does a folder in its place.
 - Erasing doesn't stop a download that has begun, or bring back the frames that were thinned in
   favor of the erased one.
+- Each camera's frames are a list of their own, so one camera's cursor gets 400 `bad_cursor` for
+  another. It may be used with another `from`, `to` or `limit`. Like any parameter, one that's sent
+  twice or with a broken percent escape gets 400 `bad_request`.
 - Only a preview refuses a query parameter that it doesn't know. Lists and uploads ignore one.
 - A camera can't be deleted. To shut one out, issue a new key and don't use it.

@@ -68,9 +68,13 @@ year, so that the film doesn't swing through the day, and fill the gaps to get e
 | `POST /thinning/resume` | editor | Vouches for the clock, which ends a pause |
 | `GET /healthz` | anyone | Says whether the server is ready |
 
-Times are RFC 3339. A list takes `limit` and `cursor`, and gives `items` and the `next` cursor. An
-error is `{"error": CODE, "message": …}`. Send an `Idempotency-Key` header to retry a save safely.
-A preview or a save with a name that it doesn't know gets 400 `unknown_name`, with that as `field`.
+Times are RFC 3339. An error is `{"error": CODE, "message": …}`. Send an `Idempotency-Key` header to
+retry a save safely. A preview or a save with a name that it doesn't know gets 400 `unknown_name`,
+with that as `field`.
+
+A list takes `limit` and `cursor`, and gives `items` and the `next` cursor, which is null on the last
+page. No cursor, or an empty one, gives the first page. A real one still works after a restart, and
+after the item that it follows has gone. Any other gets 400 `bad_cursor`.
 
 ## Selecting
 
@@ -234,7 +238,7 @@ Only tested:
   another camera can't tell from any reply that a frame was uploaded or a key replaced.
 - Reading a request, with its defaults, times of day and unknown names, and that a frame is stored
   with the time and scores that were sent.
-- Lists, a download's file name, that its bytes arrive, and a sequence's summary, which has its
+- Lists and their cursors, a download's file name, that its bytes arrive, and a sequence's summary, which has its
   period, hours and `film_length`.
 - That reviews run, that the time gets noted, that a pause is shown and logged, and that thinning
   catches up after it.

@@ -42,7 +42,15 @@ fn replace_key(editor: Editor, request: Request, id: Str) -> Response {
 
 fn list(_: EditorOrPartner, request: Request, query: PageQuery) -> Page<CameraView> {
   database.read(request, state => {
-    Page.of(state.cameras.all()
-      .page(query.cursor, query.limit, (id, camera) => CameraView { id, title: camera.title }))
+    Page.of<CameraView>(
+      "cameras",
+      query.cursor,
+      camera => camera.id,
+      last_id => {
+        state.cameras.all()
+          .after(last_id)
+          .page("", query.limit, (id, camera) => CameraView { id, title: camera.title })
+      },
+    )
   })
 }

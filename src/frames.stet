@@ -147,10 +147,21 @@ data FrameQuery is http.Query {
 fn list(_: Editor, request: Request, id: Str, query: FrameQuery) -> Page<Shot> {
   database.read(request, state => {
     _ = error.found(state.cameras.get(id))
-    var rows = state.frames.all().under(id)
-    if query.from is some(from) { rows = rows.from((id, from)) }
-    if query.to is some(to) { rows = rows.before((id, to)) }
-    Page.of(rows.page(query.cursor, query.limit, ((_, taken_at), frame) => frame.shot(taken_at)))
+    Page.of<Shot>(
+      "frames of {id}",
+      query.cursor,
+      shot => shot.taken_at.sort_key(),
+      last => {
+        var rows = state.frames.all().under(id)
+        if query.from is some(from) { rows = rows.from((id, from)) }
+        if query.to is some(to) { rows = rows.before((id, to)) }
+        if last is some(position) {
+          rows = rows.after((id, Moment.from_sort_key(position) else fail paging.bad_cursor()))
+        }
+
+        rows.page("", query.limit, ((_, taken_at), frame) => frame.shot(taken_at))
+      },
+    )
   })
 }
 

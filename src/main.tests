@@ -1925,6 +1925,8 @@ test "a real cursor outlasts a restart and its item, and a bad one is refused" {
     }
 
     expect shots_listed(editor().get("{frame_list}?limit=2&cursor=")) == [noon_a, noon_c]
+    expect shots_listed(editor().get("{frame_list}?from={noon_c.taken_at + 1s}&cursor={cursor}"))
+      .is_empty()
     for list in [frame_list, "/cameras", "/sequences"] {
       for bad in ["zz", "null"] { expect_bad_cursor(list, bad) }
     }

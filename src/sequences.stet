@@ -238,8 +238,15 @@ fn delete(editor: Editor, request: Request, id: Str) -> Response {
 
 fn list(_: EditorOrPartner, request: Request, query: PageQuery) -> Page<Summary> {
   database.read(request, state => {
-    Page.of(
-      state.sequences.all().page(query.cursor, query.limit, (id, sequence) => Summary(id, sequence))
+    Page.of<Summary>(
+      "sequences",
+      query.cursor,
+      summary => summary.id,
+      last_id => {
+        state.sequences.all()
+          .after(last_id)
+          .page("", query.limit, (id, sequence) => Summary(id, sequence))
+      },
     )
   })
 }
