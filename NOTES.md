@@ -43,7 +43,7 @@
   back to the year 0 in UTC. A frame or a period that's outside the years 0 to 9999 gets 400.
 - A camera that's over its quota gets 403 `over_quota` for its bytes, or 507 `too_many_files` for
   its number of frames. A repeat needs no room.
-- A lost or damaged picture gets 503 even for a HEAD, a resumed download or a browser that has a copy.
+- A lost or damaged picture gets 503 even for a HEAD, a resumed download or a browser's own copy.
 - Scores are the camera's word. The picture is only checked by its first bytes.
 - Time of day is counted in whole minutes, and thinning's slots start at midnight, both in UTC.
 - Frames and intervals are numbered from 1. Unless it's filled, a gap takes no frame number, so
@@ -73,6 +73,8 @@
   one that was erased.
 - For erasing, a file that the disk won't open or read counts as one that can't be found, and so
   does a folder in its place.
+- If the disk fails just as an erasure is being saved, its 5xx isn't a refusal, since it may have
+  been done. A retry with the same `Idempotency-Key` settles that.
 - Erasing doesn't stop a download that has begun, or bring back the frames that were thinned in
   favor of the erased one.
 - Each camera's frames are a list of their own, so one camera's cursor gets 400 `bad_cursor` for

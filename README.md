@@ -72,9 +72,9 @@ Times are RFC 3339. An error is `{"error": CODE, "message": …}`. Send an `Idem
 retry a save safely. A preview or a save with a name that it doesn't know gets 400 `unknown_name`,
 with that as `field`.
 
-A list takes `limit` and `cursor`, and gives `items` and the `next` cursor, which is null on the last
-page. No cursor, or an empty one, gives the first page. A real one still works after a restart, and
-after the item that it follows has gone. Any other gets 400 `bad_cursor`.
+A list takes `limit` and `cursor`, and gives `items` and the `next` cursor, which is null on the
+last page. No cursor, or an empty one, gives the first page. A real one still works after a restart,
+and after the item that it follows has gone. Any other gets 400 `bad_cursor`.
 
 ## Selecting
 
@@ -159,8 +159,8 @@ it's being sent can cut it short. The reply is then a 200 that ends before its `
 ## Sizes
 
 A picture may have 20 MiB, a sequence 10,000 frames, and a camera a million frames or 1 TiB.
-Pictures are on disk. The rest is in memory, at about 600 MB for a million frames, or 850 MB if
-they've all been sent again. Selecting from all of them takes up to 10 seconds and another 220 MB.
+Pictures are on disk. The rest is in memory, at about 600 MB for a million frames, and up to 850 MB
+after repeats or a restart. Selecting from all of them takes up to 10 seconds and another 220 MB.
 That holds with daily hours and filled gaps too, however long the period. Several such selections
 at once take longer, and a preview gets 504 after 30 seconds.
 
@@ -238,11 +238,12 @@ Only tested:
   another camera can't tell from any reply that a frame was uploaded or a key replaced.
 - Reading a request, with its defaults, times of day and unknown names, and that a frame is stored
   with the time and scores that were sent.
-- Lists and their cursors, a download's file name, that its bytes arrive, and a sequence's summary, which has its
-  period, hours and `film_length`.
+- Lists and their cursors, a download's file name, that its bytes arrive, and a sequence's summary,
+  which has its period, hours and `film_length`.
 - That reviews run, that the time gets noted, that a pause is shown and logged, and that thinning
   catches up after it.
 - That a strike is accepted, and stays on record after a repeat or thinning.
+- That a lost or damaged picture gets 503, and that an erasure is refused while its disk is away.
 - That a repeat mends a picture, even a held one or with the quota full.
 - A camera's quota, that a held frame takes none of it, that a thinned or erased picture leaves it
   and the disk, and that another frame with the same bytes keeps its picture.
@@ -253,5 +254,4 @@ Only tested:
   download or an erasure that races with a repeat.
 
 test/run.stet tries the largest picture and sequence on the built server, and
-`slow/largest_archive.py tmp/main` tries the largest archive. REVIEWS.md has what a review found,
-including cases of damaged pictures and of slow disks that the tests miss.
+`slow/largest_archive.py tmp/main` tries the largest archive. REVIEWS.md has what reviews found.

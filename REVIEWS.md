@@ -1,5 +1,7 @@
 # Reviews
 
+Bugs 1 to 3 and gap 7 have since been mended, and README.md now warns of gap 9.
+
 ## 2027-01-08, at 6a4fc38
 Two bugs. I found no wrong selection, no lost saved frame and no way past the access rules.
 
