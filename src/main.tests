@@ -138,14 +138,72 @@ fn camera_with(id: Str, archive: [Shot]) -> TestClient {
   camera
 }
 
-const preview_path =
-  "/cameras/gullfoss/preview?from=2026-01-01T00:00:00Z&to=2026-01-05T00:00:00Z&frame_count=4"
+// A request that can be sent as a preview or as a save. An option that's none is left out. A time
+// of day that's `some(none)` is null in a save.
+data Film {
+  title: Text = "A film",
+  camera: Text = "gullfoss",
+  from: Text = "2026-01-01T00:00:00Z",
+  to: Text = "2026-01-04T00:00:00Z",
+  frame_count: Int,
+  min_brightness: Int? = none,
+  max_brightness: Int? = none,
+  min_clarity: Int? = none,
+  daily_from: Text?? = none,
+  daily_to: Text?? = none,
+  fill_gaps: Bool? = none,
+  mistake: (Text, Text)? = none,  // A name and a text that the other fields can't express.
+}
+
+Film is json.Json { skip mistake }
+
+fn Film.body(self) -> Text {
+  body = json.encode(self)
+  (name, text) = @mistake else return body
+  "{body.trim_suffix("}")},{json.quote(name)}:{json.quote(text)}}"
+}
+
+fn Film.preview(self, caller: TestClient = editor()) -> Reply {
+  fields = json.try_decode<Map<Text, json.Tree>>(@body()) else panic("a body is an object")
+  var query = List<Text>()
+  for name, value in fields {
+    text = value.as_text() else value.json()
+    if name == "title" or name == "camera" or text == "null" { continue }
+    query.push("{name}={text.replace("+", "%2B")}")
+  }
+
+  caller.get("/cameras/{@camera}/preview?{query.join("&")}")
+}
+
+fn Film.save(self, caller: TestClient = editor()) -> Reply { caller.post("/sequences", @body()) }
+
+fn Film.saved_id(self) -> Text { @save().text_at("id") }
+
+const two_day_film = Film { title: "Two days", to: "2026-01-03T00:00:00Z", frame_count: 2 }
+const four_day_film = Film { title: "New year", to: "2026-01-05T00:00:00Z", frame_count: 4 }
+
+// Unlike those two, this spells out that it has no hours and isn't filled.
+const three_day_film = Film {
+  frame_count: 3,
+  daily_from: some(none),
+  daily_to: some(none),
+  fill_gaps: false,
+}
+
+const midday_film = Film {
+  frame_count: 6,
+  daily_from: "12:00",
+  daily_to: "14:00",
+  fill_gaps: false,
+}
+
+const filled_film = Film { ..midday_film, fill_gaps: true }
 
 test "a preview numbers the smoothest frames, and reports a foggy day as a gap" {
   with_server(() => {
     _ = camera_with("gullfoss", four_days)
     _ = camera_with("gullfoss-2", [shot("2026-01-02T12:00", 50)])
-    preview = editor().get(preview_path)
+    preview = four_day_film.preview()
     expect preview.int_at("cost") == 35 and preview.int_at("frames.size") == 3
     expect preview.json_at("frames.1")
       == `{"number":2,"interval":3,"taken_at":"2026-01-03T12:05:00.000Z","brightness":52,`
@@ -153,35 +211,35 @@ test "a preview numbers the smoothest frames, and reports a foggy day as a gap" 
     expect preview.json_at("gaps")
       == `[{"interval":2,"from":"2026-01-02T00:00:00.000Z","to":"2026-01-03T00:00:00.000Z"}]`
 
-    expect editor().get("{preview_path}&min_clarity=20").int_at("gaps.size") == 0
-    expect editor().get("{preview_path}&min_brightness=51&max_brightness=52").int_at("gaps.size")
-      == 3
+    expect Film { ..four_day_film, min_clarity: 20 }.preview().int_at("gaps.size") == 0
+    narrow = Film { ..four_day_film, min_brightness: 51, max_brightness: 52 }
+    expect narrow.preview().int_at("gaps.size") == 3
   })
 }
 
 test "a preview needs an editor, a camera, a period and a count" {
   with_server(() => {
-    expect editor().get(preview_path).status() == 404
+    expect four_day_film.preview().status() == 404
     _ = new_camera("gullfoss")
-    expect partner().get(preview_path).status() == 403
-    for (good, bad) in [
-      ("01-05", "01-01"),
-      ("=4", "=0"),
-      ("=4", "=10001"),
-      ("=4", "=4&min_brightness=91"),
+    expect four_day_film.preview(partner()).status() == 403
+    for film in [
+      Film { ..four_day_film, to: four_day_film.from },
+      Film { ..four_day_film, frame_count: 0 },
+      Film { ..four_day_film, frame_count: 10_001 },
+      Film { ..four_day_film, min_brightness: 91 },
     ] {
-      expect editor().get(preview_path.replace(good, bad)).status() == 400
+      expect film.preview().status() == 400
     }
   })
 }
 
 test "a preview refuses a misspelled limit" {
   with_archive(two_days, _ => {
-    refusal = editor().get("{two_days_preview}&min_clarty=99")
+    refusal = Film { ..two_day_film, mistake: ("min_clarty", "99") }.preview()
     expect refusal.status() == 400 and refusal.text_at("error") == "unknown_name"
     expect refusal.text_at("field") == "min_clarty"
 
-    clearest = editor().get("{two_days_preview}&min_clarity=99")
+    clearest = Film { ..two_day_film, min_clarity: 99 }.preview()
     expect frames_in(clearest) == [broken] and clearest.int_at("gaps.0.interval") == 1
   })
 }
@@ -228,11 +286,6 @@ test "a preview knows the same names as a save, and refuses any other in the sam
   })
 }
 
-const four_days_body = `{"title":"New year","camera":"gullfoss","frame_count":4,`
-  + `"from":"2026-01-01T00:00:00Z","to":"2026-01-05T00:00:00Z"}`
-
-fn save_four_days() -> Text { editor().post("/sequences", four_days_body).text_at("id") }
-
 fn expect_downloads(id: Str, expected: [Shot]) {
   for i, frame in expected {
     picture = partner().get("/sequences/{id}/frames/{i + 1}")
@@ -248,7 +301,7 @@ fn expect_downloads(id: Str, expected: [Shot]) {
 test "a partner downloads what was saved, even after better frames and a power cut" {
   with_server(() => {
     camera = camera_with("gullfoss", four_days)
-    (preview, id) = (editor().get(preview_path), save_four_days())
+    (preview, id) = (four_day_film.preview(), four_day_film.saved_id())
     expect upload(camera, shot("2026-01-02T12:01", 51)).status() == 201
     power_loss()
     start([])
@@ -266,23 +319,37 @@ test "a partner downloads what was saved, even after better frames and a power c
 
 test "a sequence is saved with the limits that the editor asked for" {
   // Each limit, alone, gives other frames than the defaults do.
-  cases: List<(Text, Int, List<Shot>, Int)> = [
-    ("min_brightness", 53, [four_days[2], four_days[4]], 275),
-    ("max_brightness", 52, [four_days[0], four_days[3]], 25),
-    ("min_clarity", 20, [four_days[0], four_days[1], four_days[3], four_days[4]], 35),
-    ("min_clarity", 100, [], 0),
+  cases: List<(Film, Text, List<Shot>, Int)> = [
+    (
+      Film { ..four_day_film, min_brightness: 53 },
+      "min_brightness",
+      [four_days[2], four_days[4]],
+      275,
+    ),
+    (
+      Film { ..four_day_film, max_brightness: 52 },
+      "max_brightness",
+      [four_days[0], four_days[3]],
+      25,
+    ),
+    (
+      Film { ..four_day_film, min_clarity: 20 },
+      "min_clarity",
+      [four_days[0], four_days[1], four_days[3], four_days[4]],
+      35,
+    ),
+    (Film { ..four_day_film, min_clarity: 100 }, "min_clarity", [], 0),
   ]
 
   with_server(() => {
     _ = camera_with("gullfoss", four_days)
-    for (limit, value, expected, cost) in cases {
-      body = four_days_body.replace("}", ",{json.quote(limit)}:{value}}")
-      id = editor().post("/sequences", body).text_at("id")
+    for (film, limit, expected, cost) in cases {
+      id = film.saved_id()
       expect_downloads(id, expected)
 
-      (saved, preview) =
-        (partner().get("/sequences/{id}"), editor().get("{preview_path}&{limit}={value}"))
-      expect saved.int_at(limit) == value and saved.int_at("cost") == cost
+      (saved, preview) = (partner().get("/sequences/{id}"), film.preview())
+      expect saved.int_at(limit) == json.parse(film.body()).at(limit).int()
+      expect saved.int_at("cost") == cost
       expect saved.int_at("gap_count") == 4 - expected.size
       for field in ["cost", "frames", "gaps"] {
         expect saved.json_at(field) == preview.json_at(field)
@@ -305,7 +372,7 @@ test "each kind of picture is sent with its own type and extension, whatever the
       expect camera.call_with_bytes("POST", upload_path(frame), picture).status() == 201
     }
 
-    id = save_four_days()
+    id = four_day_film.saved_id()
     power_loss()
     start([])
     for i, (frame, picture, media_type, name) in kinds {
@@ -321,8 +388,8 @@ test "each kind of picture is sent with its own type and extension, whatever the
 test "only an editor saves or deletes a sequence, and a stranger or a camera sees none" {
   with_server(() => {
     camera = camera_with("gullfoss", four_days)
-    path = "/sequences/{save_four_days()}"
-    expect partner().post("/sequences", four_days_body).status() == 403
+    path = "/sequences/{four_day_film.saved_id()}"
+    expect four_day_film.save(partner()).status() == 403
     expect partner().delete(path).status() == 403
     for caller in [anonymous(), camera] {
       for hidden in ["/sequences", path, "{path}/frames/1"] {
@@ -338,8 +405,7 @@ test "only an editor saves or deletes a sequence, and a stranger or a camera see
 test "a period that ends after the year 9999 in UTC is refused" {
   with_server(() => {
     _ = new_camera("gullfoss")
-    body = four_days_body.replace("2026-01-05T00:00:00Z", "9999-12-31T23:59:59-05:00")
-    expect editor().post("/sequences", body).status() == 400
+    expect Film { ..four_day_film, to: "9999-12-31T23:59:59-05:00" }.save().status() == 400
   })
 }
 
@@ -354,12 +420,13 @@ test "each route accepts a time just when it can be sent back as RFC 3339" {
     (camera, noon) = (new_camera("gullfoss"), shot("2026-01-01T12:00", 50))
     for i, edge in edges {
       (is_early, is_valid) = (i < 2, i % 2 == 0)
-      replaced = if is_early { "2026-01-01T00:00:00Z" } else { "2026-01-05T00:00:00Z" }
-      var replies: List<Reply> = [
-        editor().post("/sequences", four_days_body.replace(replaced, edge)),
-        editor().get(preview_path.replace(replaced, edge.percent_encode())),
-      ]
+      film = if is_early {
+        Film { ..four_day_film, from: edge }
+      } else {
+        Film { ..four_day_film, to: edge }
+      }
 
+      var replies: List<Reply> = [film.save(), film.preview()]
       if is_early {
         path = upload_path(noon).replace("{noon.taken_at}", edge.percent_encode())
         replies.push(camera.call_with_bytes("POST", path, picture_of(noon)))
@@ -425,7 +492,7 @@ fn resume() {
 test "a frame is safe until the last sequence that has it is deleted" {
   with_server(() => {
     _ = camera_with("gullfoss", four_days)
-    (first, second) = (save_four_days(), save_four_days())
+    (first, second) = (four_day_film.saved_id(), four_day_film.saved_id())
     expect editor().delete("/sequences/{first}").status() == 204
     skip_days(1_000)
     expect_downloads(second, [four_days[0], four_days[3], four_days[4]])
@@ -521,12 +588,6 @@ test "a leap that's over before the job can stop loses no frame, and delays no r
   })
 }
 
-const two_days_preview =
-  "/cameras/gullfoss/preview?from=2026-01-01T00:00:00Z&to=2026-01-03T00:00:00Z&frame_count=2"
-
-const two_days_body = `{"title":"Two days","camera":"gullfoss","frame_count":2,`
-  + `"from":"2026-01-01T00:00:00Z","to":"2026-01-03T00:00:00Z"}`
-
 test "after a long stop, only thinning waits, until an editor vouches for the clock" {
   with_archive(two_days, camera => {
     kill()
@@ -543,8 +604,8 @@ test "after a long stop, only thinning waits, until an editor vouches for the cl
     expect is_paused() and archived("gullfoss") == two_days
 
     fresh = shot("2026-02-03T12:00", 50)
-    expect upload(camera, fresh).status() == 201 and editor().get(two_days_preview).status() == 200
-    expect editor().post("/sequences", two_days_body.replace("01-03", "01-02")).status() == 201
+    expect upload(camera, fresh).status() == 201 and two_day_film.preview().status() == 200
+    expect Film { ..two_day_film, to: "2026-01-02T00:00:00Z" }.save().status() == 201
     expect partner().post("/thinning/resume", "").status() == 403
     expect partner().get("/thinning").status() == 403 and is_paused()
 
@@ -611,8 +672,8 @@ fn frames_in(manifest: Reply) -> List<Shot> { json.decode<Chosen>(manifest.body)
 
 test "a struck frame isn't selected, whatever the limits, until its strike is taken back" {
   with_archive(two_days, camera => {
-    unlimited = "{two_days_preview}&min_brightness=0&max_brightness=100&min_clarity=0"
-    original = editor().get(two_days_preview)
+    unlimited = Film { ..two_day_film, min_brightness: 0, max_brightness: 100, min_clarity: 0 }
+    original = two_day_film.preview()
     expect frames_in(original) == [first_day, broken] and original.int_at("cost") == 0
 
     strike(broken)
@@ -622,9 +683,8 @@ test "a struck frame isn't selected, whatever the limits, until its strike is ta
     expect repeat.body == `{"taken_at":"2026-01-02T13:00:00.000Z","brightness":42,"clarity":100}`
     power_loss()
     start([])
-    id = editor().post("/sequences", two_days_body).text_at("id")
-    for path in [two_days_preview, unlimited, "/sequences/{id}"] {
-      reply = editor().get(path)
+    id = two_day_film.saved_id()
+    for reply in [two_day_film.preview(), unlimited.preview(), editor().get("/sequences/{id}")] {
       expect frames_in(reply) == [first_day, beside_broken] and reply.int_at("cost") == 25
     }
 
@@ -634,11 +694,11 @@ test "a struck frame isn't selected, whatever the limits, until its strike is ta
     expect editor().get("/cameras/gullfoss/frames/{broken.taken_at}").bytes() == picture_of(broken)
 
     strike(beside_broken)
-    gapped = editor().get(two_days_preview)
+    gapped = two_day_film.preview()
     expect frames_in(gapped) == [first_day] and gapped.int_at("gaps.0.interval") == 2
 
     for _ in 0..2 { expect editor().delete(strike_path(broken)).status() == 204 }
-    expect editor().get(two_days_preview).body == original.body
+    expect two_day_film.preview().body == original.body
   })
 }
 
@@ -704,7 +764,7 @@ test "of two struck frames, thinning keeps the better" {
 
 test "a saved sequence keeps a frame that's struck, and thinning keeps the real one too" {
   with_archive(two_days, _ => {
-    id = editor().post("/sequences", two_days_body).text_at("id")
+    id = two_day_film.saved_id()
     saved = partner().get("/sequences/{id}")
     strike(broken)
     wait(24h * 31)
@@ -726,7 +786,7 @@ test "a frame that's kept for good can be struck, even in a pause" {
 test "a save that races with a strike and a repeat is whole, or isn't saved" {
   with_archive(two_days, camera => {
     replies = simulate(only: [], () => tasks.map_index(3, i => match i {
-      0 => editor().post("/sequences", two_days_body)
+      0 => two_day_film.save()
       1 => editor().put(strike_path(broken), "")
       else => upload(camera, broken)
     }))
@@ -807,7 +867,7 @@ test "a saved picture survives when a frozen camera's copies of it are thinned" 
       expect camera.call_with_bytes("POST", upload_path(frame), picture_of(saved)).status() == 201
     }
 
-    id = save_four_days()
+    id = four_day_film.saved_id()
     skip_days(30)
     expect archived("gullfoss") == [saved] and files_with_picture(saved) == 1
     expect_downloads(id, [saved])
@@ -887,7 +947,7 @@ fn damage_picture(frame: Shot, damage: Damage) {
 
 test "sending a frame again mends its lost or damaged picture" {
   with_archive(two_days, camera => {
-    id = editor().post("/sequences", two_days_body).text_at("id")
+    id = two_day_film.saved_id()
     damage_picture(first_day, :lost)
     damage_picture(broken, :one_byte)
     for number in 1..=2 {
@@ -908,7 +968,7 @@ test "sending a frame again mends its lost or damaged picture" {
 test "a repeat mends any damage in every sequence, and changes nothing else" {
   (damage, days, is_struck) = (each(Damage.all), each(0, 29), each(false, true))
   with_archive(two_days, camera => {
-    ids = List.filled_by(2, _ => editor().post("/sequences", two_days_body).text_at("id"))
+    ids = List.filled_by(2, _ => two_day_film.saved_id())
     manifests = ids.map(id => partner().get("/sequences/{id}").body)
     if is_struck { strike(broken) }
     for frame in two_days { damage_picture(frame, damage) }
@@ -938,7 +998,7 @@ test "a frame is mended even when its camera's quota is full" {
 
   with_quota(quota, () => {
     camera = camera_with("gullfoss", two_days)
-    id = editor().post("/sequences", two_days_body).text_at("id")
+    id = two_day_film.saved_id()
     for damage in Damage.all {
       for frame in two_days {
         damage_picture(frame, damage)
@@ -995,34 +1055,9 @@ fn with_seven_frames(scene: fn(TestClient)) {
   with_archive_at(at("2026-01-05T00:00"), seven_frames, scene)
 }
 
-// A request that can be sent as a preview or as a save.
-data Film {
-  frame_count: Int,
-  title: Text = "A film",
-  camera: Text = "gullfoss",
-  from: Moment = at("2026-01-01T00:00"),
-  to: Moment = at("2026-01-04T00:00"),
-  daily_from: Text? = "12:00",
-  daily_to: Text? = "14:00",
-  fill_gaps: Bool = false,
-}
-
-Film is json.Json { writes_null = true }
-
-fn Film.preview(self) -> Reply {
-  var query = "from={@from}&to={@to}&frame_count={@frame_count}&fill_gaps={@fill_gaps}"
-  if @daily_from is some(time) { query.add("&daily_from={time}") }
-  if @daily_to is some(time) { query.add("&daily_to={time}") }
-  editor().get("/cameras/{@camera}/preview?{query}")
-}
-
-fn Film.save(self, caller: TestClient = editor()) -> Reply {
-  caller.post("/sequences", json.encode(self))
-}
-
 // Returns the preview, once a save has been seen to give the same frames, gaps and cost.
 fn Film.preview_and_save(self) -> Reply {
-  (preview, saved) = (@preview(), partner().get("/sequences/{@save().text_at("id")}"))
+  (preview, saved) = (@preview(), partner().get("/sequences/{@saved_id()}"))
   for field in ["cost", "frames", "gaps"] { expect saved.json_at(field) == preview.json_at(field) }
   preview
 }
@@ -1043,7 +1078,7 @@ fn gap(interval: Int, from: Str, to: Str) -> ShownGap {
 
 test "only the daily hours count, and a gap that ends as they close says so" {
   with_seven_frames(_ => {
-    six = Film { frame_count: 6 }.preview_and_save()
+    six = midday_film.preview_and_save()
     expect frames_in(six) == lettered("ADG") and six.int_at("cost") == 210
     expect of_each_frame(six, "number") == "1 2 3" and of_each_frame(six, "interval") == "2 3 6"
     expect of_each_frame(six, "held") == "false false false"
@@ -1057,19 +1092,19 @@ test "only the daily hours count, and a gap that ends as they close says so" {
 
 test "an interval may span a night, and a period may start and end within the hours" {
   with_seven_frames(_ => {
-    four = Film { frame_count: 4 }.preview_and_save()
+    four = Film { ..midday_film, frame_count: 4 }.preview_and_save()
     expect frames_in(four) == lettered("ABG") and four.int_at("cost") == 130
     expect gaps_in(four) == [gap(3, "02T13:00", "03T12:30")]
 
-    (from, to) = (at("2026-01-01T13:30"), at("2026-01-02T12:30"))
-    two = Film { frame_count: 2, from, to }.preview_and_save()
+    (from, to) = ("2026-01-01T13:30:00Z", "2026-01-02T12:30:00Z")
+    two = Film { ..midday_film, frame_count: 2, from, to }.preview_and_save()
     expect frames_in(two) == lettered("BD") and two.int_at("cost") == 120
   })
 }
 
 test "the hours may run past midnight" {
   with_seven_frames(_ => {
-    six = Film { frame_count: 6, daily_from: "23:00", daily_to: "01:00" }.preview_and_save()
+    six = Film { ..midday_film, daily_from: "23:00", daily_to: "01:00" }.preview_and_save()
     expect frames_in(six) == lettered("EF") and six.int_at("cost") == 80
     expect of_each_frame(six, "interval") == "4 5"
     expect gaps_in(six) == [
@@ -1093,9 +1128,12 @@ test "hours need two well-formed times that differ, and some of the period" {
 
   with_seven_frames(_ => {
     var films = cases.map(
-      ((daily_from, daily_to, code)) => (Film { frame_count: 6, daily_from, daily_to }, code)
+      ((daily_from, daily_to, code)) => (
+        Film { ..midday_film, daily_from: some(daily_from), daily_to: some(daily_to) },
+        code,
+      )
     )
-    night = Film { frame_count: 6, from: at("2026-01-01T14:00"), to: at("2026-01-02T12:00") }
+    night = Film { ..midday_film, from: "2026-01-01T14:00:00Z", to: "2026-01-02T12:00:00Z" }
     films.push((night, "empty_period"))
     for (film, code) in films {
       for reply in [film.preview(), film.save()] {
@@ -1125,20 +1163,18 @@ fn expect_summary(film: Film, fields: [(Str, Str)]) -> Text {
 test "a sequence is summed up with its hours, or with nulls" {
   (daily_from, daily_to): (Text?, Text?) = each(("23:05", "01:00"), (none, none))
   with_seven_frames(_ => {
-    _ = expect_summary(Film { frame_count: 6, daily_from, daily_to }, [
-      ("daily_from", json.encode(daily_from)),
-      ("daily_to", json.encode(daily_to)),
-    ])
+    _ = expect_summary(
+      Film { ..midday_film, daily_from: some(daily_from), daily_to: some(daily_to) },
+      [("daily_from", json.encode(daily_from)), ("daily_to", json.encode(daily_to))],
+    )
   })
 }
 
 // ## Filled gaps
 
-const filled_six = Film { frame_count: 6, fill_gaps: true }
-
 test "a filled film has a frame for each interval, and hides no gap" {
   with_seven_frames(_ => {
-    (filled, unfilled) = (filled_six.preview_and_save(), Film { frame_count: 6 }.preview())
+    (filled, unfilled) = (filled_film.preview_and_save(), midday_film.preview())
     expect frames_in(filled) == lettered("AADDDG")
     for field in ["number", "interval"] { expect of_each_frame(filled, field) == "1 2 3 4 5 6" }
     expect of_each_frame(filled, "held") == "true false false true true false"
@@ -1149,7 +1185,7 @@ test "a filled film has a frame for each interval, and hides no gap" {
 test "after a restart, a film has as many frames to download as its summary says" {
   (fill_gaps, letters) = each((true, "AADDDG"), (false, "ADG"))
   with_seven_frames(_ => {
-    id = expect_summary(Film { frame_count: 6, fill_gaps }, [
+    id = expect_summary(Film { ..midday_film, fill_gaps }, [
       ("fill_gaps", "{fill_gaps}"),
       ("selected_count", "3"),
       ("gap_count", "3"),
@@ -1162,10 +1198,10 @@ test "after a restart, a film has as many frames to download as its summary says
 
 test "a filled film outlasts a strike and two years of thinning, and once deleted protects nothing" {
   with_seven_frames(_ => {
-    id = filled_six.save().text_at("id")
+    id = filled_film.saved_id()
     saved = partner().get("/sequences/{id}")
     strike(seven_frames[3])
-    preview = filled_six.preview()
+    preview = filled_film.preview()
     expect frames_in(preview) == lettered("BBBBBG") and preview.int_at("cost") == 40
     expect of_each_frame(preview, "held") == "true false true true true false"
 
@@ -1182,8 +1218,7 @@ test "a filled film outlasts a strike and two years of thinning, and once delete
 
 test "gaps are filled without hours too" {
   with_seven_frames(_ => {
-    four =
-      Film { frame_count: 4, daily_from: none, daily_to: none, fill_gaps: true }.preview_and_save()
+    four = Film { ..three_day_film, frame_count: 4, fill_gaps: true }.preview_and_save()
     expect frames_in(four) == lettered("AADG") and four.int_at("cost") == 210
     expect of_each_frame(four, "held") == "false true false false"
   })
@@ -1207,7 +1242,7 @@ test "a sequence from before daily hours keeps its pictures and numbers" {
       expect saved.json_at("daily_from") == "null" and saved.json_at("daily_to") == "null"
       expect_downloads(id, lettered("ADG"))
 
-      expect_downloads(filled_six.save().text_at("id"), lettered("AADDDG"))
+      expect_downloads(filled_film.saved_id(), lettered("AADDDG"))
       power_loss()
     }
   })
@@ -1215,7 +1250,7 @@ test "a sequence from before daily hours keeps its pictures and numbers" {
 
 test "a film that's all gaps can't be filled" {
   with_seven_frames(_ => {
-    empty = Film { frame_count: 3, daily_from: "15:00", daily_to: "16:00" }
+    empty = Film { ..three_day_film, daily_from: "15:00", daily_to: "16:00" }
     expect frames_in(empty.preview()).is_empty() and gaps_in(empty.preview()).size == 3
 
     filled = Film { ..empty, fill_gaps: true }
@@ -1230,20 +1265,19 @@ test "a film that's all gaps can't be filled" {
 test "a retry of a filled save gets the first reply, even if no usable frame is left" {
   with_seven_frames(_ => {
     retrying = editor().with_header("idempotency-key", "film")
-    first = filled_six.save(retrying)
+    first = filled_film.save(retrying)
     for frame in seven_frames { strike(frame) }
-    retry = filled_six.save(retrying)
+    retry = filled_film.save(retrying)
     expect retry.status() == 201 and retry.body == first.body
-    expect filled_six.save().text_at("error") == "no_usable_frame"
+    expect filled_film.save().text_at("error") == "no_usable_frame"
   })
 }
 
 test "fill_gaps is true or false" {
   with_archive(two_days, _ => {
     for value in ["", "1", "2", "yes", "off", "True", "maybe"] {
-      expect editor().get("{two_days_preview}&fill_gaps={value}").status() == 400
-      body = two_days_body.replace("}", ",{json.quote("fill_gaps")}:{json.quote(value)}}")
-      expect editor().post("/sequences", body).status() == 400
+      film = Film { ..two_day_film, mistake: ("fill_gaps", value) }
+      expect film.preview().status() == 400 and film.save().status() == 400
     }
   })
 }
@@ -1256,7 +1290,7 @@ test "held frames take none of the quota, and one repeat mends them all" {
 
   with_quota(quota, () => {
     camera = camera_with("gullfoss", lettered("ABCDEG"))
-    id = filled_six.save().text_at("id")
+    id = filled_film.saved_id()
     expect upload(camera, seven_frames[5]).status() == 201
     expect upload(camera, broken).text_at("error") == refusal
 
@@ -1278,7 +1312,6 @@ const frame_c = shot("2026-01-02T12:30", 45)
 const frame_d = shot("2026-01-03T12:00", 44)
 const four_frames: List<Shot> = [frame_a, frame_b, frame_c, frame_d]
 const all_but_b: List<Shot> = [frame_a, frame_c, frame_d]
-const three_days = Film { frame_count: 3, daily_from: none, daily_to: none }
 
 fn with_four_frames(scene: fn(TestClient)) {
   with_archive_at(at("2026-01-05T00:00"), four_frames, scene)
@@ -1298,7 +1331,7 @@ fn expect_preview(film: Film, expected: [Shot], cost: Int) {
 
 test "an erased frame isn't listed, shown or selected, and leaves the disk" {
   with_four_frames(_ => {
-    expect_preview(three_days, [frame_a, frame_b, frame_d], 40)
+    expect_preview(three_day_film, [frame_a, frame_b, frame_d], 40)
     erase(frame_b)
     for restarts in [false, true] {
       if restarts {
@@ -1308,11 +1341,11 @@ test "an erased frame isn't listed, shown or selected, and leaves the disk" {
 
       expect editor().get(frame_path(frame_b)).status() == 404
       expect archived("gullfoss") == all_but_b
-      expect_preview(three_days, all_but_b, 120)
+      expect_preview(three_day_film, all_but_b, 120)
     }
 
     expect four_frames.map(files_with_picture) == [1, 0, 1, 1]
-    expect_downloads(three_days.save().text_at("id"), all_but_b)
+    expect_downloads(three_day_film.saved_id(), all_but_b)
   })
 }
 
@@ -1320,9 +1353,9 @@ test "an interval whose frames are all erased is a gap" {
   with_four_frames(_ => {
     erase(frame_b)
     erase(frame_c)
-    expect_preview(three_days, [frame_a, frame_d], 40)
-    expect gaps_in(three_days.preview()) == [gap(2, "02T00:00", "03T00:00")]
-    expect_preview(Film { ..three_days, fill_gaps: true }, [frame_a, frame_a, frame_d], 40)
+    expect_preview(three_day_film, [frame_a, frame_d], 40)
+    expect gaps_in(three_day_film.preview()) == [gap(2, "02T00:00", "03T00:00")]
+    expect_preview(Film { ..three_day_film, fill_gaps: true }, [frame_a, frame_a, frame_d], 40)
   })
 }
 
@@ -1352,7 +1385,7 @@ test "an erased frame's time is free again" {
 
     erase(frame_b)
     expect camera.call_with_bytes("POST", upload_path(other), picture).status() == 201
-    expect_preview(three_days, [frame_a, other, frame_d], 60)
+    expect_preview(three_day_film, [frame_a, other, frame_d], 60)
     expect editor().get(frame_path(other)).bytes() == picture
     erase(other)
   })
@@ -1364,7 +1397,7 @@ test "a struck frame that's erased is still struck if its camera sends it again"
     erase(frame_b)
     expect upload(camera, frame_b).status() == 201
     expect archived("gullfoss") == [frame_a, struck(frame_b), frame_c, frame_d]
-    expect_preview(three_days, all_but_b, 120)
+    expect_preview(three_day_film, all_but_b, 120)
   })
 }
 
@@ -1416,7 +1449,7 @@ test "an erased frame makes room at once, and another with the same bytes keeps 
 
 test "a frame isn't erased until the last sequence that has it is deleted" {
   with_four_frames(_ => {
-    ids = List.filled_by(2, _ => three_days.save().text_at("id"))
+    ids = List.filled_by(2, _ => three_day_film.saved_id())
     erase(frame_c)  // It's in their period, but wasn't selected.
     for id in ids {
       refusal = editor().delete(frame_path(frame_b))
@@ -1522,7 +1555,7 @@ test "a picture that's damaged far into its file gets 503, until it's mended" {
   (size, flipped): (Int, Int?) = (300_009, each(200_000, 60_000, 70_000, none))
   with_january_archive([], camera => {
     for frame in three_noons { expect upload_padded(camera, frame, size).status() == 201 }
-    film = "/sequences/{three_days.save().text_at("id")}/frames"
+    film = "/sequences/{three_day_film.saved_id()}/frames"
     edit_file_of(noon_b, file => {
       if flipped is some(place) { file[place] ^= 1 } else { file.truncate(file.size - 1_000) }
     })
@@ -1542,7 +1575,7 @@ test "the largest picture arrives whole, or gets 503 if just its last byte is da
   size = 20 << 20
   with_january_archive([noon_a, noon_c], camera => {
     expect upload_padded(camera, noon_b, size).status() == 201
-    path = "/sequences/{three_days.save().text_at("id")}/frames/2"
+    path = "/sequences/{three_day_film.saved_id()}/frames/2"
     expect_whole(path, padded_picture(noon_b, size))
 
     edit_file_of(noon_b, file => file[size - 1] ^= 1)
@@ -1555,10 +1588,7 @@ test "a sound picture arrives whole and any other gets 503, however it's asked f
   size = 40 + rng.below([100, 70_000, 400_000][rng.below(3)])
   with_january_archive([], camera => {
     expect upload_padded(camera, noon_a, size).status() == 201
-    paths: List<Text> = [
-      frame_path(noon_a),
-      "/sequences/{three_days.save().text_at("id")}/frames/1",
-    ]
+    paths: List<Text> = [frame_path(noon_a), "/sequences/{three_day_film.saved_id()}/frames/1"]
     for path in paths { expect_whole(path, padded_picture(noon_a, size)) }
     tag = editor().get(paths[0]).header("etag")
 
@@ -1641,7 +1671,7 @@ test "a damaged picture is erased, but a lost one only once it's mended" {
 
     expect erasure_status(noon_b, partner()) == 403 and erasure_status(noon_b) == 503
     strike(noon_b)
-    expect_downloads(three_days.save().text_at("id"), [noon_c])
+    expect_downloads(three_day_film.saved_id(), [noon_c])
     damage_picture(noon_c, :lost)
     refusal = editor().delete(frame_path(noon_c))
     expect refusal.status() == 409 and refusal.text_at("error") == "frame_in_sequence"
@@ -1738,8 +1768,8 @@ const clear_neighbors: List<Shot> = [
 
 test "a film that's made again without a frame, as the refusal advises, keeps its other frames" {
   with_january_archive(dull_noons + clear_neighbors, _ => {
-    old_id = three_days.save().text_at("id")
-    expect_preview(three_days, dull_noons, 0)
+    old_id = three_day_film.saved_id()
+    expect_preview(three_day_film, dull_noons, 0)
     skip_days(31)
     refusal = editor().delete(frame_path(noon_a))
     expect refusal.status() == 409 and refusal.text_at("error") == "frame_in_sequence"
@@ -1747,7 +1777,7 @@ test "a film that's made again without a frame, as the refusal advises, keeps it
       .ends_with("strike the frame, save the new film, delete the old sequences, and then erase")
 
     strike(noon_a)
-    id = three_days.save().text_at("id")
+    id = three_day_film.saved_id()
     expect editor().delete("/sequences/{old_id}").status() == 204
     erase(noon_a)
 
@@ -1769,7 +1799,7 @@ test "however slowly the refusal's advice is followed, the new film can use the 
   })
 
   with_january_archive(archive, _ => {
-    old_path = "/sequences/{three_days.save().text_at("id")}"
+    old_path = "/sequences/{three_day_film.saved_id()}"
     var others = frames_in(partner().get(old_path))
     unwanted = others.remove(rng.below(3))
     skip_days(25 + rng.below(14))
@@ -1784,7 +1814,7 @@ test "however slowly the refusal's advice is followed, the new film can use the 
         :erase => expect erasure_status(unwanted) == if is_there { 204 } else { 404 }
         :save => {
           left = archived("gullfoss")
-          expect others.all(frame => left.has(frame)) and three_days.save().status() == 201
+          expect others.all(frame => left.has(frame)) and three_day_film.save().status() == 201
         }
       }
 
@@ -1956,7 +1986,7 @@ test "each list gives each item once, and takes no cursor but its own" (seed: u6
   archive = List.filled_by(4, i => Shot { ..noon_a, taken_at: start_time + 1us * i })
   with_january_archive(archive, _ => {
     for id in ids.filter(id => id != "gullfoss") { _ = camera_with(id, archive[..2]) }
-    films = List.filled_by(3, _ => three_days.save().text_at("id"))
+    films = List.filled_by(3, _ => three_day_film.saved_id())
     times = archive.map(frame => "{frame.taken_at}")
     lists: List<(Text, Text, List<Text>)> = [
       ("/cameras", "id", ids),
@@ -1993,7 +2023,7 @@ test "each list gives each item once, and takes no cursor but its own" (seed: u6
 
 test "a cursor of sequences outlasts a restart, and the sequence that it follows" {
   with_january_archive([], _ => {
-    ids = List.filled_by(2, _ => three_days.save().text_at("id"))
+    ids = List.filled_by(2, _ => three_day_film.saved_id())
     cursor = partner().get("/sequences?limit=1").text_at("next")
     expect editor().delete("/sequences/{ids[0]}").status() == 204
     start([])
@@ -2006,7 +2036,7 @@ test "a cursor of sequences outlasts a restart, and the sequence that it follows
 test "a filled save that races with a strike of its held frame is whole, or isn't saved" {
   with_seven_frames(_ => {
     (saved, striking) = simulate(only: [], () => {
-      tasks.all(() => filled_six.save(), () => editor().put(strike_path(seven_frames[3]), ""))
+      tasks.all(() => filled_film.save(), () => editor().put(strike_path(seven_frames[3]), ""))
     })
 
     expect striking.status() == 204
@@ -2026,7 +2056,7 @@ test "a filled save that races with a strike of its held frame is whole, or isn'
 test "whatever fails during a repeat, a sound picture stays, and a lost one is mended by a 200" {
   set_time_limit(5m)
   with_archive(two_days, camera => {
-    id = editor().post("/sequences", two_days_body).text_at("id")
+    id = two_day_film.saved_id()
     damage_picture(broken, :lost)
     (_, mending) = simulate(() => (upload(camera, first_day), upload(camera, broken)))
 
@@ -2041,7 +2071,7 @@ test "whatever fails during a repeat, a sound picture stays, and a lost one is m
 test "a picture whose file is replaced just as it's being opened is still sent" {
   is_download = each(true, false)
   with_archive(two_days, camera => {
-    id = editor().post("/sequences", two_days_body).text_at("id")
+    id = two_day_film.saved_id()
     (old_file, _) = file_of(first_day)
 
     // The request finds the frame, but by the time the disk answers, that file is no good.
@@ -2068,7 +2098,7 @@ test "a picture whose file is replaced just as it's being opened is still sent" 
 
 test "a download that races with a repeat of its frame gets the picture" {
   with_archive(two_days, camera => {
-    id = editor().post("/sequences", two_days_body).text_at("id")
+    id = two_day_film.saved_id()
     _ = simulate(only: [], () => tasks.map_index(3, i => {
       for _ in 0..3 {
         if i == 0 {
@@ -2095,7 +2125,7 @@ test "a sequence that's saved during thinning is whole, or isn't saved" {
     wait(due - Clock.now() - 2s)
     reply = simulate(only: [], () => {
       wait(2s - lead)
-      editor().post("/sequences", four_days_body)
+      four_day_film.save()
     })
 
     wait(1m)
@@ -2117,13 +2147,12 @@ test "whatever fails, what was acknowledged is kept, and a retry saves nothing t
   with_server(() => {
     camera = camera_with("gullfoss", four_days[..1])
     retrying = editor().with_header("idempotency-key", "film")
-    (uploaded, saved) =
-      simulate(() => (upload(camera, four_days[4]), retrying.post("/sequences", four_days_body)))
+    (uploaded, saved) = simulate(() => (upload(camera, four_days[4]), four_day_film.save(retrying)))
 
     wait(1m)  // An upload whose connection was cut may still be on its way to the disk.
     was_stored = archived("gullfoss").has(four_days[4])
     if uploaded.end is :status(201) { expect was_stored }
-    id = retrying.post("/sequences", four_days_body).text_at("id")
+    id = four_day_film.save(retrying).text_at("id")
     if saved.end is :status(201) { expect saved.text_at("id") == id }
     expect upload(camera, four_days[4]).status() == if was_stored { 200 } else { 201 }
 
@@ -2144,7 +2173,7 @@ test "whatever fails during thinning, it finishes and spares the saved pictures"
   set_time_limit(5m)
   with_server(() => {
     _ = camera_with("gullfoss", four_days + [shot("2026-01-03T12:07", 0)])
-    id = save_four_days()
+    id = four_day_film.saved_id()
     kill()
     wait(24h * 30 - 1m)
     start_and_resume()
@@ -2160,7 +2189,7 @@ test "whatever fails during thinning, it finishes and spares the saved pictures"
 test "of two erasures that race with a save, one wins, or the sequence keeps its frame" {
   with_four_frames(_ => {
     replies = simulate(only: [], () => tasks.map_index(3, i => {
-      if i == 0 { return three_days.save() }
+      if i == 0 { return three_day_film.save() }
       erasing = editor().delete(frame_path(frame_b))
       expect editor().get(frame_path(frame_b)).status()
         == if erasing.status() == 409 { 200 } else { 404 }
@@ -2302,7 +2331,7 @@ test "partners and other cameras can't tell that a frame was uploaded, or a key 
   set_time_limit(5m)
   two_worlds.run(with_server, worlds => {
     (camera, neighbor) = (camera_with("gullfoss", four_days[..1]), new_camera("dettifoss"))
-    _ = save_four_days()
+    _ = four_day_film.saved_id()
     outsiders = [partner(), neighbor, anonymous()]
     _ = worlds.secretly(owner: editor(), outsiders, () => upload(camera, four_days[4]))
     _ = worlds.secretly(
@@ -2336,11 +2365,10 @@ test "the server doesn't start if a partner's token is also an editor's" {
 // Everyone shares one archive, so a "customer" is just a camera with a sequence.
 fn set_up_customer(name: Str) -> Customer {
   camera = camera_with(name, four_days + [frame_c])
-  film = Film { frame_count: 6, camera: name, fill_gaps: true }
-  _ = (film.preview(), film.save())
-  _ = editor().get(preview_path.replace("gullfoss", name))
+  (filled, plain) = (Film { ..filled_film, camera: name }, Film { ..four_day_film, camera: name })
+  _ = (filled.preview(), filled.save(), plain.preview())
   _ = editor().get("/cameras/{name}/frames/{four_days[0].taken_at}")
-  id = editor().post("/sequences", four_days_body.replace("gullfoss", name)).text_at("id")
+  id = plain.saved_id()
   _ = editor().get("/sequences/{id}/frames/1")
   _ = editor().put(strike_path(four_days[1]).replace("gullfoss", name), "")
   _ = editor().delete(frame_path(frame_c).replace("gullfoss", name))
