@@ -234,7 +234,7 @@ test "a preview needs an editor, a camera, a period and a count" {
 }
 
 test "a preview refuses a misspelled limit" {
-  with_archive(two_days, _ => {
+  with_archive(two_days, now: january_3, _ => {
     refusal = Film { ..two_day_film, mistake: ("min_clarty", "99") }.preview()
     expect refusal.status() == 400 and refusal.text_at("error") == "unknown_name"
     expect refusal.text_at("field") == "min_clarty"
@@ -257,7 +257,7 @@ test "a preview knows the same names as a save, and refuses any other in the sam
     ("fill_gaps", "false"),
   ]
 
-  with_archive(two_days, _ => {
+  with_archive(two_days, now: january_3, _ => {
     for i, (name, value) in known {
       // Each name is tried as it is, without each of its letters, and with more or other ones.
       var spellings = List.filled_by(name.size, cut => "{name[..cut]}{name[cut + 1..]}")
@@ -471,18 +471,18 @@ test "frames are thinned in three stages, even if the server was down at the tim
   })
 }
 
-// Stopping the server keeps the simulation of a long time cheap.
-fn skip_days(days: Int) {
+// Stopping the server keeps the simulation of a long time cheap. After over 7 days, thinning waits
+// for `resume`.
+fn stop_for(length: Duration) {
   kill()
-  wait(24h * days)
-  start_and_resume()
-  wait(1m)
+  wait(length)
+  start([])
 }
 
-// After a long stop, thinning waits for an editor.
-fn start_and_resume() {
-  start([])
+fn skip_days(days: Int) {
+  stop_for(24h * days)
   resume()
+  wait(1m)
 }
 
 fn resume() {
@@ -535,12 +535,11 @@ const broken = shot("2026-01-02T13:00", 42, 100)
 const beside_broken = shot("2026-01-02T13:05", 44, 85)
 const two_days: List<Shot> = [first_day, broken, beside_broken]
 
-// Starts a fresh archive at the end of those two days, and passes `scene` the frames' camera.
-fn with_archive(archive: [Shot], scene: fn(TestClient)) {
-  with_archive_at(at("2026-01-03T00:00"), archive, scene)
-}
+const january_3 = at("2026-01-03T00:00")
+const january_5 = at("2026-01-05T00:00")
 
-fn with_archive_at(now: Moment, archive: [Shot], scene: fn(TestClient)) {
+// Starts a fresh archive at `now`, with these frames of gullfoss, and passes `scene` that camera.
+fn with_archive(archive: [Shot], now: Moment = january_5, scene: fn(TestClient)) {
   scenarios.run(main, autostart: false, settings: clients.token_settings, () => {
     move_clock(now - Clock.now())
     start([])
@@ -555,7 +554,7 @@ fn is_paused() -> Bool {
 }
 
 test "ten seconds with the clock 1,000 days ahead lose no frame" {
-  with_archive(two_days, _ => {
+  with_archive(two_days, now: january_3, _ => {
     for restarts in [false, true] {
       since = checkpoint()
       if restarts { kill() }
@@ -577,7 +576,7 @@ test "ten seconds with the clock 1,000 days ahead lose no frame" {
 
 test "a leap that's over before the job can stop loses no frame, and delays no review" {
   (offset, length) = (each(0ms, 250ms, 500ms, 750ms), each(100ms, 400ms, 900ms))
-  with_archive(two_days, _ => {
+  with_archive(two_days, now: january_3, _ => {
     wait(offset)
     move_clock(24h * 1_000)
     wait(length)
@@ -589,10 +588,8 @@ test "a leap that's over before the job can stop loses no frame, and delays no r
 }
 
 test "after a long stop, only thinning waits, until an editor vouches for the clock" {
-  with_archive(two_days, camera => {
-    kill()
-    wait(24h * 31)
-    start([])
+  with_archive(two_days, now: january_3, camera => {
+    stop_for(24h * 31)
     expect is_paused() and archived("gullfoss") == two_days
 
     power_loss()
@@ -620,11 +617,9 @@ test "after a long stop, only thinning waits, until an editor vouches for the cl
 }
 
 test "neither short stops nor 60 idle days pause thinning" {
-  with_archive(two_days, _ => {
+  with_archive(two_days, now: january_3, _ => {
     for _ in 0..2 {
-      kill()
-      wait(24h * 5)
-      start([])
+      stop_for(24h * 5)
       expect not is_paused()
       wait(1s)
     }
@@ -649,7 +644,7 @@ test "a clock that's put right after a start years ahead is still guarded" {
 
 test "the time is noted again once a failing disk has recovered" {
   fault = each(scenarios.DiskFault.full, :error)
-  with_archive(two_days, _ => {
+  with_archive(two_days, now: january_3, _ => {
     set_disk_fault(fault)
     wait(3h)
     set_disk_fault(:ok)
@@ -671,7 +666,7 @@ data Chosen is json.Json { frames: List<Shot> }
 fn frames_in(manifest: Reply) -> List<Shot> { json.decode<Chosen>(manifest.body).frames }
 
 test "a struck frame isn't selected, whatever the limits, until its strike is taken back" {
-  with_archive(two_days, camera => {
+  with_archive(two_days, now: january_3, camera => {
     unlimited = Film { ..two_day_film, min_brightness: 0, max_brightness: 100, min_clarity: 0 }
     original = two_day_film.preview()
     expect frames_in(original) == [first_day, broken] and original.int_at("cost") == 0
@@ -703,7 +698,7 @@ test "a struck frame isn't selected, whatever the limits, until its strike is ta
 }
 
 test "only an editor strikes, and only a frame that's there" {
-  with_archive(two_days, camera => {
+  with_archive(two_days, now: january_3, camera => {
     for method in ["PUT", "DELETE"] {
       expect partner().call(method, strike_path(broken), "").status() == 403
       expect camera.call(method, strike_path(broken), "").status() == 401
@@ -718,7 +713,7 @@ test "only an editor strikes, and only a frame that's there" {
 
 test "a broken picture that's struck out doesn't push out the real one beside it" {
   beside = each(beside_broken, Shot { ..beside_broken, brightness: 2, clarity: 10 })
-  with_archive([first_day, broken, beside], _ => {
+  with_archive([first_day, broken, beside], now: january_3, _ => {
     wait(24h * 29)
     strike(broken)
     wait(23h)
@@ -735,7 +730,7 @@ test "a struck frame that's thinned is still struck if its camera sends it again
     (Shot { ..broken, clarity: 99 }, picture_of(broken), false),
   )
 
-  with_archive(two_days, camera => {
+  with_archive(two_days, now: january_3, camera => {
     strike(broken)
     skip_days(31)
     expect editor().delete(strike_path(broken)).status() == 404
@@ -745,7 +740,7 @@ test "a struck frame that's thinned is still struck if its camera sends it again
 }
 
 test "a strike that was taken back doesn't return with its frame" {
-  with_archive(two_days, camera => {
+  with_archive(two_days, now: january_3, camera => {
     strike(beside_broken)
     expect editor().delete(strike_path(beside_broken)).status() == 204
     skip_days(31)
@@ -754,7 +749,7 @@ test "a strike that was taken back doesn't return with its frame" {
 }
 
 test "of two struck frames, thinning keeps the better" {
-  with_archive(two_days, _ => {
+  with_archive(two_days, now: january_3, _ => {
     strike(broken)
     strike(beside_broken)
     wait(24h * 31)
@@ -763,7 +758,7 @@ test "of two struck frames, thinning keeps the better" {
 }
 
 test "a saved sequence keeps a frame that's struck, and thinning keeps the real one too" {
-  with_archive(two_days, _ => {
+  with_archive(two_days, now: january_3, _ => {
     id = two_day_film.saved_id()
     saved = partner().get("/sequences/{id}")
     strike(broken)
@@ -775,7 +770,7 @@ test "a saved sequence keeps a frame that's struck, and thinning keeps the real 
 }
 
 test "a frame that's kept for good can be struck, even in a pause" {
-  with_archive([first_day], _ => {
+  with_archive([first_day], now: january_3, _ => {
     skip_days(1_000)
     move_clock(24h * 8)
     strike(first_day)
@@ -784,7 +779,7 @@ test "a frame that's kept for good can be struck, even in a pause" {
 }
 
 test "a save that races with a strike and a repeat is whole, or isn't saved" {
-  with_archive(two_days, camera => {
+  with_archive(two_days, now: january_3, camera => {
     replies = simulate(only: [], () => tasks.map_index(3, i => match i {
       0 => two_day_film.save()
       1 => editor().put(strike_path(broken), "")
@@ -824,28 +819,39 @@ test "a thinned picture leaves the disk, and so does one that was refused or rep
   })
 }
 
-fn with_quota(quota: frames.Quota, scene: fn()) {
+// What a camera can run out of, and the refusal that it then gets.
+table Shortage | status: Int | code: Str {
+  frames       | 507         | "too_many_files"
+  bytes        | 403         | "over_quota"
+}
+
+fn Shortage.refused(self, reply: Reply) -> Bool {
+  reply.status() == @status and reply.text_at("error") == @code
+}
+
+// Runs `scene` twice, with room for just `count` pictures: by their number, and then by their size.
+fn with_room_for(count: Size, scene: fn(Shortage)) {
+  shortage = each(Shortage.all)
+  quota = match shortage {
+    :frames => frames.Quota { ..camera_quota, max_frames: count }
+    :bytes => frames.Quota { ..camera_quota, max_bytes: count * picture_of(broken).size }
+  }
+
   scenarios.run(
     () => {
       serve(quota)
       0
     },
     settings: clients.token_settings,
-    scene,
+    () => scene(shortage),
   )
 }
 
 test "a thinned picture stops counting against its camera's quota, which is its own" {
-  // There's room for just the five pictures, by their number or by their size.
-  (quota, refusal) = each(
-    (frames.Quota { ..camera_quota, max_frames: 5 }, "too_many_files"),
-    (frames.Quota { ..camera_quota, max_bytes: 5 * picture_of(four_days[0]).size }, "over_quota"),
-  )
-
-  with_quota(quota, () => {
+  with_room_for(5, shortage => {
     camera = camera_with("gullfoss", four_days)
     (sixth, seventh) = (shot("2026-02-01T12:00", 50), shot("2026-02-02T12:00", 50))
-    expect upload(camera, sixth).text_at("error") == refusal
+    expect shortage.refused(upload(camera, sixth))
     expect upload(new_camera("dettifoss"), sixth).status() == 201
 
     // A scene only restarts `main` itself with fresh providers, so this keeps the server up.
@@ -854,7 +860,7 @@ test "a thinned picture stops counting against its camera's quota, which is its 
     wait(1m)
     expect archived("gullfoss").size == 4
     expect upload(camera, sixth).status() == 201
-    expect upload(camera, seventh).text_at("error") == refusal
+    expect shortage.refused(upload(camera, seventh))
     expect upload(camera, sixth).status() == 200  // A repeat needs no room.
   })
 }
@@ -890,7 +896,8 @@ test "a camera's upload is accepted while its old frames are thinned after a lon
     kill()
     wait(24h * 30)
     set_disk_fault(:slow(1s))
-    start_and_resume()
+    start([])
+    resume()
     wait(5s)
     expect upload(camera, shot("2027-03-31T09:00", 50)).status() == 201
   })
@@ -906,7 +913,8 @@ test "at no stage does an upload wait for thinning to finish, however slow the d
     kill()
     wait(24h * stops[stops.size - 1])
     set_disk_fault(:slow(sync_time))
-    start_and_resume()
+    start([])
+    resume()
 
     for frame in shots_up_to(shot("2027-03-31T09:00", 50), 6h, 8) {
       sent_at = Clock.now()
@@ -946,7 +954,7 @@ fn damage_picture(frame: Shot, damage: Damage) {
 }
 
 test "sending a frame again mends its lost or damaged picture" {
-  with_archive(two_days, camera => {
+  with_archive(two_days, now: january_3, camera => {
     id = two_day_film.saved_id()
     damage_picture(first_day, :lost)
     damage_picture(broken, :one_byte)
@@ -967,7 +975,7 @@ test "sending a frame again mends its lost or damaged picture" {
 
 test "a repeat mends any damage in every sequence, and changes nothing else" {
   (damage, days, is_struck) = (each(Damage.all), each(0, 29), each(false, true))
-  with_archive(two_days, camera => {
+  with_archive(two_days, now: january_3, camera => {
     ids = List.filled_by(2, _ => two_day_film.saved_id())
     manifests = ids.map(id => partner().get("/sequences/{id}").body)
     if is_struck { strike(broken) }
@@ -991,12 +999,7 @@ test "a repeat mends any damage in every sequence, and changes nothing else" {
 }
 
 test "a frame is mended even when its camera's quota is full" {
-  (quota, refusal) = each(
-    (frames.Quota { ..camera_quota, max_frames: 3 }, "too_many_files"),
-    (frames.Quota { ..camera_quota, max_bytes: 3 * picture_of(broken).size }, "over_quota"),
-  )
-
-  with_quota(quota, () => {
+  with_room_for(3, shortage => {
     camera = camera_with("gullfoss", two_days)
     id = two_day_film.saved_id()
     for damage in Damage.all {
@@ -1009,16 +1012,13 @@ test "a frame is mended even when its camera's quota is full" {
       wait(1m)
     }
 
-    expect upload(camera, four_days[0]).text_at("error") == refusal
+    expect shortage.refused(upload(camera, four_days[0]))
   })
 }
 
 test "no upload waits while frames that were mended that day are thinned" {
-  archive = shots_up_to(shot("2026-01-02T12:00", 50), 1s, 200)
-  with_archive(archive, camera => {
-    kill()
-    wait(24h * 31)
-    start([])
+  archive = crowd[..200]
+  with_crowd_due(archive.size, camera => {
     for frame in archive { expect upload(camera, frame).status() == 200 }
     wait(1m)
     set_disk_fault(:slow(1s))
@@ -1051,10 +1051,6 @@ const seven_frames: List<Shot> = [
 
 fn lettered(letters: Str) -> List<Shot> { letters.bytes.map(letter => seven_frames[letter - 'A']) }
 
-fn with_seven_frames(scene: fn(TestClient)) {
-  with_archive_at(at("2026-01-05T00:00"), seven_frames, scene)
-}
-
 // Returns the preview, once a save has been seen to give the same frames, gaps and cost.
 fn Film.preview_and_save(self) -> Reply {
   (preview, saved) = (@preview(), partner().get("/sequences/{@saved_id()}"))
@@ -1077,7 +1073,7 @@ fn gap(interval: Int, from: Str, to: Str) -> ShownGap {
 }
 
 test "only the daily hours count, and a gap that ends as they close says so" {
-  with_seven_frames(_ => {
+  with_archive(seven_frames, _ => {
     six = midday_film.preview_and_save()
     expect frames_in(six) == lettered("ADG") and six.int_at("cost") == 210
     expect of_each_frame(six, "number") == "1 2 3" and of_each_frame(six, "interval") == "2 3 6"
@@ -1091,7 +1087,7 @@ test "only the daily hours count, and a gap that ends as they close says so" {
 }
 
 test "an interval may span a night, and a period may start and end within the hours" {
-  with_seven_frames(_ => {
+  with_archive(seven_frames, _ => {
     four = Film { ..midday_film, frame_count: 4 }.preview_and_save()
     expect frames_in(four) == lettered("ABG") and four.int_at("cost") == 130
     expect gaps_in(four) == [gap(3, "02T13:00", "03T12:30")]
@@ -1103,7 +1099,7 @@ test "an interval may span a night, and a period may start and end within the ho
 }
 
 test "the hours may run past midnight" {
-  with_seven_frames(_ => {
+  with_archive(seven_frames, _ => {
     six = Film { ..midday_film, daily_from: "23:00", daily_to: "01:00" }.preview_and_save()
     expect frames_in(six) == lettered("EF") and six.int_at("cost") == 80
     expect of_each_frame(six, "interval") == "4 5"
@@ -1126,7 +1122,7 @@ test "hours need two well-formed times that differ, and some of the period" {
     ("", "", "bad_request"),
   ]
 
-  with_seven_frames(_ => {
+  with_archive(seven_frames, _ => {
     var films = cases.map(
       ((daily_from, daily_to, code)) => (
         Film { ..midday_film, daily_from: some(daily_from), daily_to: some(daily_to) },
@@ -1162,7 +1158,7 @@ fn expect_summary(film: Film, fields: [(Str, Str)]) -> Text {
 
 test "a sequence is summed up with its hours, or with nulls" {
   (daily_from, daily_to): (Text?, Text?) = each(("23:05", "01:00"), (none, none))
-  with_seven_frames(_ => {
+  with_archive(seven_frames, _ => {
     _ = expect_summary(
       Film { ..midday_film, daily_from: some(daily_from), daily_to: some(daily_to) },
       [("daily_from", json.encode(daily_from)), ("daily_to", json.encode(daily_to))],
@@ -1173,7 +1169,7 @@ test "a sequence is summed up with its hours, or with nulls" {
 // ## Filled gaps
 
 test "a filled film has a frame for each interval, and hides no gap" {
-  with_seven_frames(_ => {
+  with_archive(seven_frames, _ => {
     (filled, unfilled) = (filled_film.preview_and_save(), midday_film.preview())
     expect frames_in(filled) == lettered("AADDDG")
     for field in ["number", "interval"] { expect of_each_frame(filled, field) == "1 2 3 4 5 6" }
@@ -1184,7 +1180,7 @@ test "a filled film has a frame for each interval, and hides no gap" {
 
 test "after a restart, a film has as many frames to download as its summary says" {
   (fill_gaps, letters) = each((true, "AADDDG"), (false, "ADG"))
-  with_seven_frames(_ => {
+  with_archive(seven_frames, _ => {
     id = expect_summary(Film { ..midday_film, fill_gaps }, [
       ("fill_gaps", "{fill_gaps}"),
       ("selected_count", "3"),
@@ -1197,7 +1193,7 @@ test "after a restart, a film has as many frames to download as its summary says
 }
 
 test "a filled film outlasts a strike and two years of thinning, and once deleted protects nothing" {
-  with_seven_frames(_ => {
+  with_archive(seven_frames, _ => {
     id = filled_film.saved_id()
     saved = partner().get("/sequences/{id}")
     strike(seven_frames[3])
@@ -1217,7 +1213,7 @@ test "a filled film outlasts a strike and two years of thinning, and once delete
 }
 
 test "gaps are filled without hours too" {
-  with_seven_frames(_ => {
+  with_archive(seven_frames, _ => {
     four = Film { ..three_day_film, frame_count: 4, fill_gaps: true }.preview_and_save()
     expect frames_in(four) == lettered("AADG") and four.int_at("cost") == 210
     expect of_each_frame(four, "held") == "false true false false"
@@ -1249,7 +1245,7 @@ test "a sequence from before daily hours keeps its pictures and numbers" {
 }
 
 test "a film that's all gaps can't be filled" {
-  with_seven_frames(_ => {
+  with_archive(seven_frames, _ => {
     empty = Film { ..three_day_film, daily_from: "15:00", daily_to: "16:00" }
     expect frames_in(empty.preview()).is_empty() and gaps_in(empty.preview()).size == 3
 
@@ -1263,7 +1259,7 @@ test "a film that's all gaps can't be filled" {
 }
 
 test "a retry of a filled save gets the first reply, even if no usable frame is left" {
-  with_seven_frames(_ => {
+  with_archive(seven_frames, _ => {
     retrying = editor().with_header("idempotency-key", "film")
     first = filled_film.save(retrying)
     for frame in seven_frames { strike(frame) }
@@ -1274,7 +1270,7 @@ test "a retry of a filled save gets the first reply, even if no usable frame is 
 }
 
 test "fill_gaps is true or false" {
-  with_archive(two_days, _ => {
+  with_archive(two_days, now: january_3, _ => {
     for value in ["", "1", "2", "yes", "off", "True", "maybe"] {
       film = Film { ..two_day_film, mistake: ("fill_gaps", value) }
       expect film.preview().status() == 400 and film.save().status() == 400
@@ -1283,16 +1279,11 @@ test "fill_gaps is true or false" {
 }
 
 test "held frames take none of the quota, and one repeat mends them all" {
-  (quota, refusal) = each(
-    (frames.Quota { ..camera_quota, max_frames: 7 }, "too_many_files"),
-    (frames.Quota { ..camera_quota, max_bytes: 7 * picture_of(broken).size }, "over_quota"),
-  )
-
-  with_quota(quota, () => {
+  with_room_for(7, shortage => {
     camera = camera_with("gullfoss", lettered("ABCDEG"))
     id = filled_film.saved_id()
     expect upload(camera, seven_frames[5]).status() == 201
-    expect upload(camera, broken).text_at("error") == refusal
+    expect shortage.refused(upload(camera, broken))
 
     damage_picture(seven_frames[3], :lost)
     for number in 3..=5 {
@@ -1313,10 +1304,6 @@ const frame_d = shot("2026-01-03T12:00", 44)
 const four_frames: List<Shot> = [frame_a, frame_b, frame_c, frame_d]
 const all_but_b: List<Shot> = [frame_a, frame_c, frame_d]
 
-fn with_four_frames(scene: fn(TestClient)) {
-  with_archive_at(at("2026-01-05T00:00"), four_frames, scene)
-}
-
 fn frame_path(frame: Shot) -> Text { "/cameras/gullfoss/frames/{frame.taken_at}" }
 
 fn erase(frame: Shot) {
@@ -1330,7 +1317,7 @@ fn expect_preview(film: Film, expected: [Shot], cost: Int) {
 }
 
 test "an erased frame isn't listed, shown or selected, and leaves the disk" {
-  with_four_frames(_ => {
+  with_archive(four_frames, _ => {
     expect_preview(three_day_film, [frame_a, frame_b, frame_d], 40)
     erase(frame_b)
     for restarts in [false, true] {
@@ -1350,7 +1337,7 @@ test "an erased frame isn't listed, shown or selected, and leaves the disk" {
 }
 
 test "an interval whose frames are all erased is a gap" {
-  with_four_frames(_ => {
+  with_archive(four_frames, _ => {
     erase(frame_b)
     erase(frame_c)
     expect_preview(three_day_film, [frame_a, frame_d], 40)
@@ -1360,7 +1347,7 @@ test "an interval whose frames are all erased is a gap" {
 }
 
 test "only an editor erases, and only the frame that's named, if it's there" {
-  with_four_frames(camera => {
+  with_archive(four_frames, camera => {
     _ = camera_with("gullfoss-2", four_frames)
     path = frame_path(frame_b)
     expect partner().delete(path).status() == 403
@@ -1378,7 +1365,7 @@ test "only an editor erases, and only the frame that's named, if it's there" {
 }
 
 test "an erased frame's time is free again" {
-  with_four_frames(camera => {
+  with_archive(four_frames, camera => {
     (other, picture) = (Shot { ..frame_b, brightness: 39 }, picture_of(broken))
     refusal = camera.call_with_bytes("POST", upload_path(other), picture)
     expect refusal.status() == 409 and refusal.text_at("error") == "frame_exists"
@@ -1392,7 +1379,7 @@ test "an erased frame's time is free again" {
 }
 
 test "a struck frame that's erased is still struck if its camera sends it again" {
-  with_four_frames(camera => {
+  with_archive(four_frames, camera => {
     strike(frame_b)
     erase(frame_b)
     expect upload(camera, frame_b).status() == 201
@@ -1403,7 +1390,7 @@ test "a struck frame that's erased is still struck if its camera sends it again"
 
 test "thinning goes on among the frames that are left" {
   is_erased = each(true, false)
-  with_four_frames(_ => {
+  with_archive(four_frames, _ => {
     if is_erased { erase(frame_b) }
     wait(24h * 731, jumps: 200)
     expect not is_paused()
@@ -1415,7 +1402,7 @@ test "thinning goes on among the frames that are left" {
 }
 
 test "a frame is erased while thinning is paused, and the pause goes on" {
-  with_four_frames(_ => {
+  with_archive(four_frames, _ => {
     move_clock(24h * 8)
     expect is_paused()
     erase(frame_b)
@@ -1425,22 +1412,17 @@ test "a frame is erased while thinning is paused, and the pause goes on" {
 }
 
 test "an erased frame makes room at once, and another with the same bytes keeps its picture" {
-  (quota, status) = each(
-    (frames.Quota { ..camera_quota, max_frames: 4 }, 507),
-    (frames.Quota { ..camera_quota, max_bytes: 4 * picture_of(frame_b).size }, 403),
-  )
-
   fault = each(scenarios.DiskFault.ok, :slow(1s))
-  with_quota(quota, () => {
-    move_clock(at("2026-01-05T00:00") - Clock.now())
+  with_room_for(4, shortage => {
+    move_clock(january_5 - Clock.now())
     camera = camera_with("gullfoss", four_frames[1..])
     expect camera.call_with_bytes("POST", upload_path(frame_a), picture_of(frame_b)).status() == 201
     fifth = shot("2026-01-04T12:00", 44)
-    expect upload(camera, fifth).status() == status
+    expect shortage.refused(upload(camera, fifth))
 
     set_disk_fault(fault)
     erase(frame_b)
-    expect upload(camera, fifth).status() == 201 and upload(camera, frame_b).status() == status
+    expect upload(camera, fifth).status() == 201 and shortage.refused(upload(camera, frame_b))
     wait(1m)
     expect editor().get(frame_path(frame_a)).bytes() == picture_of(frame_b)
     expect files_with_picture(frame_b) == 1
@@ -1448,7 +1430,7 @@ test "an erased frame makes room at once, and another with the same bytes keeps 
 }
 
 test "a frame isn't erased until the last sequence that has it is deleted" {
-  with_four_frames(_ => {
+  with_archive(four_frames, _ => {
     ids = List.filled_by(2, _ => three_day_film.saved_id())
     erase(frame_c)  // It's in their period, but wasn't selected.
     for id in ids {
@@ -1465,7 +1447,7 @@ test "a frame isn't erased until the last sequence that has it is deleted" {
 }
 
 test "a retry erases nothing more, and brings nothing back" {
-  with_archive([], camera => {
+  with_archive([], now: january_3, camera => {
     (sending, erasing) =
       (camera.with_header("idempotency-key", "b"), editor().with_header("idempotency-key", "b"))
     for _ in 0..2 { expect upload(sending, frame_b).status() == 201 }
@@ -1480,7 +1462,7 @@ test "a retry erases nothing more, and brings nothing back" {
 }
 
 test "a browser isn't told that its copy of an erased picture is still good" {
-  with_four_frames(_ => {
+  with_archive(four_frames, _ => {
     tag = editor().get(frame_path(frame_b)).header("etag")
     browser = editor().with_header("if-none-match", tag)
     expect browser.get(frame_path(frame_b)).status() == 304
@@ -1490,10 +1472,7 @@ test "a browser isn't told that its copy of an erased picture is still good" {
 }
 
 test "no upload waits for thinning because that day's frames were erased" {
-  with_archive(shots_up_to(shot("2026-01-02T12:00", 50), 1s, 500), camera => {
-    kill()
-    wait(24h * 31)
-    start([])
+  with_crowd_due(camera => {
     visit = shots_up_to(shot("2026-02-02T12:00", 50), 1m, 200)
     for frame in visit { expect upload(camera, frame).status() == 201 }
     set_disk_fault(:slow(1s))
@@ -1524,10 +1503,6 @@ const noon_b = shot("2026-01-02T12:00", 50)
 const noon_c = shot("2026-01-03T12:00", 50)
 const three_noons: List<Shot> = [noon_a, noon_b, noon_c]
 
-fn with_january_archive(archive: [Shot], scene: fn(TestClient)) {
-  with_archive_at(at("2026-01-05T00:00"), archive, scene)
-}
-
 fn padded_picture(frame: Shot, size: Int) -> List<u8> {
   var picture = picture_of(frame)
   picture.grow_to(size, 7)
@@ -1553,7 +1528,7 @@ fn expect_whole(path: Str, picture: [u8]) {
 
 test "a picture that's damaged far into its file gets 503, until it's mended" {
   (size, flipped): (Int, Int?) = (300_009, each(200_000, 60_000, 70_000, none))
-  with_january_archive([], camera => {
+  with_archive([], camera => {
     for frame in three_noons { expect upload_padded(camera, frame, size).status() == 201 }
     film = "/sequences/{three_day_film.saved_id()}/frames"
     edit_file_of(noon_b, file => {
@@ -1573,7 +1548,7 @@ test "a picture that's damaged far into its file gets 503, until it's mended" {
 test "the largest picture arrives whole, or gets 503 if just its last byte is damaged" {
   set_time_limit(5m)
   size = 20 << 20
-  with_january_archive([noon_a, noon_c], camera => {
+  with_archive([noon_a, noon_c], camera => {
     expect upload_padded(camera, noon_b, size).status() == 201
     path = "/sequences/{three_day_film.saved_id()}/frames/2"
     expect_whole(path, padded_picture(noon_b, size))
@@ -1586,7 +1561,7 @@ test "the largest picture arrives whole, or gets 503 if just its last byte is da
 test "a sound picture arrives whole and any other gets 503, however it's asked for" (seed: u64) {
   var rng = random.new(seed)
   size = 40 + rng.below([100, 70_000, 400_000][rng.below(3)])
-  with_january_archive([], camera => {
+  with_archive([], camera => {
     expect upload_padded(camera, noon_a, size).status() == 201
     paths: List<Text> = [frame_path(noon_a), "/sequences/{three_day_film.saved_id()}/frames/1"]
     for path in paths { expect_whole(path, padded_picture(noon_a, size)) }
@@ -1646,7 +1621,7 @@ fn erasure_status(frame: Shot, caller: TestClient = editor()) -> Int {
 
 test "a frame isn't erased while its picture's disk is away, and is once that's back" {
   starts_without_disk = each(false, true)
-  with_january_archive(three_noons, _ => {
+  with_archive(three_noons, _ => {
     take_pictures_away()
     if starts_without_disk { start([]) }
     expect erasure_status(noon_b) == 503 and archived("gullfoss") == three_noons
@@ -1662,7 +1637,7 @@ test "a frame isn't erased while its picture's disk is away, and is once that's 
 }
 
 test "a damaged picture is erased, but a lost one only once it's mended" {
-  with_january_archive(three_noons, camera => {
+  with_archive(three_noons, camera => {
     damage_picture(noon_a, :one_byte)
     damage_picture(noon_b, :lost)
     erase(noon_a)
@@ -1686,7 +1661,7 @@ test "whatever befalls the disk, an erased picture leaves it, and a refusal chan
 ) {
   var rng = random.new(seed), left = copy three_noons, is_away = false
   var lost = Set<Moment>(), damaged = Set<Moment>()
-  with_january_archive(three_noons, camera => {
+  with_archive(three_noons, camera => {
     for _ in 0..12 {
       frame = three_noons[rng.below(3)]
       is_stored = left.has(frame) and not is_away and not lost.has(frame.taken_at)
@@ -1722,7 +1697,7 @@ test "whatever befalls the disk, an erased picture leaves it, and a refusal chan
 }
 
 test "a retry of an erasure gets its 204 while the disk is away, and a retry of a 503 erases" {
-  with_january_archive(three_noons, camera => {
+  with_archive(three_noons, camera => {
     (first, second) =
       (editor().with_header("idempotency-key", "a"), editor().with_header("idempotency-key", "b"))
     expect erasure_status(noon_a, first) == 204 and upload(camera, noon_a).status() == 201
@@ -1737,7 +1712,7 @@ test "a retry of an erasure gets its 204 while the disk is away, and a retry of 
 }
 
 test "a frame whose file is replaced and freed just as it's being looked for is still erased" {
-  with_january_archive(three_noons, camera => {
+  with_archive(three_noons, camera => {
     (old_file, _) = file_of(noon_b)
     set_disk_fault(:stalled(old_file))
     _ = tasks.all(
@@ -1767,7 +1742,7 @@ const clear_neighbors: List<Shot> = [
 ]
 
 test "a film that's made again without a frame, as the refusal advises, keeps its other frames" {
-  with_january_archive(dull_noons + clear_neighbors, _ => {
+  with_archive(dull_noons + clear_neighbors, _ => {
     old_id = three_day_film.saved_id()
     expect_preview(three_day_film, dull_noons, 0)
     skip_days(31)
@@ -1798,7 +1773,7 @@ test "however slowly the refusal's advice is followed, the new film can use the 
     Shot { ..frame, brightness: 10 + rng.below(81) }
   })
 
-  with_january_archive(archive, _ => {
+  with_archive(archive, _ => {
     old_path = "/sequences/{three_day_film.saved_id()}"
     var others = frames_in(partner().get(old_path))
     unwanted = others.remove(rng.below(3))
@@ -1830,12 +1805,10 @@ test "however slowly the refusal's advice is followed, the new film can use the 
 const crowd = shots_up_to(shot("2026-01-02T12:00", 50), 1s, 500)
 const best_of_crowd: List<Shot> = [crowd[499], crowd[0]]
 
-// Starts `scene` on 3 February, with all of the crowd due, and thinning paused.
-fn with_crowd_due(scene: fn(TestClient)) {
-  with_archive(crowd, camera => {
-    kill()
-    wait(24h * 31)
-    start([])
+// Starts `scene` on 3 February, with this many of the crowd due, and thinning paused.
+fn with_crowd_due(count: Int = crowd.size, scene: fn(TestClient)) {
+  with_archive(crowd[..count], now: january_3, camera => {
+    stop_for(24h * 31)
     scene(camera)
   })
 }
@@ -1891,7 +1864,7 @@ test "no moment of thinning, or of the tidying after it, refuses a new frame" {
 }
 
 test "an upload that waited out a slow sync outlasts a power cut" {
-  with_january_archive([noon_a], camera => {
+  with_archive([noon_a], camera => {
     set_disk_fault(:slow(6s))
     expect upload(camera, noon_b).status() == 201
     power_loss()
@@ -1940,7 +1913,7 @@ fn expect_bad_cursor(list: Str, cursor: Str) {
 }
 
 test "a real cursor outlasts a restart and its item, and a bad one is refused" {
-  with_january_archive(three_noons, _ => {
+  with_archive(three_noons, _ => {
     first = editor().get("{frame_list}?limit=2")
     expect shots_listed(first) == [noon_a, noon_b]
     cursor = first.text_at("next")
@@ -1984,7 +1957,7 @@ test "each list gives each item once, and takes no cursor but its own" (seed: u6
   ids: List<Text> = ["-", "gullfoss", "gullfoss-2", "null", "z", "zz"]
   start_time = [at("0000-01-01T00:00"), Moment.epoch() - 2us, noon_a.taken_at][rng.below(3)]
   archive = List.filled_by(4, i => Shot { ..noon_a, taken_at: start_time + 1us * i })
-  with_january_archive(archive, _ => {
+  with_archive(archive, _ => {
     for id in ids.filter(id => id != "gullfoss") { _ = camera_with(id, archive[..2]) }
     films = List.filled_by(3, _ => three_day_film.saved_id())
     times = archive.map(frame => "{frame.taken_at}")
@@ -2022,7 +1995,7 @@ test "each list gives each item once, and takes no cursor but its own" (seed: u6
 }
 
 test "a cursor of sequences outlasts a restart, and the sequence that it follows" {
-  with_january_archive([], _ => {
+  with_archive([], _ => {
     ids = List.filled_by(2, _ => three_day_film.saved_id())
     cursor = partner().get("/sequences?limit=1").text_at("next")
     expect editor().delete("/sequences/{ids[0]}").status() == 204
@@ -2034,7 +2007,7 @@ test "a cursor of sequences outlasts a restart, and the sequence that it follows
 // ## Races and failures
 
 test "a filled save that races with a strike of its held frame is whole, or isn't saved" {
-  with_seven_frames(_ => {
+  with_archive(seven_frames, _ => {
     (saved, striking) = simulate(only: [], () => {
       tasks.all(() => filled_film.save(), () => editor().put(strike_path(seven_frames[3]), ""))
     })
@@ -2055,7 +2028,7 @@ test "a filled save that races with a strike of its held frame is whole, or isn'
 
 test "whatever fails during a repeat, a sound picture stays, and a lost one is mended by a 200" {
   set_time_limit(5m)
-  with_archive(two_days, camera => {
+  with_archive(two_days, now: january_3, camera => {
     id = two_day_film.saved_id()
     damage_picture(broken, :lost)
     (_, mending) = simulate(() => (upload(camera, first_day), upload(camera, broken)))
@@ -2070,7 +2043,7 @@ test "whatever fails during a repeat, a sound picture stays, and a lost one is m
 
 test "a picture whose file is replaced just as it's being opened is still sent" {
   is_download = each(true, false)
-  with_archive(two_days, camera => {
+  with_archive(two_days, now: january_3, camera => {
     id = two_day_film.saved_id()
     (old_file, _) = file_of(first_day)
 
@@ -2097,7 +2070,7 @@ test "a picture whose file is replaced just as it's being opened is still sent" 
 }
 
 test "a download that races with a repeat of its frame gets the picture" {
-  with_archive(two_days, camera => {
+  with_archive(two_days, now: january_3, camera => {
     id = two_day_film.saved_id()
     _ = simulate(only: [], () => tasks.map_index(3, i => {
       for _ in 0..3 {
@@ -2117,9 +2090,8 @@ test "a sequence that's saved during thinning is whole, or isn't saved" {
     camera = camera_with("gullfoss", four_days.filter(frame => frame != four_days[3]))
     expect upload(camera, four_days[3]).status() == 201
     due = Clock.now() + 24h * 30
-    kill()
-    wait(due - Clock.now() - 1m)
-    start_and_resume()
+    stop_for(due - Clock.now() - 1m)
+    resume()
 
     lead = each(-1s, -1ms, 0ms, 1ms, 2ms, 1s)
     wait(due - Clock.now() - 2s)
@@ -2174,9 +2146,8 @@ test "whatever fails during thinning, it finishes and spares the saved pictures"
   with_server(() => {
     _ = camera_with("gullfoss", four_days + [shot("2026-01-03T12:07", 0)])
     id = four_day_film.saved_id()
-    kill()
-    wait(24h * 30 - 1m)
-    start_and_resume()
+    stop_for(24h * 30 - 1m)
+    resume()
     wait(55s)
     simulate(() => wait(10s))
 
@@ -2187,7 +2158,7 @@ test "whatever fails during thinning, it finishes and spares the saved pictures"
 }
 
 test "of two erasures that race with a save, one wins, or the sequence keeps its frame" {
-  with_four_frames(_ => {
+  with_archive(four_frames, _ => {
     replies = simulate(only: [], () => tasks.map_index(3, i => {
       if i == 0 { return three_day_film.save() }
       erasing = editor().delete(frame_path(frame_b))
@@ -2215,7 +2186,7 @@ test "of two erasures that race with a save, one wins, or the sequence keeps its
 
 test "a repeat that races with an erasure is erased too, or is a new upload" {
   delay = each(0ms, 5ms, 10ms, 1s)
-  with_four_frames(camera => {
+  with_archive(four_frames, camera => {
     (repeat, _) = simulate(
       only: [],
       () => tasks.all(
@@ -2240,13 +2211,12 @@ test "a repeat that races with an erasure is erased too, or is a new upload" {
 // Thinning is about to take C, because B is better.
 test "a frame that's erased just as it or its neighbor is due doesn't upset thinning" {
   (erased, lead) = (each(frame_b, frame_c), each(-1s, -1ms, 0ms, 1ms, 2ms, 1s))
-  with_archive([frame_b], camera => {
+  with_archive([frame_b], now: january_3, camera => {
     expect upload(camera, frame_c).status() == 201
     due = frame_c.taken_at + 24h * 180
     skip_days(31)
-    kill()
-    wait(due - Clock.now() - 1m)
-    start_and_resume()
+    stop_for(due - Clock.now() - 1m)
+    resume()
     wait(due - Clock.now() - 2s)
 
     since = checkpoint()
@@ -2268,7 +2238,7 @@ test "a frame that's erased just as it or its neighbor is due doesn't upset thin
 }
 
 test "an erasure that can't be saved is refused, and works once the disk does" {
-  with_four_frames(_ => {
+  with_archive(four_frames, _ => {
     set_disk_fault(:full)
     expect editor().delete(frame_path(frame_b)).status() == 507
     wait(1m)
@@ -2284,7 +2254,7 @@ test "an erasure that can't be saved is refused, and works once the disk does" {
 
 test "whatever fails, a frame is whole or is erased from the disk, and a 204 means erased" {
   set_time_limit(5m)
-  with_four_frames(_ => {
+  with_archive(four_frames, _ => {
     reply = simulate(() => {
       erasing = editor().delete(frame_path(frame_b))
       wait(5s)  // This lets the faults reach the removal of its file.
