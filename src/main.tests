@@ -10,7 +10,13 @@ import server/scenarios {
   move_clock, power_loss, set_disk_fault, start, wait,
 }
 import ./clients { bearer, editor, new_camera, partner, picture_of, upload, upload_path }
-import ./samples { at, shot }
+import ./samples {
+  after_face, after_midnight, all_but_face, at, at_closing, at_opening, before_face,
+  before_midnight, beside_bright, beside_broken, beside_face, bright, broken, clear_midday, face,
+  filled_frames, first_day, first_midday, first_noon, foggy, four_days, four_frames, fourth_day,
+  january_3, january_5, last_midday, midday_frames, refilled_frames, second_noon, seven_frames,
+  shot, third_noon, three_noons, two_days,
+}
 import ./shots { Shot }
 
 with scenarios
@@ -122,15 +128,6 @@ test "only cameras upload, and only editors browse the archive" {
 }
 
 // ## Sequences
-
-// Four days, of which the second is foggy and the third has a choice.
-const four_days: List<Shot> = [
-  shot("2026-01-01T12:00", 50),
-  shot("2026-01-02T12:00", 50, clarity: 20),
-  shot("2026-01-03T12:00", 80, clarity: 99),
-  shot("2026-01-03T12:05", 52),
-  shot("2026-01-04T12:05", 53),
-]
 
 fn camera_with(id: Str, archive: [Shot]) -> TestClient {
   camera = new_camera(id)
@@ -313,29 +310,24 @@ test "a partner downloads what was saved, even after better frames and a power c
 
     expect saved.int_at("selected_count") == 3 and saved.int_at("gap_count") == 1
     expect partner().get("/sequences").text_at("items.0.id") == id
-    expect_downloads(id, [four_days[0], four_days[3], four_days[4]])
+    expect_downloads(id, [first_noon, beside_bright, fourth_day])
   })
 }
 
 test "a sequence is saved with the limits that the editor asked for" {
   // Each limit, alone, gives other frames than the defaults do.
   cases: List<(Film, Text, List<Shot>, Int)> = [
-    (
-      Film { ..four_day_film, min_brightness: 53 },
-      "min_brightness",
-      [four_days[2], four_days[4]],
-      275,
-    ),
+    (Film { ..four_day_film, min_brightness: 53 }, "min_brightness", [bright, fourth_day], 275),
     (
       Film { ..four_day_film, max_brightness: 52 },
       "max_brightness",
-      [four_days[0], four_days[3]],
+      [first_noon, beside_bright],
       25,
     ),
     (
       Film { ..four_day_film, min_clarity: 20 },
       "min_clarity",
-      [four_days[0], four_days[1], four_days[3], four_days[4]],
+      [first_noon, foggy, beside_bright, fourth_day],
       35,
     ),
     (Film { ..four_day_film, min_clarity: 100 }, "min_clarity", [], 0),
@@ -363,9 +355,9 @@ test "each kind of picture is sent with its own type and extension, whatever the
     camera = new_camera("gullfoss").with_header("content-type", "image/gif")
     png_start: List<u8> = [0x89, 'P', 'N', 'G', 0x0d, 0x0a, 0x1a, 0x0a]
     kinds: List<(Shot, List<u8>, Text, Text)> = [
-      (four_days[0], concat([png_start, "a picture"]), "image/png", "00001.png"),
-      (four_days[3], concat(["RIFF0000WEBPVP8 a picture"]), "image/webp", "00002.webp"),
-      (four_days[4], picture_of(four_days[4]), "image/jpeg", "00003.jpg"),
+      (first_noon, concat([png_start, "a picture"]), "image/png", "00001.png"),
+      (beside_bright, concat(["RIFF0000WEBPVP8 a picture"]), "image/webp", "00002.webp"),
+      (fourth_day, picture_of(fourth_day), "image/jpeg", "00003.jpg"),
     ]
 
     for (frame, picture, _, _) in kinds {
@@ -495,11 +487,11 @@ test "a frame is safe until the last sequence that has it is deleted" {
     (first, second) = (four_day_film.saved_id(), four_day_film.saved_id())
     expect editor().delete("/sequences/{first}").status() == 204
     skip_days(1_000)
-    expect_downloads(second, [four_days[0], four_days[3], four_days[4]])
+    expect_downloads(second, [first_noon, beside_bright, fourth_day])
 
     expect editor().delete("/sequences/{second}").status() == 204
     skip_days(7)
-    expect archived("gullfoss") == four_days.filter(frame => frame != four_days[3])
+    expect archived("gullfoss") == four_days.filter(frame => frame != beside_bright)
   })
 }
 
@@ -528,15 +520,6 @@ test "a frame from a fast clock waits until it's 30 days old, and is then thinne
 }
 
 // ## A wrong clock
-
-// The broken frame has the top scores, and shares its ten minutes with `beside_broken`.
-const first_day = shot("2026-01-01T13:00", 42, 85)
-const broken = shot("2026-01-02T13:00", 42, 100)
-const beside_broken = shot("2026-01-02T13:05", 44, 85)
-const two_days: List<Shot> = [first_day, broken, beside_broken]
-
-const january_3 = at("2026-01-03T00:00")
-const january_5 = at("2026-01-05T00:00")
 
 // Starts a fresh archive at `now`, with these frames of gullfoss, and passes `scene` that camera.
 fn with_archive(archive: [Shot], now: Moment = january_5, scene: fn(TestClient)) {
@@ -807,15 +790,15 @@ test "a thinned picture leaves the disk, and so does one that was refused or rep
   with_server(() => {
     camera = camera_with("gullfoss", four_days)
     refused = shot("2020-01-01T00:00", 0)
-    expect camera.call_with_bytes("POST", upload_path(four_days[0]), picture_of(refused)).status()
+    expect camera.call_with_bytes("POST", upload_path(first_noon), picture_of(refused)).status()
       == 409
-    expect upload(camera, four_days[0]).status() == 200
+    expect upload(camera, first_noon).status() == 200
     wait(1m)
     expect four_days.map(files_with_picture) == [1, 1, 1, 1, 1] and files_with_picture(refused) == 0
 
     skip_days(30)
     expect four_days.map(files_with_picture) == [1, 1, 1, 0, 1]
-    expect editor().get("/cameras/gullfoss/frames/{four_days[3].taken_at}").status() == 404
+    expect editor().get("/cameras/gullfoss/frames/{beside_bright.taken_at}").status() == 404
   })
 }
 
@@ -1012,7 +995,7 @@ test "a frame is mended even when its camera's quota is full" {
       wait(1m)
     }
 
-    expect shortage.refused(upload(camera, four_days[0]))
+    expect shortage.refused(upload(camera, first_noon))
   })
 }
 
@@ -1038,19 +1021,6 @@ test "no upload waits while frames that were mended that day are thinned" {
 
 // ## Daily hours
 
-// These are called A to G.
-const seven_frames: List<Shot> = [
-  shot("2026-01-01T13:00", 40),
-  shot("2026-01-01T13:50", 44, 90),
-  shot("2026-01-01T14:00", 45),
-  shot("2026-01-02T12:00", 45),
-  shot("2026-01-02T23:30", 20),
-  shot("2026-01-03T00:30", 22),
-  shot("2026-01-03T13:30", 46),
-]
-
-fn lettered(letters: Str) -> List<Shot> { letters.bytes.map(letter => seven_frames[letter - 'A']) }
-
 // Returns the preview, once a save has been seen to give the same frames, gaps and cost.
 fn Film.preview_and_save(self) -> Reply {
   (preview, saved) = (@preview(), partner().get("/sequences/{@saved_id()}"))
@@ -1075,7 +1045,7 @@ fn gap(interval: Int, from: Str, to: Str) -> ShownGap {
 test "only the daily hours count, and a gap that ends as they close says so" {
   with_archive(seven_frames, _ => {
     six = midday_film.preview_and_save()
-    expect frames_in(six) == lettered("ADG") and six.int_at("cost") == 210
+    expect frames_in(six) == midday_frames and six.int_at("cost") == 210
     expect of_each_frame(six, "number") == "1 2 3" and of_each_frame(six, "interval") == "2 3 6"
     expect of_each_frame(six, "held") == "false false false"
     expect gaps_in(six) == [
@@ -1089,19 +1059,20 @@ test "only the daily hours count, and a gap that ends as they close says so" {
 test "an interval may span a night, and a period may start and end within the hours" {
   with_archive(seven_frames, _ => {
     four = Film { ..midday_film, frame_count: 4 }.preview_and_save()
-    expect frames_in(four) == lettered("ABG") and four.int_at("cost") == 130
+    expect frames_in(four) == [first_midday, clear_midday, last_midday]
+      and four.int_at("cost") == 130
     expect gaps_in(four) == [gap(3, "02T13:00", "03T12:30")]
 
     (from, to) = ("2026-01-01T13:30:00Z", "2026-01-02T12:30:00Z")
     two = Film { ..midday_film, frame_count: 2, from, to }.preview_and_save()
-    expect frames_in(two) == lettered("BD") and two.int_at("cost") == 120
+    expect frames_in(two) == [clear_midday, at_opening] and two.int_at("cost") == 120
   })
 }
 
 test "the hours may run past midnight" {
   with_archive(seven_frames, _ => {
     six = Film { ..midday_film, daily_from: "23:00", daily_to: "01:00" }.preview_and_save()
-    expect frames_in(six) == lettered("EF") and six.int_at("cost") == 80
+    expect frames_in(six) == [before_midnight, after_midnight] and six.int_at("cost") == 80
     expect of_each_frame(six, "interval") == "4 5"
     expect gaps_in(six) == [
       gap(1, "01T00:00", "01T01:00"),
@@ -1171,7 +1142,7 @@ test "a sequence is summed up with its hours, or with nulls" {
 test "a filled film has a frame for each interval, and hides no gap" {
   with_archive(seven_frames, _ => {
     (filled, unfilled) = (filled_film.preview_and_save(), midday_film.preview())
-    expect frames_in(filled) == lettered("AADDDG")
+    expect frames_in(filled) == filled_frames
     for field in ["number", "interval"] { expect of_each_frame(filled, field) == "1 2 3 4 5 6" }
     expect of_each_frame(filled, "held") == "true false false true true false"
     for field in ["cost", "gaps"] { expect filled.json_at(field) == unfilled.json_at(field) }
@@ -1179,16 +1150,16 @@ test "a filled film has a frame for each interval, and hides no gap" {
 }
 
 test "after a restart, a film has as many frames to download as its summary says" {
-  (fill_gaps, letters) = each((true, "AADDDG"), (false, "ADG"))
+  (fill_gaps, expected) = each((true, filled_frames), (false, midday_frames))
   with_archive(seven_frames, _ => {
     id = expect_summary(Film { ..midday_film, fill_gaps }, [
       ("fill_gaps", "{fill_gaps}"),
       ("selected_count", "3"),
       ("gap_count", "3"),
-      ("film_length", "{letters.size}"),
+      ("film_length", "{expected.size}"),
     ])
 
-    expect_downloads(id, lettered(letters))
+    expect_downloads(id, expected)
   })
 }
 
@@ -1196,26 +1167,34 @@ test "a filled film outlasts a strike and two years of thinning, and once delete
   with_archive(seven_frames, _ => {
     id = filled_film.saved_id()
     saved = partner().get("/sequences/{id}")
-    strike(seven_frames[3])
+    strike(at_opening)
     preview = filled_film.preview()
-    expect frames_in(preview) == lettered("BBBBBG") and preview.int_at("cost") == 40
+    expect frames_in(preview) == refilled_frames and preview.int_at("cost") == 40
     expect of_each_frame(preview, "held") == "true false true true true false"
 
     wait(24h * 731, jumps: 200)
-    expect archived("gullfoss") == lettered("AB") + [struck(seven_frames[3])] + lettered("EFG")
+    kept: List<Shot> = [
+      clear_midday,
+      struck(at_opening),
+      before_midnight,
+      after_midnight,
+      last_midday,
+    ]
+    expect archived("gullfoss") == [first_midday] + kept
     expect partner().get("/sequences/{id}").body == saved.body
-    expect_downloads(id, lettered("AADDDG"))
+    expect_downloads(id, filled_frames)
 
     expect editor().delete("/sequences/{id}").status() == 204
     skip_days(7)
-    expect archived("gullfoss") == lettered("B") + [struck(seven_frames[3])] + lettered("EFG")
+    expect archived("gullfoss") == kept
   })
 }
 
 test "gaps are filled without hours too" {
   with_archive(seven_frames, _ => {
     four = Film { ..three_day_film, frame_count: 4, fill_gaps: true }.preview_and_save()
-    expect frames_in(four) == lettered("AADG") and four.int_at("cost") == 210
+    expect frames_in(four) == [first_midday, first_midday, at_opening, last_midday]
+      and four.int_at("cost") == 210
     expect of_each_frame(four, "held") == "false true false false"
   })
 }
@@ -1231,14 +1210,14 @@ test "a sequence from before daily hours keeps its pictures and numbers" {
     for _ in 0..2 {
       start([])
       saved = partner().get("/sequences/{id}")
-      expect frames_in(saved) == lettered("ADG")
+      expect frames_in(saved) == midday_frames
         and of_each_frame(saved, "held") == "false false false"
       expect gaps_in(saved) == [gap(2, "01T18:00", "02T12:00")]
       expect saved.int_at("film_length") == 3 and saved.json_at("fill_gaps") == "false"
       expect saved.json_at("daily_from") == "null" and saved.json_at("daily_to") == "null"
-      expect_downloads(id, lettered("ADG"))
+      expect_downloads(id, midday_frames)
 
-      expect_downloads(filled_film.saved_id(), lettered("AADDDG"))
+      expect_downloads(filled_film.saved_id(), filled_frames)
       power_loss()
     }
   })
@@ -1280,29 +1259,22 @@ test "fill_gaps is true or false" {
 
 test "held frames take none of the quota, and one repeat mends them all" {
   with_room_for(7, shortage => {
-    camera = camera_with("gullfoss", lettered("ABCDEG"))
+    camera = camera_with("gullfoss", seven_frames.filter(frame => frame != after_midnight))
     id = filled_film.saved_id()
-    expect upload(camera, seven_frames[5]).status() == 201
+    expect upload(camera, after_midnight).status() == 201
     expect shortage.refused(upload(camera, broken))
 
-    damage_picture(seven_frames[3], :lost)
+    damage_picture(at_opening, :lost)
     for number in 3..=5 {
       expect partner().get("/sequences/{id}/frames/{number}").status() == 503
     }
 
-    expect upload(camera, seven_frames[3]).status() == 200
-    expect_downloads(id, lettered("AADDDG"))
+    expect upload(camera, at_opening).status() == 200
+    expect_downloads(id, filled_frames)
   })
 }
 
 // ## Erasing
-
-const frame_a = shot("2026-01-01T12:00", 40)
-const frame_b = shot("2026-01-02T12:00", 42)
-const frame_c = shot("2026-01-02T12:30", 45)
-const frame_d = shot("2026-01-03T12:00", 44)
-const four_frames: List<Shot> = [frame_a, frame_b, frame_c, frame_d]
-const all_but_b: List<Shot> = [frame_a, frame_c, frame_d]
 
 fn frame_path(frame: Shot) -> Text { "/cameras/gullfoss/frames/{frame.taken_at}" }
 
@@ -1318,38 +1290,42 @@ fn expect_preview(film: Film, expected: [Shot], cost: Int) {
 
 test "an erased frame isn't listed, shown or selected, and leaves the disk" {
   with_archive(four_frames, _ => {
-    expect_preview(three_day_film, [frame_a, frame_b, frame_d], 40)
-    erase(frame_b)
+    expect_preview(three_day_film, [before_face, face, after_face], 40)
+    erase(face)
     for restarts in [false, true] {
       if restarts {
         power_loss()
         start([])
       }
 
-      expect editor().get(frame_path(frame_b)).status() == 404
-      expect archived("gullfoss") == all_but_b
-      expect_preview(three_day_film, all_but_b, 120)
+      expect editor().get(frame_path(face)).status() == 404
+      expect archived("gullfoss") == all_but_face
+      expect_preview(three_day_film, all_but_face, 120)
     }
 
     expect four_frames.map(files_with_picture) == [1, 0, 1, 1]
-    expect_downloads(three_day_film.saved_id(), all_but_b)
+    expect_downloads(three_day_film.saved_id(), all_but_face)
   })
 }
 
 test "an interval whose frames are all erased is a gap" {
   with_archive(four_frames, _ => {
-    erase(frame_b)
-    erase(frame_c)
-    expect_preview(three_day_film, [frame_a, frame_d], 40)
+    erase(face)
+    erase(beside_face)
+    expect_preview(three_day_film, [before_face, after_face], 40)
     expect gaps_in(three_day_film.preview()) == [gap(2, "02T00:00", "03T00:00")]
-    expect_preview(Film { ..three_day_film, fill_gaps: true }, [frame_a, frame_a, frame_d], 40)
+    expect_preview(
+      Film { ..three_day_film, fill_gaps: true },
+      [before_face, before_face, after_face],
+      40,
+    )
   })
 }
 
 test "only an editor erases, and only the frame that's named, if it's there" {
   with_archive(four_frames, camera => {
     _ = camera_with("gullfoss-2", four_frames)
-    path = frame_path(frame_b)
+    path = frame_path(face)
     expect partner().delete(path).status() == 403
     for caller in [camera, anonymous()] { expect caller.delete(path).status() == 401 }
     for (good, bad) in [("12:00", "12:01"), (".000Z", ".000001Z"), ("gullfoss", "dettifoss")] {
@@ -1357,22 +1333,22 @@ test "only an editor erases, and only the frame that's named, if it's there" {
     }
 
     expect archived("gullfoss") == four_frames
-    erase(frame_b)
+    erase(face)
     expect editor().delete(path).status() == 404
-    expect archived("gullfoss") == all_but_b and archived("gullfoss-2") == four_frames
-    expect editor().get(path.replace("gullfoss", "gullfoss-2")).bytes() == picture_of(frame_b)
+    expect archived("gullfoss") == all_but_face and archived("gullfoss-2") == four_frames
+    expect editor().get(path.replace("gullfoss", "gullfoss-2")).bytes() == picture_of(face)
   })
 }
 
 test "an erased frame's time is free again" {
   with_archive(four_frames, camera => {
-    (other, picture) = (Shot { ..frame_b, brightness: 39 }, picture_of(broken))
+    (other, picture) = (Shot { ..face, brightness: 39 }, picture_of(broken))
     refusal = camera.call_with_bytes("POST", upload_path(other), picture)
     expect refusal.status() == 409 and refusal.text_at("error") == "frame_exists"
 
-    erase(frame_b)
+    erase(face)
     expect camera.call_with_bytes("POST", upload_path(other), picture).status() == 201
-    expect_preview(three_day_film, [frame_a, other, frame_d], 60)
+    expect_preview(three_day_film, [before_face, other, after_face], 60)
     expect editor().get(frame_path(other)).bytes() == picture
     erase(other)
   })
@@ -1380,23 +1356,24 @@ test "an erased frame's time is free again" {
 
 test "a struck frame that's erased is still struck if its camera sends it again" {
   with_archive(four_frames, camera => {
-    strike(frame_b)
-    erase(frame_b)
-    expect upload(camera, frame_b).status() == 201
-    expect archived("gullfoss") == [frame_a, struck(frame_b), frame_c, frame_d]
-    expect_preview(three_day_film, all_but_b, 120)
+    strike(face)
+    erase(face)
+    expect upload(camera, face).status() == 201
+    expect archived("gullfoss") == [before_face, struck(face), beside_face, after_face]
+    expect_preview(three_day_film, all_but_face, 120)
   })
 }
 
 test "thinning goes on among the frames that are left" {
   is_erased = each(true, false)
   with_archive(four_frames, _ => {
-    if is_erased { erase(frame_b) }
+    if is_erased { erase(face) }
     wait(24h * 731, jumps: 200)
     expect not is_paused()
-    expect archived("gullfoss") == [frame_a, if is_erased { frame_c } else { frame_b }, frame_d]
+    expect archived("gullfoss")
+      == [before_face, if is_erased { beside_face } else { face }, after_face]
 
-    erase(frame_a)  // By now it's kept for good.
+    erase(before_face)  // By now it's kept for good.
     expect archived("gullfoss").size == 2
   })
 }
@@ -1405,9 +1382,9 @@ test "a frame is erased while thinning is paused, and the pause goes on" {
   with_archive(four_frames, _ => {
     move_clock(24h * 8)
     expect is_paused()
-    erase(frame_b)
+    erase(face)
     wait(1m)
-    expect archived("gullfoss") == all_but_b and files_with_picture(frame_b) == 0 and is_paused()
+    expect archived("gullfoss") == all_but_face and files_with_picture(face) == 0 and is_paused()
   })
 }
 
@@ -1415,34 +1392,35 @@ test "an erased frame makes room at once, and another with the same bytes keeps 
   fault = each(scenarios.DiskFault.ok, :slow(1s))
   with_room_for(4, shortage => {
     move_clock(january_5 - Clock.now())
-    camera = camera_with("gullfoss", four_frames[1..])
-    expect camera.call_with_bytes("POST", upload_path(frame_a), picture_of(frame_b)).status() == 201
+    camera = camera_with("gullfoss", [face, beside_face, after_face])
+    expect camera.call_with_bytes("POST", upload_path(before_face), picture_of(face)).status()
+      == 201
     fifth = shot("2026-01-04T12:00", 44)
     expect shortage.refused(upload(camera, fifth))
 
     set_disk_fault(fault)
-    erase(frame_b)
-    expect upload(camera, fifth).status() == 201 and shortage.refused(upload(camera, frame_b))
+    erase(face)
+    expect upload(camera, fifth).status() == 201 and shortage.refused(upload(camera, face))
     wait(1m)
-    expect editor().get(frame_path(frame_a)).bytes() == picture_of(frame_b)
-    expect files_with_picture(frame_b) == 1
+    expect editor().get(frame_path(before_face)).bytes() == picture_of(face)
+    expect files_with_picture(face) == 1
   })
 }
 
 test "a frame isn't erased until the last sequence that has it is deleted" {
   with_archive(four_frames, _ => {
     ids = List.filled_by(2, _ => three_day_film.saved_id())
-    erase(frame_c)  // It's in their period, but wasn't selected.
+    erase(beside_face)  // It's in their period, but wasn't selected.
     for id in ids {
-      refusal = editor().delete(frame_path(frame_b))
+      refusal = editor().delete(frame_path(face))
       expect refusal.status() == 409 and refusal.text_at("error") == "frame_in_sequence"
       wait(1m)
-      expect_downloads(id, [frame_a, frame_b, frame_d])
+      expect_downloads(id, [before_face, face, after_face])
       expect editor().delete("/sequences/{id}").status() == 204
     }
 
-    erase(frame_b)
-    expect archived("gullfoss") == [frame_a, frame_d]
+    erase(face)
+    expect archived("gullfoss") == [before_face, after_face]
   })
 }
 
@@ -1450,24 +1428,24 @@ test "a retry erases nothing more, and brings nothing back" {
   with_archive([], now: january_3, camera => {
     (sending, erasing) =
       (camera.with_header("idempotency-key", "b"), editor().with_header("idempotency-key", "b"))
-    for _ in 0..2 { expect upload(sending, frame_b).status() == 201 }
-    expect erasing.delete(frame_path(frame_b)).status() == 204
-    expect upload(sending, frame_b).status() == 201
+    for _ in 0..2 { expect upload(sending, face).status() == 201 }
+    expect erasing.delete(frame_path(face)).status() == 204
+    expect upload(sending, face).status() == 201
     wait(1m)
-    expect archived("gullfoss").is_empty() and files_with_picture(frame_b) == 0
+    expect archived("gullfoss").is_empty() and files_with_picture(face) == 0
 
-    expect upload(camera, frame_b).status() == 201
-    expect erasing.delete(frame_path(frame_b)).status() == 204 and archived("gullfoss") == [frame_b]
+    expect upload(camera, face).status() == 201
+    expect erasing.delete(frame_path(face)).status() == 204 and archived("gullfoss") == [face]
   })
 }
 
 test "a browser isn't told that its copy of an erased picture is still good" {
   with_archive(four_frames, _ => {
-    tag = editor().get(frame_path(frame_b)).header("etag")
+    tag = editor().get(frame_path(face)).header("etag")
     browser = editor().with_header("if-none-match", tag)
-    expect browser.get(frame_path(frame_b)).status() == 304
-    erase(frame_b)
-    expect browser.get(frame_path(frame_b)).status() == 404
+    expect browser.get(frame_path(face)).status() == 304
+    erase(face)
+    expect browser.get(frame_path(face)).status() == 404
   })
 }
 
@@ -1498,11 +1476,6 @@ test "no upload waits for thinning because that day's frames were erased" {
 
 // ## Damaged pictures
 
-const noon_a = shot("2026-01-01T12:00", 50)
-const noon_b = shot("2026-01-02T12:00", 50)
-const noon_c = shot("2026-01-03T12:00", 50)
-const three_noons: List<Shot> = [noon_a, noon_b, noon_c]
-
 fn padded_picture(frame: Shot, size: Int) -> List<u8> {
   var picture = picture_of(frame)
   picture.grow_to(size, 7)
@@ -1531,29 +1504,29 @@ test "a picture that's damaged far into its file gets 503, until it's mended" {
   with_archive([], camera => {
     for frame in three_noons { expect upload_padded(camera, frame, size).status() == 201 }
     film = "/sequences/{three_day_film.saved_id()}/frames"
-    edit_file_of(noon_b, file => {
+    edit_file_of(second_noon, file => {
       if flipped is some(place) { file[place] ^= 1 } else { file.truncate(file.size - 1_000) }
     })
 
     expect partner().get("{film}/2").end is :status(503)
-    expect editor().get(frame_path(noon_b)).end is :status(503)
-    expect_whole("{film}/1", padded_picture(noon_a, size))
-    expect_whole("{film}/3", padded_picture(noon_c, size))
+    expect editor().get(frame_path(second_noon)).end is :status(503)
+    expect_whole("{film}/1", padded_picture(first_noon, size))
+    expect_whole("{film}/3", padded_picture(third_noon, size))
 
-    expect upload_padded(camera, noon_b, size).status() == 200
-    expect_whole("{film}/2", padded_picture(noon_b, size))
+    expect upload_padded(camera, second_noon, size).status() == 200
+    expect_whole("{film}/2", padded_picture(second_noon, size))
   })
 }
 
 test "the largest picture arrives whole, or gets 503 if just its last byte is damaged" {
   set_time_limit(5m)
   size = 20 << 20
-  with_archive([noon_a, noon_c], camera => {
-    expect upload_padded(camera, noon_b, size).status() == 201
+  with_archive([first_noon, third_noon], camera => {
+    expect upload_padded(camera, second_noon, size).status() == 201
     path = "/sequences/{three_day_film.saved_id()}/frames/2"
-    expect_whole(path, padded_picture(noon_b, size))
+    expect_whole(path, padded_picture(second_noon, size))
 
-    edit_file_of(noon_b, file => file[size - 1] ^= 1)
+    edit_file_of(second_noon, file => file[size - 1] ^= 1)
     expect partner().get(path).end is :status(503)
   })
 }
@@ -1562,12 +1535,12 @@ test "a sound picture arrives whole and any other gets 503, however it's asked f
   var rng = random.new(seed)
   size = 40 + rng.below([100, 70_000, 400_000][rng.below(3)])
   with_archive([], camera => {
-    expect upload_padded(camera, noon_a, size).status() == 201
-    paths: List<Text> = [frame_path(noon_a), "/sequences/{three_day_film.saved_id()}/frames/1"]
-    for path in paths { expect_whole(path, padded_picture(noon_a, size)) }
+    expect upload_padded(camera, first_noon, size).status() == 201
+    paths: List<Text> = [frame_path(first_noon), "/sequences/{three_day_film.saved_id()}/frames/1"]
+    for path in paths { expect_whole(path, padded_picture(first_noon, size)) }
     tag = editor().get(paths[0]).header("etag")
 
-    edit_file_of(noon_a, file => {
+    edit_file_of(first_noon, file => {
       place = rng.below(file.size)
       match rng.below(4) {
         0 => file.truncate(place)
@@ -1624,13 +1597,13 @@ test "a frame isn't erased while its picture's disk is away, and is once that's 
   with_archive(three_noons, _ => {
     take_pictures_away()
     if starts_without_disk { start([]) }
-    expect erasure_status(noon_b) == 503 and archived("gullfoss") == three_noons
+    expect erasure_status(second_noon) == 503 and archived("gullfoss") == three_noons
 
     wait(5s)
     put_pictures_back()
     start([])
-    expect_whole(frame_path(noon_b), picture_of(noon_b))
-    erase(noon_b)
+    expect_whole(frame_path(second_noon), picture_of(second_noon))
+    erase(second_noon)
     wait(1m)
     expect three_noons.map(files_with_picture) == [1, 0, 1]
   })
@@ -1638,21 +1611,21 @@ test "a frame isn't erased while its picture's disk is away, and is once that's 
 
 test "a damaged picture is erased, but a lost one only once it's mended" {
   with_archive(three_noons, camera => {
-    damage_picture(noon_a, :one_byte)
-    damage_picture(noon_b, :lost)
-    erase(noon_a)
+    damage_picture(first_noon, :one_byte)
+    damage_picture(second_noon, :lost)
+    erase(first_noon)
     wait(1m)
     expect count_files_containing("pictury") == 0
 
-    expect erasure_status(noon_b, partner()) == 403 and erasure_status(noon_b) == 503
-    strike(noon_b)
-    expect_downloads(three_day_film.saved_id(), [noon_c])
-    damage_picture(noon_c, :lost)
-    refusal = editor().delete(frame_path(noon_c))
+    expect erasure_status(second_noon, partner()) == 403 and erasure_status(second_noon) == 503
+    strike(second_noon)
+    expect_downloads(three_day_film.saved_id(), [third_noon])
+    damage_picture(third_noon, :lost)
+    refusal = editor().delete(frame_path(third_noon))
     expect refusal.status() == 409 and refusal.text_at("error") == "frame_in_sequence"
 
-    expect upload(camera, noon_b).status() == 200
-    erase(noon_b)
+    expect upload(camera, second_noon).status() == 200
+    erase(second_noon)
   })
 }
 
@@ -1700,26 +1673,27 @@ test "a retry of an erasure gets its 204 while the disk is away, and a retry of 
   with_archive(three_noons, camera => {
     (first, second) =
       (editor().with_header("idempotency-key", "a"), editor().with_header("idempotency-key", "b"))
-    expect erasure_status(noon_a, first) == 204 and upload(camera, noon_a).status() == 201
+    expect erasure_status(first_noon, first) == 204 and upload(camera, first_noon).status() == 201
     wait(1m)
     take_pictures_away()
-    expect erasure_status(noon_a, first) == 204 and erasure_status(noon_b, second) == 503
-    expect erasure_status(noon_b, anonymous()) == 401 and archived("gullfoss") == three_noons
+    expect erasure_status(first_noon, first) == 204 and erasure_status(second_noon, second) == 503
+    expect erasure_status(second_noon, anonymous()) == 401 and archived("gullfoss") == three_noons
 
     put_pictures_back()
-    expect erasure_status(noon_b, second) == 204 and archived("gullfoss") == [noon_a, noon_c]
+    expect erasure_status(second_noon, second) == 204
+      and archived("gullfoss") == [first_noon, third_noon]
   })
 }
 
 test "a frame whose file is replaced and freed just as it's being looked for is still erased" {
   with_archive(three_noons, camera => {
-    (old_file, _) = file_of(noon_b)
+    (old_file, _) = file_of(second_noon)
     set_disk_fault(:stalled(old_file))
     _ = tasks.all(
-      () => erase(noon_b),
+      () => erase(second_noon),
       () => {
         wait(1s)
-        expect upload(camera, noon_b).status() == 200
+        expect upload(camera, second_noon).status() == 200
         scenarios.remove_file(old_file)
         set_disk_fault(:ok)
       },
@@ -1732,11 +1706,16 @@ test "a frame whose file is replaced and freed just as it's being looked for is 
 
 // ## Erasing a frame from a saved film
 
-// The film has the noon frames, though thinning prefers the clearer ones beside them.
-const dull_noons: List<Shot> = three_noons.map(noon => Shot { ..noon, clarity: 70 })
+// The film has the dull frames, though thinning prefers the clearer ones beside them.
+const first_dull = Shot { ..first_noon, clarity: 70 }
+const second_dull = Shot { ..second_noon, clarity: 70 }
+const third_dull = Shot { ..third_noon, clarity: 70 }
+const dull_noons: List<Shot> = [first_dull, second_dull, third_dull]
+
+const beside_first_dull = shot("2026-01-01T12:05", 20, 90)
 
 const clear_neighbors: List<Shot> = [
-  shot("2026-01-01T12:05", 20, 90),
+  beside_first_dull,
   shot("2026-01-02T12:05", 80, 90),
   shot("2026-01-03T12:05", 20, 90),
 ]
@@ -1746,17 +1725,18 @@ test "a film that's made again without a frame, as the refusal advises, keeps it
     old_id = three_day_film.saved_id()
     expect_preview(three_day_film, dull_noons, 0)
     skip_days(31)
-    refusal = editor().delete(frame_path(noon_a))
+    refusal = editor().delete(frame_path(first_dull))
     expect refusal.status() == 409 and refusal.text_at("error") == "frame_in_sequence"
     expect refusal.text_at("message")
       .ends_with("strike the frame, save the new film, delete the old sequences, and then erase")
 
-    strike(noon_a)
+    strike(first_dull)
     id = three_day_film.saved_id()
     expect editor().delete("/sequences/{old_id}").status() == 204
-    erase(noon_a)
+    erase(first_dull)
 
-    (film, expected) = (partner().get("/sequences/{id}"), [clear_neighbors[0]] + dull_noons[1..])
+    (film, expected) =
+      (partner().get("/sequences/{id}"), [beside_first_dull, second_dull, third_dull])
     expect frames_in(film) == expected and film.int_at("cost") == 305
     skip_days(8)
     expect_downloads(id, expected)
@@ -1802,8 +1782,13 @@ test "however slowly the refusal's advice is followed, the new film can use the 
 
 // ## Uploads on a very slow disk
 
-const crowd = shots_up_to(shot("2026-01-02T12:00", 50), 1s, 500)
-const best_of_crowd: List<Shot> = [crowd[499], crowd[0]]
+const crowd = shots_up_to(second_noon, 1s, 500)
+
+// The earliest frame of each of the crowd's two stretches.
+const best_of_crowd: List<Shot> = [
+  Shot { ..second_noon, taken_at: second_noon.taken_at - 499s },
+  second_noon,
+]
 
 // Starts `scene` on 3 February, with this many of the crowd due, and thinning paused.
 fn with_crowd_due(count: Int = crowd.size, scene: fn(TestClient)) {
@@ -1864,13 +1849,13 @@ test "no moment of thinning, or of the tidying after it, refuses a new frame" {
 }
 
 test "an upload that waited out a slow sync outlasts a power cut" {
-  with_archive([noon_a], camera => {
+  with_archive([first_noon], camera => {
     set_disk_fault(:slow(6s))
-    expect upload(camera, noon_b).status() == 201
+    expect upload(camera, second_noon).status() == 201
     power_loss()
     set_disk_fault(:ok)
     start([])
-    expect_whole(frame_path(noon_b), picture_of(noon_b))
+    expect_whole(frame_path(second_noon), picture_of(second_noon))
   })
 }
 
@@ -1915,21 +1900,22 @@ fn expect_bad_cursor(list: Str, cursor: Str) {
 test "a real cursor outlasts a restart and its item, and a bad one is refused" {
   with_archive(three_noons, _ => {
     first = editor().get("{frame_list}?limit=2")
-    expect shots_listed(first) == [noon_a, noon_b]
+    expect shots_listed(first) == [first_noon, second_noon]
     cursor = first.text_at("next")
     for is_erased in [false, true] {
       if is_erased {
-        erase(noon_b)
+        erase(second_noon)
         start([])
       }
 
       second = editor().get("{frame_list}?limit=2&cursor={cursor}")
-      expect shots_listed(second) == [noon_c] and second.json_at("next") == "null"
+      expect shots_listed(second) == [third_noon] and second.json_at("next") == "null"
     }
 
-    expect shots_listed(editor().get("{frame_list}?limit=2&cursor=")) == [noon_a, noon_c]
-    expect shots_listed(editor().get("{frame_list}?from={noon_c.taken_at + 1s}&cursor={cursor}"))
-      .is_empty()
+    expect shots_listed(editor().get("{frame_list}?limit=2&cursor=")) == [first_noon, third_noon]
+    expect shots_listed(
+      editor().get("{frame_list}?from={third_noon.taken_at + 1s}&cursor={cursor}")
+    ).is_empty()
     for list in [frame_list, "/cameras", "/sequences"] {
       for bad in ["zz", "null"] { expect_bad_cursor(list, bad) }
     }
@@ -1955,8 +1941,8 @@ test "each list gives each item once, and takes no cursor but its own" (seed: u6
 
   // Some ids begin with others, and the times are from either side of 1970.
   ids: List<Text> = ["-", "gullfoss", "gullfoss-2", "null", "z", "zz"]
-  start_time = [at("0000-01-01T00:00"), Moment.epoch() - 2us, noon_a.taken_at][rng.below(3)]
-  archive = List.filled_by(4, i => Shot { ..noon_a, taken_at: start_time + 1us * i })
+  start_time = [at("0000-01-01T00:00"), Moment.epoch() - 2us, first_noon.taken_at][rng.below(3)]
+  archive = List.filled_by(4, i => Shot { ..first_noon, taken_at: start_time + 1us * i })
   with_archive(archive, _ => {
     for id in ids.filter(id => id != "gullfoss") { _ = camera_with(id, archive[..2]) }
     films = List.filled_by(3, _ => three_day_film.saved_id())
@@ -2009,7 +1995,7 @@ test "a cursor of sequences outlasts a restart, and the sequence that it follows
 test "a filled save that races with a strike of its held frame is whole, or isn't saved" {
   with_archive(seven_frames, _ => {
     (saved, striking) = simulate(only: [], () => {
-      tasks.all(() => filled_film.save(), () => editor().put(strike_path(seven_frames[3]), ""))
+      tasks.all(() => filled_film.save(), () => editor().put(strike_path(at_opening), ""))
     })
 
     expect striking.status() == 204
@@ -2020,7 +2006,7 @@ test "a filled save that races with a strike of its held frame is whole, or isn'
       was_saved_first = saved.int_at("selected_count") == 3
       expect_downloads(
         saved.text_at("id"),
-        lettered(if was_saved_first { "AADDDG" } else { "BBBBBG" }),
+        if was_saved_first { filled_frames } else { refilled_frames },
       )
     }
   })
@@ -2084,11 +2070,11 @@ test "a download that races with a repeat of its frame gets the picture" {
   })
 }
 
-// The smoothest sequence has `four_days[3]`, which is due to be thinned just as the editor asks.
+// The smoothest sequence has `beside_bright`, which is due to be thinned just as the editor asks.
 test "a sequence that's saved during thinning is whole, or isn't saved" {
   with_server(() => {
-    camera = camera_with("gullfoss", four_days.filter(frame => frame != four_days[3]))
-    expect upload(camera, four_days[3]).status() == 201
+    camera = camera_with("gullfoss", four_days.filter(frame => frame != beside_bright))
+    expect upload(camera, beside_bright).status() == 201
     due = Clock.now() + 24h * 30
     stop_for(due - Clock.now() - 1m)
     resume()
@@ -2101,14 +2087,14 @@ test "a sequence that's saved during thinning is whole, or isn't saved" {
     })
 
     wait(1m)
-    was_thinned = not archived("gullfoss").has(four_days[3])
+    was_thinned = not archived("gullfoss").has(beside_bright)
     if reply.status() == 409 {
       expect was_thinned and partner().get("/sequences").int_at("items.size") == 0
     } else {
       expect_downloads(reply.text_at("id"), [
-        four_days[0],
-        four_days[if was_thinned { 2 } else { 3 }],
-        four_days[4],
+        first_noon,
+        if was_thinned { bright } else { beside_bright },
+        fourth_day,
       ])
     }
   })
@@ -2117,16 +2103,16 @@ test "a sequence that's saved during thinning is whole, or isn't saved" {
 test "whatever fails, what was acknowledged is kept, and a retry saves nothing twice" {
   set_time_limit(5m)
   with_server(() => {
-    camera = camera_with("gullfoss", four_days[..1])
+    camera = camera_with("gullfoss", [first_noon])
     retrying = editor().with_header("idempotency-key", "film")
-    (uploaded, saved) = simulate(() => (upload(camera, four_days[4]), four_day_film.save(retrying)))
+    (uploaded, saved) = simulate(() => (upload(camera, fourth_day), four_day_film.save(retrying)))
 
     wait(1m)  // An upload whose connection was cut may still be on its way to the disk.
-    was_stored = archived("gullfoss").has(four_days[4])
+    was_stored = archived("gullfoss").has(fourth_day)
     if uploaded.end is :status(201) { expect was_stored }
     id = four_day_film.save(retrying).text_at("id")
     if saved.end is :status(201) { expect saved.text_at("id") == id }
-    expect upload(camera, four_days[4]).status() == if was_stored { 200 } else { 201 }
+    expect upload(camera, fourth_day).status() == if was_stored { 200 } else { 201 }
 
     power_loss()
     start([])
@@ -2136,7 +2122,7 @@ test "whatever fails, what was acknowledged is kept, and a retry saves nothing t
     selected = partner().get("/sequences/{id}").int_at("selected_count")
     if uploaded.end is :status(201) { expect selected == 2 }
     if not was_stored { expect selected == 1 }
-    both = [four_days[0], four_days[4]]
+    both = [first_noon, fourth_day]
     expect_downloads(id, both[..if selected == 2 { 2 } else { 1 }])
   })
 }
@@ -2153,7 +2139,7 @@ test "whatever fails during thinning, it finishes and spares the saved pictures"
 
     wait(5m)
     expect archived("gullfoss") == four_days
-    expect_downloads(id, [four_days[0], four_days[3], four_days[4]])
+    expect_downloads(id, [first_noon, beside_bright, fourth_day])
   })
 }
 
@@ -2161,8 +2147,8 @@ test "of two erasures that race with a save, one wins, or the sequence keeps its
   with_archive(four_frames, _ => {
     replies = simulate(only: [], () => tasks.map_index(3, i => {
       if i == 0 { return three_day_film.save() }
-      erasing = editor().delete(frame_path(frame_b))
-      expect editor().get(frame_path(frame_b)).status()
+      erasing = editor().delete(frame_path(face))
+      expect editor().get(frame_path(face)).status()
         == if erasing.status() == 409 { 200 } else { 404 }
       erasing
     }))
@@ -2170,16 +2156,16 @@ test "of two erasures that race with a save, one wins, or the sequence keeps its
     wait(1m)
     (saved, statuses) = (replies[0], replies[1..].map(reply => reply.status()).sorted())
     if statuses == [409, 409] {
-      expect_downloads(saved.text_at("id"), [frame_a, frame_b, frame_d])
+      expect_downloads(saved.text_at("id"), [before_face, face, after_face])
       return
     }
 
-    expect statuses == [204, 404] and files_with_picture(frame_b) == 0
+    expect statuses == [204, 404] and files_with_picture(face) == 0
     if saved.status() == 409 {
       expect saved.text_at("error") == "frame_thinned"
       expect partner().get("/sequences").int_at("items.size") == 0
     } else {
-      expect_downloads(saved.text_at("id"), all_but_b)
+      expect_downloads(saved.text_at("id"), all_but_face)
     }
   })
 }
@@ -2190,30 +2176,30 @@ test "a repeat that races with an erasure is erased too, or is a new upload" {
     (repeat, _) = simulate(
       only: [],
       () => tasks.all(
-        () => upload(camera, frame_b),
+        () => upload(camera, face),
         () => {
           wait(delay)
-          erase(frame_b)
+          erase(face)
         },
       ),
     )
 
     wait(1m)
     if repeat.status() == 200 {
-      expect archived("gullfoss") == all_but_b and files_with_picture(frame_b) == 0
+      expect archived("gullfoss") == all_but_face and files_with_picture(face) == 0
     } else {
-      expect repeat.status() == 201 and files_with_picture(frame_b) == 1
-      expect editor().get(frame_path(frame_b)).bytes() == picture_of(frame_b)
+      expect repeat.status() == 201 and files_with_picture(face) == 1
+      expect editor().get(frame_path(face)).bytes() == picture_of(face)
     }
   })
 }
 
-// Thinning is about to take C, because B is better.
+// Thinning is about to take `beside_face`, because `face` is better.
 test "a frame that's erased just as it or its neighbor is due doesn't upset thinning" {
-  (erased, lead) = (each(frame_b, frame_c), each(-1s, -1ms, 0ms, 1ms, 2ms, 1s))
-  with_archive([frame_b], now: january_3, camera => {
-    expect upload(camera, frame_c).status() == 201
-    due = frame_c.taken_at + 24h * 180
+  (erased, lead) = (each(face, beside_face), each(-1s, -1ms, 0ms, 1ms, 2ms, 1s))
+  with_archive([face], now: january_3, camera => {
+    expect upload(camera, beside_face).status() == 201
+    due = beside_face.taken_at + 24h * 180
     skip_days(31)
     stop_for(due - Clock.now() - 1m)
     resume()
@@ -2228,11 +2214,11 @@ test "a frame that's erased just as it or its neighbor is due doesn't upset thin
     wait(1m)
     expect not since.was_logged("panic")
     left = archived("gullfoss")
-    if erased == frame_c {
-      expect left == [frame_b] and (reply.status() == 204 or (reply.status() == 404 and lead < 1s))
+    if erased == beside_face {
+      expect left == [face] and (reply.status() == 204 or (reply.status() == 404 and lead < 1s))
     } else {
       expect reply.status() == 204
-      expect (left == [frame_c] and lead > -1s) or (left.is_empty() and lead < 1s)
+      expect (left == [beside_face] and lead > -1s) or (left.is_empty() and lead < 1s)
     }
   })
 }
@@ -2240,15 +2226,15 @@ test "a frame that's erased just as it or its neighbor is due doesn't upset thin
 test "an erasure that can't be saved is refused, and works once the disk does" {
   with_archive(four_frames, _ => {
     set_disk_fault(:full)
-    expect editor().delete(frame_path(frame_b)).status() == 507
+    expect editor().delete(frame_path(face)).status() == 507
     wait(1m)
-    expect editor().get(frame_path(frame_b)).bytes() == picture_of(frame_b)
+    expect editor().get(frame_path(face)).bytes() == picture_of(face)
 
     set_disk_fault(:ok)
     wait(1m)
-    erase(frame_b)
+    erase(face)
     wait(1m)
-    expect archived("gullfoss") == all_but_b and files_with_picture(frame_b) == 0
+    expect archived("gullfoss") == all_but_face and files_with_picture(face) == 0
   })
 }
 
@@ -2256,7 +2242,7 @@ test "whatever fails, a frame is whole or is erased from the disk, and a 204 mea
   set_time_limit(5m)
   with_archive(four_frames, _ => {
     reply = simulate(() => {
-      erasing = editor().delete(frame_path(frame_b))
+      erasing = editor().delete(frame_path(face))
       wait(5s)  // This lets the faults reach the removal of its file.
       erasing
     })
@@ -2265,13 +2251,13 @@ test "whatever fails, a frame is whole or is erased from the disk, and a 204 mea
     power_loss()
     start([])
     wait(5m)
-    picture = editor().get(frame_path(frame_b))
+    picture = editor().get(frame_path(face))
     if picture.status() == 404 {
-      expect archived("gullfoss") == all_but_b
+      expect archived("gullfoss") == all_but_face
         and four_frames.map(files_with_picture) == [1, 0, 1, 1]
     } else {
       expect reply.end is not :status(204)
-      expect archived("gullfoss") == four_frames and picture.bytes() == picture_of(frame_b)
+      expect archived("gullfoss") == four_frames and picture.bytes() == picture_of(face)
     }
   })
 }
@@ -2281,11 +2267,14 @@ test "whatever fails, a frame is whole or is erased from the disk, and a 204 mea
 test "a key is shown once, and no key or token reaches the disk or the log" {
   with_server(() => {
     since = checkpoint()
-    issuing = [("/cameras", `{"id":"gullfoss","title":"Gullfoss"}`), ("/cameras/gullfoss/key", "")]
-    for i, (path, body) in issuing {
+    issuing = [
+      ("/cameras", `{"id":"gullfoss","title":"Gullfoss"}`, first_noon),
+      ("/cameras/gullfoss/key", "", foggy),
+    ]
+    for i, (path, body, frame) in issuing {
       retrying = editor().with_header("idempotency-key", "issue-{i}")
       key = retrying.post(path, body).text_at("key")
-      expect upload(bearer("gullfoss", key), four_days[i]).status() == 201
+      expect upload(bearer("gullfoss", key), frame).status() == 201
       expect retrying.post(path, body).text_at("error") == "already_done"
       expect not partner().get("/cameras").contains(key)
       expect count_writes_containing(key) == 0 and not since.was_logged(key)
@@ -2300,10 +2289,10 @@ test "a key is shown once, and no key or token reaches the disk or the log" {
 test "partners and other cameras can't tell that a frame was uploaded, or a key replaced" {
   set_time_limit(5m)
   two_worlds.run(with_server, worlds => {
-    (camera, neighbor) = (camera_with("gullfoss", four_days[..1]), new_camera("dettifoss"))
+    (camera, neighbor) = (camera_with("gullfoss", [first_noon]), new_camera("dettifoss"))
     _ = four_day_film.saved_id()
     outsiders = [partner(), neighbor, anonymous()]
-    _ = worlds.secretly(owner: editor(), outsiders, () => upload(camera, four_days[4]))
+    _ = worlds.secretly(owner: editor(), outsiders, () => upload(camera, fourth_day))
     _ = worlds.secretly(
       owner: editor(),
       outsiders,
@@ -2311,8 +2300,8 @@ test "partners and other cameras can't tell that a frame was uploaded, or a key 
     )
 
     // Another camera's frame at the same time is no conflict.
-    _ = upload(neighbor, four_days[4])
-    for outsider in outsiders { _ = outsider.delete(frame_path(four_days[4])) }
+    _ = upload(neighbor, fourth_day)
+    for outsider in outsiders { _ = outsider.delete(frame_path(fourth_day)) }
   })
 }
 
@@ -2334,14 +2323,14 @@ test "the server doesn't start if a partner's token is also an editor's" {
 
 // Everyone shares one archive, so a "customer" is just a camera with a sequence.
 fn set_up_customer(name: Str) -> Customer {
-  camera = camera_with(name, four_days + [frame_c])
+  camera = camera_with(name, four_days + [beside_face])
   (filled, plain) = (Film { ..filled_film, camera: name }, Film { ..four_day_film, camera: name })
   _ = (filled.preview(), filled.save(), plain.preview())
-  _ = editor().get("/cameras/{name}/frames/{four_days[0].taken_at}")
+  _ = editor().get("/cameras/{name}/frames/{first_noon.taken_at}")
   id = plain.saved_id()
   _ = editor().get("/sequences/{id}/frames/1")
-  _ = editor().put(strike_path(four_days[1]).replace("gullfoss", name), "")
-  _ = editor().delete(frame_path(frame_c).replace("gullfoss", name))
+  _ = editor().put(strike_path(foggy).replace("gullfoss", name), "")
+  _ = editor().delete(frame_path(beside_face).replace("gullfoss", name))
   Customer {
     people: [editor(), partner(), camera],
     refused: [
