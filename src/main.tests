@@ -4,24 +4,28 @@ import random
 import tasks
 import server/access_test { Customer }
 import server/request_search
-import server/two_worlds
 import server/scenarios {
   Reply, TestClient, anonymous, checkpoint, count_files_containing, count_writes_containing, kill,
   move_clock, power_loss, set_disk_fault, start, wait,
 }
-import ./clients { bearer, editor, new_camera, partner, picture_of, upload, upload_path }
+import server/two_worlds
 import ./samples {
-  after_face, after_midnight, all_but_face, at, at_closing, at_opening, before_face,
-  before_midnight, beside_bright, beside_broken, beside_face, bright, broken, clear_midday, face,
-  filled_frames, first_day, first_midday, first_noon, foggy, four_days, four_frames, fourth_day,
-  january_3, january_5, last_midday, midday_frames, refilled_frames, second_noon, seven_frames,
-  shot, third_noon, three_noons, two_days,
+  after_face, after_midnight, all_but_face, at, at_opening, before_face, before_midnight,
+  beside_bright, beside_broken, beside_face, bright, broken, clear_midday, face, filled_frames,
+  first_day, first_midday, first_noon, foggy, four_days, four_frames, fourth_day, january_3,
+  january_5, last_midday, midday_frames, refilled_frames, second_noon, seven_frames, shot,
+  third_noon, three_noons, two_days,
+}
+import ./scenes/helpers {
+  Damage, Film, archived, bearer, camera_with, damage_picture, editor, erase, expect_downloads,
+  expect_summary, expect_whole, file_of, files_with_picture, filled_film, four_day_film, frame_path,
+  frames_in, gap, gaps_in, is_paused, midday_film, new_camera, of_each_frame, partner, picture_of,
+  resume, shots_listed, skip_days, stop_for, strike, strike_path, struck, three_day_film,
+  token_settings, two_day_film, upload, upload_path, with_archive, with_server,
 }
 import ./shots { Shot }
 
 with scenarios
-
-fn with_server(scene: fn()) { scenarios.run(main, settings: clients.token_settings, scene) }
 
 // ## Cameras
 
@@ -129,73 +133,6 @@ test "only cameras upload, and only editors browse the archive" {
 
 // ## Sequences
 
-fn camera_with(id: Str, archive: [Shot]) -> TestClient {
-  camera = new_camera(id)
-  for frame in archive { expect upload(camera, frame).status() == 201 }
-  camera
-}
-
-// A request that can be sent as a preview or as a save. An option that's none is left out. A time
-// of day that's `some(none)` is null in a save.
-data Film {
-  title: Text = "A film",
-  camera: Text = "gullfoss",
-  from: Text = "2026-01-01T00:00:00Z",
-  to: Text = "2026-01-04T00:00:00Z",
-  frame_count: Int,
-  min_brightness: Int? = none,
-  max_brightness: Int? = none,
-  min_clarity: Int? = none,
-  daily_from: Text?? = none,
-  daily_to: Text?? = none,
-  fill_gaps: Bool? = none,
-  mistake: (Text, Text)? = none,  // A name and a text that the other fields can't express.
-}
-
-Film is json.Json { skip mistake }
-
-fn Film.body(self) -> Text {
-  body = json.encode(self)
-  (name, text) = @mistake else return body
-  "{body.trim_suffix("}")},{json.quote(name)}:{json.quote(text)}}"
-}
-
-fn Film.preview(self, caller: TestClient = editor()) -> Reply {
-  fields = json.try_decode<Map<Text, json.Tree>>(@body()) else panic("a body is an object")
-  var query = List<Text>()
-  for name, value in fields {
-    text = value.as_text() else value.json()
-    if name == "title" or name == "camera" or text == "null" { continue }
-    query.push("{name}={text.replace("+", "%2B")}")
-  }
-
-  caller.get("/cameras/{@camera}/preview?{query.join("&")}")
-}
-
-fn Film.save(self, caller: TestClient = editor()) -> Reply { caller.post("/sequences", @body()) }
-
-fn Film.saved_id(self) -> Text { @save().text_at("id") }
-
-const two_day_film = Film { title: "Two days", to: "2026-01-03T00:00:00Z", frame_count: 2 }
-const four_day_film = Film { title: "New year", to: "2026-01-05T00:00:00Z", frame_count: 4 }
-
-// Unlike those two, this spells out that it has no hours and isn't filled.
-const three_day_film = Film {
-  frame_count: 3,
-  daily_from: some(none),
-  daily_to: some(none),
-  fill_gaps: false,
-}
-
-const midday_film = Film {
-  frame_count: 6,
-  daily_from: "12:00",
-  daily_to: "14:00",
-  fill_gaps: false,
-}
-
-const filled_film = Film { ..midday_film, fill_gaps: true }
-
 test "a preview numbers the smoothest frames, and reports a foggy day as a gap" {
   with_server(() => {
     _ = camera_with("gullfoss", four_days)
@@ -281,18 +218,6 @@ test "a preview knows the same names as a save, and refuses any other in the sam
       }
     }
   })
-}
-
-fn expect_downloads(id: Str, expected: [Shot]) {
-  for i, frame in expected {
-    picture = partner().get("/sequences/{id}/frames/{i + 1}")
-    expect picture.status() == 200 and picture.bytes() == picture_of(frame)
-    expect picture.header("content-disposition").contains("0000{i + 1}.jpg")
-  }
-
-  for number in [0, expected.size + 1] {
-    expect partner().get("/sequences/{id}/frames/{number}").status() == 404
-  }
 }
 
 test "a partner downloads what was saved, even after better frames and a power cut" {
@@ -438,12 +363,6 @@ test "each route accepts a time just when it can be sent back as RFC 3339" {
 
 // ## Thinning
 
-data Listed is json.Json { items: List<Shot> }
-
-fn shots_listed(page: Reply) -> List<Shot> { json.decode<Listed>(page.body).items }
-
-fn archived(camera: Str) -> List<Shot> { shots_listed(editor().get("/cameras/{camera}/frames")) }
-
 test "frames are thinned in three stages, even if the server was down at the time" {
   with_server(() => {
     frames = [
@@ -461,24 +380,6 @@ test "frames are thinned in three stages, even if the server was down at the tim
       expect archived("gullfoss") == frames[removed..] and archived("dettifoss") == frames[..1]
     }
   })
-}
-
-// Stopping the server keeps the simulation of a long time cheap. After over 7 days, thinning waits
-// for `resume`.
-fn stop_for(length: Duration) {
-  kill()
-  wait(length)
-  start([])
-}
-
-fn skip_days(days: Int) {
-  stop_for(24h * days)
-  resume()
-  wait(1m)
-}
-
-fn resume() {
-  expect editor().post("/thinning/resume", "").body == `{"paused":false}`
 }
 
 test "a frame is safe until the last sequence that has it is deleted" {
@@ -520,21 +421,6 @@ test "a frame from a fast clock waits until it's 30 days old, and is then thinne
 }
 
 // ## A wrong clock
-
-// Starts a fresh archive at `now`, with these frames of gullfoss, and passes `scene` that camera.
-fn with_archive(archive: [Shot], now: Moment = january_5, scene: fn(TestClient)) {
-  scenarios.run(main, autostart: false, settings: clients.token_settings, () => {
-    move_clock(now - Clock.now())
-    start([])
-    scene(camera_with("gullfoss", archive))
-  })
-}
-
-fn is_paused() -> Bool {
-  body = editor().get("/thinning").body
-  expect body == `{"paused":true}` or body == `{"paused":false}`
-  body == `{"paused":true}`
-}
 
 test "ten seconds with the clock 1,000 days ahead lose no frame" {
   with_archive(two_days, now: january_3, _ => {
@@ -613,7 +499,7 @@ test "neither short stops nor 60 idle days pause thinning" {
 }
 
 test "a clock that's put right after a start years ahead is still guarded" {
-  scenarios.run(main, autostart: false, settings: clients.token_settings, () => {
+  scenarios.run(main, autostart: false, settings: token_settings, () => {
     move_clock(24h * 1_000)
     start([])
     wait(10s)
@@ -637,16 +523,6 @@ test "the time is noted again once a failing disk has recovered" {
 }
 
 // ## Strikes
-
-fn strike_path(frame: Shot) -> Text { "{frame_path(frame)}/struck" }
-
-fn strike(frame: Shot) { expect editor().put(strike_path(frame), "").status() == 204 }
-
-fn struck(frame: Shot) -> Shot { Shot { ..frame, is_struck: true } }
-
-data Chosen is json.Json { frames: List<Shot> }
-
-fn frames_in(manifest: Reply) -> List<Shot> { json.decode<Chosen>(manifest.body).frames }
 
 test "a struck frame isn't selected, whatever the limits, until its strike is taken back" {
   with_archive(two_days, now: january_3, camera => {
@@ -784,8 +660,6 @@ test "a save that races with a strike and a repeat is whole, or isn't saved" {
 
 // ## Disk and quota
 
-fn files_with_picture(frame: Shot) -> Int { count_files_containing("picture at {frame.taken_at}") }
-
 test "a thinned picture leaves the disk, and so does one that was refused or repeated" {
   with_server(() => {
     camera = camera_with("gullfoss", four_days)
@@ -825,7 +699,7 @@ fn with_room_for(count: Size, scene: fn(Shortage)) {
       serve(quota)
       0
     },
-    settings: clients.token_settings,
+    settings: token_settings,
     () => scene(shortage),
   )
 }
@@ -912,30 +786,6 @@ test "at no stage does an upload wait for thinning to finish, however slow the d
 
 // ## Mending
 
-type Damage = lost | one_byte | cut_short | emptied | lengthened
-
-// Returns the path and the contents of the file that has the frame's picture.
-fn file_of(frame: Shot) -> (Text, List<u8>) {
-  [file] = scenarios.main_host().edit_disk(disk => {
-    disk.files.filter_map((name, bytes) => {
-      if bytes.contains(picture_of(frame)) { some((copy name, copy bytes)) } else { none }
-    })
-  }) else panic("the picture isn't in just one file")
-
-  file
-}
-
-fn damage_picture(frame: Shot, damage: Damage) {
-  (path, stored) = file_of(frame)
-  match damage {
-    :lost => scenarios.remove_file(path)
-    :one_byte => scenarios.write_file(path, stored.replace("picture", "pictury"))
-    :cut_short => scenarios.write_file(path, stored[..5])
-    :emptied => scenarios.write_file(path, "")
-    :lengthened => scenarios.write_file(path, concat([stored, "more"]))
-  }
-}
-
 test "sending a frame again mends its lost or damaged picture" {
   with_archive(two_days, now: january_3, camera => {
     id = two_day_film.saved_id()
@@ -1021,27 +871,6 @@ test "no upload waits while frames that were mended that day are thinned" {
 
 // ## Daily hours
 
-// Returns the preview, once a save has been seen to give the same frames, gaps and cost.
-fn Film.preview_and_save(self) -> Reply {
-  (preview, saved) = (@preview(), partner().get("/sequences/{@saved_id()}"))
-  for field in ["cost", "frames", "gaps"] { expect saved.json_at(field) == preview.json_at(field) }
-  preview
-}
-
-fn of_each_frame(manifest: Reply, field: Str) -> Text {
-  count = manifest.int_at("frames.size")
-  List.filled_by(count, i => manifest.json_at("frames.{i}.{field}")).join(" ")
-}
-
-data ShownGap { interval: Int, from: Moment, to: Moment }
-data Gaps is json.Json { gaps: List<ShownGap> }
-
-fn gaps_in(manifest: Reply) -> List<ShownGap> { json.decode<Gaps>(manifest.body).gaps }
-
-fn gap(interval: Int, from: Str, to: Str) -> ShownGap {
-  ShownGap { interval, from: at("2026-01-{from}"), to: at("2026-01-{to}") }
-}
-
 test "only the daily hours count, and a gap that ends as they close says so" {
   with_archive(seven_frames, _ => {
     six = midday_film.preview_and_save()
@@ -1110,21 +939,6 @@ test "hours need two well-formed times that differ, and some of the period" {
 
     expect partner().get("/sequences").int_at("items.size") == 0
   })
-}
-
-// Checks these fields in the reply to a save, and after a restart in the list and the sequence.
-fn expect_summary(film: Film, fields: [(Str, Str)]) -> Text {
-  saved = film.save()
-  id = saved.text_at("id")
-  power_loss()
-  start([])
-  (listed, shown) = (partner().get("/sequences"), partner().get("/sequences/{id}"))
-  for (field, value) in fields {
-    expect saved.json_at(field) == value and shown.json_at(field) == value
-    expect listed.json_at("items.0.{field}") == value
-  }
-
-  id
 }
 
 test "a sequence is summed up with its hours, or with nulls" {
@@ -1204,7 +1018,7 @@ test "gaps are filled without hours too" {
 const old_archive = embed "../test/old_archive/"
 
 test "a sequence from before daily hours keeps its pictures and numbers" {
-  scenarios.run(main, autostart: false, settings: clients.token_settings, () => {
+  scenarios.run(main, autostart: false, settings: token_settings, () => {
     for (name, bytes) in old_archive { scenarios.write_file("data/{name}", bytes) }
     id = "066492d0e9a5c01bd906a7bbb3dc2378"
     for _ in 0..2 {
@@ -1275,13 +1089,6 @@ test "held frames take none of the quota, and one repeat mends them all" {
 }
 
 // ## Erasing
-
-fn frame_path(frame: Shot) -> Text { "/cameras/gullfoss/frames/{frame.taken_at}" }
-
-fn erase(frame: Shot) {
-  reply = editor().delete(frame_path(frame))
-  expect reply.status() == 204 and reply.body == ""
-}
 
 fn expect_preview(film: Film, expected: [Shot], cost: Int) {
   preview = film.preview()
@@ -1491,12 +1298,6 @@ fn edit_file_of(frame: Shot, change: fn(edit List<u8>)) {
   var contents = stored
   change(edit contents)
   scenarios.write_file(path, contents)
-}
-
-fn expect_whole(path: Str, picture: [u8]) {
-  reply = editor().get(path)
-  is_whole = reply.bytes() == picture  // So that a failure doesn't print it.
-  expect reply.status() == 200 and is_whole
 }
 
 test "a picture that's damaged far into its file gets 503, until it's mended" {
@@ -2306,7 +2107,7 @@ test "partners and other cameras can't tell that a frame was uploaded, or a key 
 }
 
 test "with no partners listed, a partner's token is refused" {
-  scenarios.run(main, settings: clients.token_settings[..1], () => {
+  scenarios.run(main, settings: token_settings[..1], () => {
     expect partner().get("/sequences").status() == 401
       and editor().get("/sequences").status() == 200
   })
