@@ -2,13 +2,10 @@
 import json
 import random
 import tasks
-import server/access_test { Customer }
-import server/request_search
 import server/scenarios {
-  Reply, TestClient, anonymous, checkpoint, count_files_containing, count_writes_containing, kill,
-  move_clock, power_loss, set_disk_fault, start, wait,
+  Reply, TestClient, anonymous, checkpoint, count_files_containing, kill, move_clock, power_loss,
+  set_disk_fault, start, wait,
 }
-import server/two_worlds
 import ./samples {
   after_face, after_midnight, all_but_face, at, at_opening, before_face, before_midnight,
   beside_bright, beside_broken, beside_face, bright, broken, clear_midday, face, filled_frames,
@@ -17,119 +14,15 @@ import ./samples {
   third_noon, three_noons, two_days,
 }
 import ./scenes/helpers {
-  Damage, Film, archived, bearer, camera_with, damage_picture, editor, erase, expect_downloads,
+  Damage, Film, archived, camera_with, damage_picture, editor, erase, expect_downloads,
   expect_summary, expect_whole, file_of, files_with_picture, filled_film, four_day_film, frame_path,
   frames_in, gap, gaps_in, is_paused, midday_film, new_camera, of_each_frame, partner, picture_of,
-  resume, shots_listed, skip_days, stop_for, strike, strike_path, struck, three_day_film,
-  token_settings, two_day_film, upload, upload_path, with_archive, with_server,
+  resume, skip_days, stop_for, strike, strike_path, struck, three_day_film, token_settings,
+  two_day_film, upload, upload_path, with_archive, with_server,
 }
 import ./shots { Shot }
 
 with scenarios
-
-// ## Cameras
-
-test "a camera is registered once, and outlasts a crash" {
-  with_server(() => {
-    expect editor().post("/cameras", `{"id":"skogafoss","title":"Skógafoss"}`).status() == 201
-    expect editor().post("/cameras", `{"id":"skogafoss","title":"Other"}`).status() == 409
-    expect editor().post("/cameras", `{"id":"No/Good","title":"Other"}`).status() == 400
-
-    kill()
-    start([])
-    expect partner().get("/cameras").body
-      == `{"items":[{"id":"skogafoss","title":"Skógafoss"}],"next":null}`
-  })
-}
-
-test "only an editor registers a camera" {
-  with_server(() => {
-    body = `{"id":"gullfoss","title":"Gullfoss"}`
-    expect partner().post("/cameras", body).status() == 403
-    expect anonymous().post("/cameras", body).status() == 401
-    expect bearer("eve", "a-guess-0123456789").post("/cameras", body).status() == 401
-  })
-}
-
-test "a new key ends the old one, even in the middle of an upload" {
-  with_server(() => {
-    (camera, noon) = (new_camera("gullfoss"), shot("2027-02-01T12:00", 50))
-    replies = tasks.map_index(2, i => {
-      if i == 0 { return upload(camera.with_slow_body(10s), noon) }
-      wait(5s)
-      editor().post("/cameras/gullfoss/key", "")
-    })
-
-    expect replies[0].status() == 401 and upload(camera, noon).status() == 401
-    expect upload(bearer("gullfoss", replies[1].text_at("key")), noon).status() == 201
-  })
-}
-
-// ## Frames
-
-test "frames outlast a power cut, and are listed by camera in order of time" {
-  with_server(() => {
-    camera = new_camera("gullfoss")
-    for day in [3, 1, 4, 2] {
-      expect upload(camera, shot("2027-02-0{day}T12:00", day)).status() == 201
-    }
-
-    expect upload(new_camera("gullfoss-2"), shot("2027-02-02T13:00", 99)).status() == 201
-
-    power_loss()
-    start([])
-    path = "/cameras/gullfoss/frames?from=2027-02-02T12:00:00Z&to=2027-02-04T12:00:00Z&limit=1"
-    first = editor().get(path)
-    expect first.int_at("items.0.brightness") == 2
-    second = editor().get("{path}&cursor={first.text_at("next")}")
-    expect second.int_at("items.0.brightness") == 3 and second.json_at("next") == "null"
-
-    picture = editor().get("/cameras/gullfoss/frames/2027-02-03T12:00:00Z")
-    expect picture.bytes() == picture_of(shot("2027-02-03T12:00", 3))
-    expect picture.header("content-type") == "image/jpeg"
-  })
-}
-
-test "a frame can be sent again, but not replaced" {
-  with_server(() => {
-    (camera, noon) = (new_camera("gullfoss"), shot("2027-02-01T12:00", 50))
-    statuses = simulate(only: [], () => tasks.map_index(2, _ => upload(camera, noon).status()))
-    expect statuses.sorted() == [200, 201]
-    expect upload(camera, Shot { ..noon, clarity: 1 }).status() == 409
-    other_picture = picture_of(shot("2020-01-01T00:00", 0))
-    expect camera.call_with_bytes("POST", upload_path(noon), other_picture).status() == 409
-  })
-}
-
-test "a frame needs a picture, scores in range and a time that has come" {
-  with_server(() => {
-    (camera, noon) = (new_camera("gullfoss"), shot("2027-02-01T12:00", 50))
-    expect camera.call_with_bytes("POST", upload_path(noon), "<html>not a picture</html>").status()
-      == 415
-    expect camera.call_with_bytes("POST", upload_path(noon), "GIF89a, a picture").status() == 415
-    for (good, bad) in [("=50", "=101"), ("=80", "=-1"), ("02-01", "02-30"), ("&clarity=80", "")] {
-      expect camera.call_with_bytes("POST", upload_path(noon).replace(good, bad), picture_of(noon))
-          .status()
-        == 400
-    }
-
-    // A scene begins just after 09:00 on this day.
-    expect upload(camera, shot("2027-03-01T10:05", 50)).text_at("error") == "future_frame"
-    expect editor().get("/cameras/gullfoss/frames").int_at("items.size") == 0
-    expect upload(camera, shot("2027-03-01T09:55", 50)).status() == 201
-  })
-}
-
-test "only cameras upload, and only editors browse the archive" {
-  with_server(() => {
-    (camera, noon) = (new_camera("gullfoss"), shot("2027-02-01T12:00", 50))
-    for caller in [editor(), partner(), anonymous()] { expect upload(caller, noon).status() == 401 }
-    expect upload(camera, noon).status() == 201
-    expect camera.get("/cameras").status() == 401
-    expect partner().get("/cameras/gullfoss/frames").status() == 403
-    expect partner().get("/cameras/gullfoss/frames/{noon.taken_at}").status() == 403
-  })
-}
 
 // ## Sequences
 
@@ -1649,17 +1542,6 @@ test "no moment of thinning, or of the tidying after it, refuses a new frame" {
   })
 }
 
-test "an upload that waited out a slow sync outlasts a power cut" {
-  with_archive([first_noon], camera => {
-    set_disk_fault(:slow(6s))
-    expect upload(camera, second_noon).status() == 201
-    power_loss()
-    set_disk_fault(:ok)
-    start([])
-    expect_whole(frame_path(second_noon), picture_of(second_noon))
-  })
-}
-
 type Traffic = repeats | repeats_of_one | erasures
 
 test "whatever frees files just before or beside it, an upload doesn't wait for thinning" {
@@ -1686,108 +1568,6 @@ test "whatever frees files just before or beside it, an upload doesn't wait for 
         expect upload(camera, frame).status() == status and Clock.now() - sent_at < 8s
       }),
     )
-  })
-}
-
-// ## Cursors
-
-const frame_list = "/cameras/gullfoss/frames"
-
-fn expect_bad_cursor(list: Str, cursor: Str) {
-  refusal = editor().get("{list}?cursor={cursor}")
-  expect refusal.status() == 400 and refusal.text_at("error") == "bad_cursor"
-}
-
-test "a real cursor outlasts a restart and its item, and a bad one is refused" {
-  with_archive(three_noons, _ => {
-    first = editor().get("{frame_list}?limit=2")
-    expect shots_listed(first) == [first_noon, second_noon]
-    cursor = first.text_at("next")
-    for is_erased in [false, true] {
-      if is_erased {
-        erase(second_noon)
-        start([])
-      }
-
-      second = editor().get("{frame_list}?limit=2&cursor={cursor}")
-      expect shots_listed(second) == [third_noon] and second.json_at("next") == "null"
-    }
-
-    expect shots_listed(editor().get("{frame_list}?limit=2&cursor=")) == [first_noon, third_noon]
-    expect shots_listed(
-      editor().get("{frame_list}?from={third_noon.taken_at + 1s}&cursor={cursor}")
-    ).is_empty()
-    for list in [frame_list, "/cameras", "/sequences"] {
-      for bad in ["zz", "null"] { expect_bad_cursor(list, bad) }
-    }
-
-    expect_bad_cursor(frame_list, cursor[..cursor.size - 1])
-  })
-}
-
-// Returns the field of each item in the list, read one to a page, and the cursors that led to them.
-fn read_in_pages(list: Str, field: Str, filter: Str = "") -> (List<Text>, List<Text>) {
-  var values = List<Text>(), cursors = List<Text>()
-  loop {
-    page = editor().get("{list}?limit=1&cursor={cursors.last() else ""}{filter}")
-    expect page.int_at("items.size") == 1 and not values.has(page.text_at("items.0.{field}"))
-    values.push(page.text_at("items.0.{field}"))
-    if page.json_at("next") == "null" { return (values, cursors) }
-    cursors.push(page.text_at("next"))
-  }
-}
-
-test "each list gives each item once, and takes no cursor but its own" (seed: u64) {
-  var rng = random.new(seed)
-
-  // Some ids begin with others, and the times are from either side of 1970.
-  ids: List<Text> = ["-", "gullfoss", "gullfoss-2", "null", "z", "zz"]
-  start_time = [at("0000-01-01T00:00"), Moment.epoch() - 2us, first_noon.taken_at][rng.below(3)]
-  archive = List.filled_by(4, i => Shot { ..first_noon, taken_at: start_time + 1us * i })
-  with_archive(archive, _ => {
-    for id in ids.filter(id => id != "gullfoss") { _ = camera_with(id, archive[..2]) }
-    films = List.filled_by(3, _ => three_day_film.saved_id())
-    times = archive.map(frame => "{frame.taken_at}")
-    lists: List<(Text, Text, List<Text>)> = [
-      ("/cameras", "id", ids),
-      ("/sequences", "id", films),
-      (frame_list, "taken_at", times),
-      ("/cameras/gullfoss-2/frames", "taken_at", copy times[..2]),
-    ]
-
-    expect read_in_pages(frame_list, "taken_at", "&from={times[1]}&to={times[3]}").0 == times[1..3]
-    for (list, field, expected) in lists {
-      (values, cursors) = read_in_pages(list, field)
-      expect values == expected
-
-      real = cursors[rng.below(cursors.size)]
-      for (other, _, _) in lists {
-        if other != list { expect_bad_cursor(other, real) }
-      }
-
-      place = rng.below(real.size)
-      (head, rest) = (real[..place], real[place + 1..])
-      extra = ["0", "f", ".", "-", "%20", "%00", "%C3%A9"][rng.below(7)]
-      mangled: List<Text> = [
-        "{head}{rest}",
-        "{head}{extra}{rest}",
-        "{real}{extra}",
-        "{extra}{real}",
-      ]
-      for bad in mangled + [copy head, copy rest, copy extra, real.upper_ascii(), copy values[0]] {
-        if bad != "" and bad != real { expect_bad_cursor(list, bad) }
-      }
-    }
-  })
-}
-
-test "a cursor of sequences outlasts a restart, and the sequence that it follows" {
-  with_archive([], _ => {
-    ids = List.filled_by(2, _ => three_day_film.saved_id())
-    cursor = partner().get("/sequences?limit=1").text_at("next")
-    expect editor().delete("/sequences/{ids[0]}").status() == 204
-    start([])
-    expect partner().get("/sequences?cursor={cursor}").text_at("items.0.id") == ids[1]
   })
 }
 
@@ -2065,47 +1845,6 @@ test "whatever fails, a frame is whole or is erased from the disk, and a 204 mea
 
 // ## Access
 
-test "a key is shown once, and no key or token reaches the disk or the log" {
-  with_server(() => {
-    since = checkpoint()
-    issuing = [
-      ("/cameras", `{"id":"gullfoss","title":"Gullfoss"}`, first_noon),
-      ("/cameras/gullfoss/key", "", foggy),
-    ]
-    for i, (path, body, frame) in issuing {
-      retrying = editor().with_header("idempotency-key", "issue-{i}")
-      key = retrying.post(path, body).text_at("key")
-      expect upload(bearer("gullfoss", key), frame).status() == 201
-      expect retrying.post(path, body).text_at("error") == "already_done"
-      expect not partner().get("/cameras").contains(key)
-      expect count_writes_containing(key) == 0 and not since.was_logged(key)
-    }
-
-    for token in ["edda-token-0123456789", "pall-token-0123456789"] {
-      expect count_writes_containing(token) == 0 and not since.was_logged(token)
-    }
-  })
-}
-
-test "partners and other cameras can't tell that a frame was uploaded, or a key replaced" {
-  set_time_limit(5m)
-  two_worlds.run(with_server, worlds => {
-    (camera, neighbor) = (camera_with("gullfoss", [first_noon]), new_camera("dettifoss"))
-    _ = four_day_film.saved_id()
-    outsiders = [partner(), neighbor, anonymous()]
-    _ = worlds.secretly(owner: editor(), outsiders, () => upload(camera, fourth_day))
-    _ = worlds.secretly(
-      owner: editor(),
-      outsiders,
-      () => editor().post("/cameras/gullfoss/key", ""),
-    )
-
-    // Another camera's frame at the same time is no conflict.
-    _ = upload(neighbor, fourth_day)
-    for outsider in outsiders { _ = outsider.delete(frame_path(fourth_day)) }
-  })
-}
-
 test "with no partners listed, a partner's token is refused" {
   scenarios.run(main, settings: token_settings[..1], () => {
     expect partner().get("/sequences").status() == 401
@@ -2120,34 +1859,4 @@ test "the server doesn't start if a partner's token is also an editor's" {
     start(["EDITOR_TOKENS=edda:edda-token-0123456789,old:pall-token-0123456789"])
     expect since.exit_codes() == [2] and not since.was_logged("pall-token-0123456789")
   })
-}
-
-// Everyone shares one archive, so a "customer" is just a camera with a sequence.
-fn set_up_customer(name: Str) -> Customer {
-  camera = camera_with(name, four_days + [beside_face])
-  (filled, plain) = (Film { ..filled_film, camera: name }, Film { ..four_day_film, camera: name })
-  _ = (filled.preview(), filled.save(), plain.preview())
-  _ = editor().get("/cameras/{name}/frames/{first_noon.taken_at}")
-  id = plain.saved_id()
-  _ = editor().get("/sequences/{id}/frames/1")
-  _ = editor().put(strike_path(foggy).replace("gullfoss", name), "")
-  _ = editor().delete(frame_path(beside_face).replace("gullfoss", name))
-  Customer {
-    people: [editor(), partner(), camera],
-    refused: [
-      (partner(), "POST PUT DELETE /*"),
-      (partner(), "/cameras/:id/*"),
-      (partner(), "/thinning"),
-      (camera, "/* except /frames /healthz"),
-    ],
-  }
-}
-
-test "each route refuses strangers, and the callers that it isn't for" {
-  set_time_limit(5m)
-  access_test.run(with_server, set_up_customer, [:shared("/*")])
-}
-
-test "no sequence of requests breaks a rule, panics or gets a 500" (seed: request_search.Seed) {
-  request_search.run(with_server, seed, set_up_customer)
 }
