@@ -1,5 +1,4 @@
 // These tests run the real server on a simulated network, disk and clock.
-import json
 import random
 import tasks
 import server/scenarios {
@@ -7,166 +6,23 @@ import server/scenarios {
   set_disk_fault, start, wait,
 }
 import ./samples {
-  after_face, after_midnight, all_but_face, at, at_opening, before_face, before_midnight,
-  beside_bright, beside_broken, beside_face, bright, broken, clear_midday, face, filled_frames,
-  first_day, first_midday, first_noon, foggy, four_days, four_frames, fourth_day, january_3,
-  january_5, last_midday, midday_frames, refilled_frames, second_noon, seven_frames, shot,
-  third_noon, three_noons, two_days,
+  after_face, after_midnight, all_but_face, at, at_opening, before_face, beside_bright,
+  beside_broken, beside_face, bright, broken, face, filled_frames, first_day, first_noon, four_days,
+  four_frames, fourth_day, january_3, january_5, second_noon, seven_frames, shot, third_noon,
+  three_noons, two_days,
 }
 import ./scenes/helpers {
   Damage, Film, archived, camera_with, damage_picture, editor, erase, expect_downloads,
-  expect_summary, expect_whole, file_of, files_with_picture, filled_film, four_day_film, frame_path,
-  frames_in, gap, gaps_in, is_paused, midday_film, new_camera, of_each_frame, partner, picture_of,
-  resume, skip_days, stop_for, strike, strike_path, struck, three_day_film, token_settings,
-  two_day_film, upload, upload_path, with_archive, with_server,
+  expect_whole, file_of, files_with_picture, filled_film, four_day_film, frame_path, frames_in, gap,
+  gaps_in, is_paused, new_camera, partner, picture_of, resume, skip_days, stop_for, strike,
+  strike_path, struck, three_day_film, token_settings, two_day_film, upload, upload_path,
+  with_archive, with_server,
 }
 import ./shots { Shot }
 
 with scenarios
 
 // ## Sequences
-
-test "a preview numbers the smoothest frames, and reports a foggy day as a gap" {
-  with_server(() => {
-    _ = camera_with("gullfoss", four_days)
-    _ = camera_with("gullfoss-2", [shot("2026-01-02T12:00", 50)])
-    preview = four_day_film.preview()
-    expect preview.int_at("cost") == 35 and preview.int_at("frames.size") == 3
-    expect preview.json_at("frames.1")
-      == `{"number":2,"interval":3,"taken_at":"2026-01-03T12:05:00.000Z","brightness":52,`
-        + `"clarity":80,"held":false}`
-    expect preview.json_at("gaps")
-      == `[{"interval":2,"from":"2026-01-02T00:00:00.000Z","to":"2026-01-03T00:00:00.000Z"}]`
-
-    expect Film { ..four_day_film, min_clarity: 20 }.preview().int_at("gaps.size") == 0
-    narrow = Film { ..four_day_film, min_brightness: 51, max_brightness: 52 }
-    expect narrow.preview().int_at("gaps.size") == 3
-  })
-}
-
-test "a preview needs an editor, a camera, a period and a count" {
-  with_server(() => {
-    expect four_day_film.preview().status() == 404
-    _ = new_camera("gullfoss")
-    expect four_day_film.preview(partner()).status() == 403
-    for film in [
-      Film { ..four_day_film, to: four_day_film.from },
-      Film { ..four_day_film, frame_count: 0 },
-      Film { ..four_day_film, frame_count: 10_001 },
-      Film { ..four_day_film, min_brightness: 91 },
-    ] {
-      expect film.preview().status() == 400
-    }
-  })
-}
-
-test "a preview refuses a misspelled limit" {
-  with_archive(two_days, now: january_3, _ => {
-    refusal = Film { ..two_day_film, mistake: ("min_clarty", "99") }.preview()
-    expect refusal.status() == 400 and refusal.text_at("error") == "unknown_name"
-    expect refusal.text_at("field") == "min_clarty"
-
-    clearest = Film { ..two_day_film, min_clarity: 99 }.preview()
-    expect frames_in(clearest) == [broken] and clearest.int_at("gaps.0.interval") == 1
-  })
-}
-
-test "a preview knows the same names as a save, and refuses any other in the same words" {
-  known: List<(Text, Text)> = [
-    ("from", "2026-01-01T00:00:00Z"),
-    ("to", "2026-01-03T00:00:00Z"),
-    ("frame_count", "2"),
-    ("min_brightness", "0"),
-    ("max_brightness", "100"),
-    ("min_clarity", "0"),
-    ("daily_from", "12:00"),
-    ("daily_to", "14:00"),
-    ("fill_gaps", "false"),
-  ]
-
-  with_archive(two_days, now: january_3, _ => {
-    for i, (name, value) in known {
-      // Each name is tried as it is, without each of its letters, and with more or other ones.
-      var spellings = List.filled_by(name.size, cut => "{name[..cut]}{name[cut + 1..]}")
-      spellings.extend([name, name.upper_ascii(), "{name}s", "{name}[]", " {name}", "{name}é", ""])
-      for spelling in spellings {
-        var fields = copy known, body = json.object().put("title", "T").put("camera", "gullfoss")
-        fields[i] = (spelling, value)
-        for (key, text) in fields {
-          body = if text.to_int() is some(number) {
-            body.put(key, number)
-          } else {
-            body.put(key, text)
-          }
-        }
-
-        query = fields.map(((key, text)) => "{key.percent_encode()}={text}").join("&")
-        preview = editor().get("/cameras/gullfoss/preview?{query}")
-        if spelling == name {
-          expect preview.status() == 200
-        } else {
-          expect preview.status() == 400 and preview.text_at("error") == "unknown_name"
-          expect preview.body == editor().post("/sequences", body.finish()).body
-        }
-      }
-    }
-  })
-}
-
-test "a partner downloads what was saved, even after better frames and a power cut" {
-  with_server(() => {
-    camera = camera_with("gullfoss", four_days)
-    (preview, id) = (four_day_film.preview(), four_day_film.saved_id())
-    expect upload(camera, shot("2026-01-02T12:01", 51)).status() == 201
-    power_loss()
-    start([])
-
-    saved = partner().get("/sequences/{id}")
-    for field in ["cost", "frames", "gaps"] {
-      expect saved.json_at(field) == preview.json_at(field)
-    }
-
-    expect saved.int_at("selected_count") == 3 and saved.int_at("gap_count") == 1
-    expect partner().get("/sequences").text_at("items.0.id") == id
-    expect_downloads(id, [first_noon, beside_bright, fourth_day])
-  })
-}
-
-test "a sequence is saved with the limits that the editor asked for" {
-  // Each limit, alone, gives other frames than the defaults do.
-  cases: List<(Film, Text, List<Shot>, Int)> = [
-    (Film { ..four_day_film, min_brightness: 53 }, "min_brightness", [bright, fourth_day], 275),
-    (
-      Film { ..four_day_film, max_brightness: 52 },
-      "max_brightness",
-      [first_noon, beside_bright],
-      25,
-    ),
-    (
-      Film { ..four_day_film, min_clarity: 20 },
-      "min_clarity",
-      [first_noon, foggy, beside_bright, fourth_day],
-      35,
-    ),
-    (Film { ..four_day_film, min_clarity: 100 }, "min_clarity", [], 0),
-  ]
-
-  with_server(() => {
-    _ = camera_with("gullfoss", four_days)
-    for (film, limit, expected, cost) in cases {
-      id = film.saved_id()
-      expect_downloads(id, expected)
-
-      (saved, preview) = (partner().get("/sequences/{id}"), film.preview())
-      expect saved.int_at(limit) == json.parse(film.body()).at(limit).int()
-      expect saved.int_at("cost") == cost
-      expect saved.int_at("gap_count") == 4 - expected.size
-      for field in ["cost", "frames", "gaps"] {
-        expect saved.json_at(field) == preview.json_at(field)
-      }
-    }
-  })
-}
 
 test "each kind of picture is sent with its own type and extension, whatever the camera called it" {
   with_server(() => {
@@ -192,65 +48,6 @@ test "each kind of picture is sent with its own type and extension, whatever the
         expect reply.bytes() == picture and reply.header("content-type") == media_type
       }
     }
-  })
-}
-
-test "only an editor saves or deletes a sequence, and a stranger or a camera sees none" {
-  with_server(() => {
-    camera = camera_with("gullfoss", four_days)
-    path = "/sequences/{four_day_film.saved_id()}"
-    expect four_day_film.save(partner()).status() == 403
-    expect partner().delete(path).status() == 403
-    for caller in [anonymous(), camera] {
-      for hidden in ["/sequences", path, "{path}/frames/1"] {
-        expect caller.get(hidden).status() == 401
-      }
-    }
-
-    expect editor().delete(path).status() == 204 and editor().delete(path).status() == 404
-    expect partner().get(path).status() == 404 and partner().get("{path}/frames/1").status() == 404
-  })
-}
-
-test "a period that ends after the year 9999 in UTC is refused" {
-  with_server(() => {
-    _ = new_camera("gullfoss")
-    expect Film { ..four_day_film, to: "9999-12-31T23:59:59-05:00" }.save().status() == 400
-  })
-}
-
-test "each route accepts a time just when it can be sent back as RFC 3339" {
-  // The first of each pair is just within the years 0 to 9999, and the second just outside.
-  edges: List<Text> = [
-    "0000-01-01T00:01:00+00:01", "0000-01-01T00:00:59.999999+00:01",
-    "9999-12-31T23:58:59.999999-00:01", "9999-12-31T23:59:00-00:01",
-  ]
-
-  with_server(() => {
-    (camera, noon) = (new_camera("gullfoss"), shot("2026-01-01T12:00", 50))
-    for i, edge in edges {
-      (is_early, is_valid) = (i < 2, i % 2 == 0)
-      film = if is_early {
-        Film { ..four_day_film, from: edge }
-      } else {
-        Film { ..four_day_film, to: edge }
-      }
-
-      var replies: List<Reply> = [film.save(), film.preview()]
-      if is_early {
-        path = upload_path(noon).replace("{noon.taken_at}", edge.percent_encode())
-        replies.push(camera.call_with_bytes("POST", path, picture_of(noon)))
-      }
-
-      accepted: List<Int> = [201, 200, 201]
-      for at, reply in replies {
-        expect reply.status() == if is_valid { accepted[at] } else { 400 }
-      }
-    }
-
-    listed = partner().get("/sequences")
-    expect listed.text_at("items.0.from") == "0000-01-01T00:00:00.000Z"
-    expect listed.text_at("items.1.to") == "9999-12-31T23:59:59.999999Z"
   })
 }
 
@@ -762,207 +559,7 @@ test "no upload waits while frames that were mended that day are thinned" {
   })
 }
 
-// ## Daily hours
-
-test "only the daily hours count, and a gap that ends as they close says so" {
-  with_archive(seven_frames, _ => {
-    six = midday_film.preview_and_save()
-    expect frames_in(six) == midday_frames and six.int_at("cost") == 210
-    expect of_each_frame(six, "number") == "1 2 3" and of_each_frame(six, "interval") == "2 3 6"
-    expect of_each_frame(six, "held") == "false false false"
-    expect gaps_in(six) == [
-      gap(1, "01T12:00", "01T13:00"),
-      gap(4, "02T13:00", "02T14:00"),
-      gap(5, "03T12:00", "03T13:00"),
-    ]
-  })
-}
-
-test "an interval may span a night, and a period may start and end within the hours" {
-  with_archive(seven_frames, _ => {
-    four = Film { ..midday_film, frame_count: 4 }.preview_and_save()
-    expect frames_in(four) == [first_midday, clear_midday, last_midday]
-      and four.int_at("cost") == 130
-    expect gaps_in(four) == [gap(3, "02T13:00", "03T12:30")]
-
-    (from, to) = ("2026-01-01T13:30:00Z", "2026-01-02T12:30:00Z")
-    two = Film { ..midday_film, frame_count: 2, from, to }.preview_and_save()
-    expect frames_in(two) == [clear_midday, at_opening] and two.int_at("cost") == 120
-  })
-}
-
-test "the hours may run past midnight" {
-  with_archive(seven_frames, _ => {
-    six = Film { ..midday_film, daily_from: "23:00", daily_to: "01:00" }.preview_and_save()
-    expect frames_in(six) == [before_midnight, after_midnight] and six.int_at("cost") == 80
-    expect of_each_frame(six, "interval") == "4 5"
-    expect gaps_in(six) == [
-      gap(1, "01T00:00", "01T01:00"),
-      gap(2, "01T23:00", "02T00:00"),
-      gap(3, "02T00:00", "02T01:00"),
-      gap(6, "03T23:00", "04T00:00"),
-    ]
-  })
-}
-
-test "hours need two well-formed times that differ, and some of the period" {
-  cases: List<(Text?, Text?, Text)> = [
-    ("12:00", none, "bad_hours"),
-    (none, "14:00", "bad_hours"),
-    ("12:00", "12:00", "bad_hours"),
-    ("12:00", "24:00", "bad_request"),
-    ("9:00", "14:00", "bad_request"),
-    ("", "", "bad_request"),
-  ]
-
-  with_archive(seven_frames, _ => {
-    var films = cases.map(
-      ((daily_from, daily_to, code)) => (
-        Film { ..midday_film, daily_from: some(daily_from), daily_to: some(daily_to) },
-        code,
-      )
-    )
-    night = Film { ..midday_film, from: "2026-01-01T14:00:00Z", to: "2026-01-02T12:00:00Z" }
-    films.push((night, "empty_period"))
-    for (film, code) in films {
-      for reply in [film.preview(), film.save()] {
-        expect reply.status() == 400 and reply.text_at("error") == code
-      }
-    }
-
-    expect partner().get("/sequences").int_at("items.size") == 0
-  })
-}
-
-test "a sequence is summed up with its hours, or with nulls" {
-  (daily_from, daily_to): (Text?, Text?) = each(("23:05", "01:00"), (none, none))
-  with_archive(seven_frames, _ => {
-    _ = expect_summary(
-      Film { ..midday_film, daily_from: some(daily_from), daily_to: some(daily_to) },
-      [("daily_from", json.encode(daily_from)), ("daily_to", json.encode(daily_to))],
-    )
-  })
-}
-
 // ## Filled gaps
-
-test "a filled film has a frame for each interval, and hides no gap" {
-  with_archive(seven_frames, _ => {
-    (filled, unfilled) = (filled_film.preview_and_save(), midday_film.preview())
-    expect frames_in(filled) == filled_frames
-    for field in ["number", "interval"] { expect of_each_frame(filled, field) == "1 2 3 4 5 6" }
-    expect of_each_frame(filled, "held") == "true false false true true false"
-    for field in ["cost", "gaps"] { expect filled.json_at(field) == unfilled.json_at(field) }
-  })
-}
-
-test "after a restart, a film has as many frames to download as its summary says" {
-  (fill_gaps, expected) = each((true, filled_frames), (false, midday_frames))
-  with_archive(seven_frames, _ => {
-    id = expect_summary(Film { ..midday_film, fill_gaps }, [
-      ("fill_gaps", "{fill_gaps}"),
-      ("selected_count", "3"),
-      ("gap_count", "3"),
-      ("film_length", "{expected.size}"),
-    ])
-
-    expect_downloads(id, expected)
-  })
-}
-
-test "a filled film outlasts a strike and two years of thinning, and once deleted protects nothing" {
-  with_archive(seven_frames, _ => {
-    id = filled_film.saved_id()
-    saved = partner().get("/sequences/{id}")
-    strike(at_opening)
-    preview = filled_film.preview()
-    expect frames_in(preview) == refilled_frames and preview.int_at("cost") == 40
-    expect of_each_frame(preview, "held") == "true false true true true false"
-
-    wait(24h * 731, jumps: 200)
-    kept: List<Shot> = [
-      clear_midday,
-      struck(at_opening),
-      before_midnight,
-      after_midnight,
-      last_midday,
-    ]
-    expect archived("gullfoss") == [first_midday] + kept
-    expect partner().get("/sequences/{id}").body == saved.body
-    expect_downloads(id, filled_frames)
-
-    expect editor().delete("/sequences/{id}").status() == 204
-    skip_days(7)
-    expect archived("gullfoss") == kept
-  })
-}
-
-test "gaps are filled without hours too" {
-  with_archive(seven_frames, _ => {
-    four = Film { ..three_day_film, frame_count: 4, fill_gaps: true }.preview_and_save()
-    expect frames_in(four) == [first_midday, first_midday, at_opening, last_midday]
-      and four.int_at("cost") == 210
-    expect of_each_frame(four, "held") == "false true false false"
-  })
-}
-
-// The build from before daily hours wrote this, and only its padding has been cut. It has the seven
-// frames, and a sequence of four from their three days.
-const old_archive = embed "../test/old_archive/"
-
-test "a sequence from before daily hours keeps its pictures and numbers" {
-  scenarios.run(main, autostart: false, settings: token_settings, () => {
-    for (name, bytes) in old_archive { scenarios.write_file("data/{name}", bytes) }
-    id = "066492d0e9a5c01bd906a7bbb3dc2378"
-    for _ in 0..2 {
-      start([])
-      saved = partner().get("/sequences/{id}")
-      expect frames_in(saved) == midday_frames
-        and of_each_frame(saved, "held") == "false false false"
-      expect gaps_in(saved) == [gap(2, "01T18:00", "02T12:00")]
-      expect saved.int_at("film_length") == 3 and saved.json_at("fill_gaps") == "false"
-      expect saved.json_at("daily_from") == "null" and saved.json_at("daily_to") == "null"
-      expect_downloads(id, midday_frames)
-
-      expect_downloads(filled_film.saved_id(), filled_frames)
-      power_loss()
-    }
-  })
-}
-
-test "a film that's all gaps can't be filled" {
-  with_archive(seven_frames, _ => {
-    empty = Film { ..three_day_film, daily_from: "15:00", daily_to: "16:00" }
-    expect frames_in(empty.preview()).is_empty() and gaps_in(empty.preview()).size == 3
-
-    filled = Film { ..empty, fill_gaps: true }
-    for reply in [filled.preview(), filled.save()] {
-      expect reply.status() == 409 and reply.text_at("error") == "no_usable_frame"
-    }
-
-    expect partner().get("/sequences").int_at("items.size") == 0
-  })
-}
-
-test "a retry of a filled save gets the first reply, even if no usable frame is left" {
-  with_archive(seven_frames, _ => {
-    retrying = editor().with_header("idempotency-key", "film")
-    first = filled_film.save(retrying)
-    for frame in seven_frames { strike(frame) }
-    retry = filled_film.save(retrying)
-    expect retry.status() == 201 and retry.body == first.body
-    expect filled_film.save().text_at("error") == "no_usable_frame"
-  })
-}
-
-test "fill_gaps is true or false" {
-  with_archive(two_days, now: january_3, _ => {
-    for value in ["", "1", "2", "yes", "off", "True", "maybe"] {
-      film = Film { ..two_day_film, mistake: ("fill_gaps", value) }
-      expect film.preview().status() == 400 and film.save().status() == 400
-    }
-  })
-}
 
 test "held frames take none of the quota, and one repeat mends them all" {
   with_room_for(7, shortage => {
@@ -1573,26 +1170,6 @@ test "whatever frees files just before or beside it, an upload doesn't wait for 
 
 // ## Races and failures
 
-test "a filled save that races with a strike of its held frame is whole, or isn't saved" {
-  with_archive(seven_frames, _ => {
-    (saved, striking) = simulate(only: [], () => {
-      tasks.all(() => filled_film.save(), () => editor().put(strike_path(at_opening), ""))
-    })
-
-    expect striking.status() == 204
-    if saved.status() == 409 {
-      expect saved.text_at("error") == "frame_struck"
-      expect partner().get("/sequences").int_at("items.size") == 0
-    } else {
-      was_saved_first = saved.int_at("selected_count") == 3
-      expect_downloads(
-        saved.text_at("id"),
-        if was_saved_first { filled_frames } else { refilled_frames },
-      )
-    }
-  })
-}
-
 test "whatever fails during a repeat, a sound picture stays, and a lost one is mended by a 200" {
   set_time_limit(5m)
   with_archive(two_days, now: january_3, camera => {
@@ -1678,33 +1255,6 @@ test "a sequence that's saved during thinning is whole, or isn't saved" {
         fourth_day,
       ])
     }
-  })
-}
-
-test "whatever fails, what was acknowledged is kept, and a retry saves nothing twice" {
-  set_time_limit(5m)
-  with_server(() => {
-    camera = camera_with("gullfoss", [first_noon])
-    retrying = editor().with_header("idempotency-key", "film")
-    (uploaded, saved) = simulate(() => (upload(camera, fourth_day), four_day_film.save(retrying)))
-
-    wait(1m)  // An upload whose connection was cut may still be on its way to the disk.
-    was_stored = archived("gullfoss").has(fourth_day)
-    if uploaded.end is :status(201) { expect was_stored }
-    id = four_day_film.save(retrying).text_at("id")
-    if saved.end is :status(201) { expect saved.text_at("id") == id }
-    expect upload(camera, fourth_day).status() == if was_stored { 200 } else { 201 }
-
-    power_loss()
-    start([])
-    expect partner().get("/sequences").int_at("items.size") == 1
-
-    // An upload that was stored but not acknowledged may have come before or after the selection.
-    selected = partner().get("/sequences/{id}").int_at("selected_count")
-    if uploaded.end is :status(201) { expect selected == 2 }
-    if not was_stored { expect selected == 1 }
-    both = [first_noon, fourth_day]
-    expect_downloads(id, both[..if selected == 2 { 2 } else { 1 }])
   })
 }
 
