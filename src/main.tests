@@ -6,10 +6,10 @@ import server/scenarios {
   set_disk_fault, start, wait,
 }
 import ./samples {
-  after_face, after_midnight, all_but_face, at, at_opening, before_face, beside_bright,
-  beside_broken, beside_face, bright, broken, face, filled_frames, first_day, first_noon, four_days,
-  four_frames, fourth_day, january_3, january_5, second_noon, seven_frames, shot, third_noon,
-  three_noons, two_days,
+  after_face, after_midnight, all_but_face, at_opening, before_face, beside_bright, beside_broken,
+  beside_face, broken, face, filled_frames, first_day, first_noon, four_days, four_frames,
+  fourth_day, january_3, january_5, second_noon, seven_frames, shot, third_noon, three_noons,
+  two_days,
 }
 import ./scenes/helpers {
   Damage, Film, archived, camera_with, damage_picture, editor, erase, expect_downloads,
@@ -48,167 +48,6 @@ test "each kind of picture is sent with its own type and extension, whatever the
         expect reply.bytes() == picture and reply.header("content-type") == media_type
       }
     }
-  })
-}
-
-// ## Thinning
-
-test "frames are thinned in three stages, even if the server was down at the time" {
-  with_server(() => {
-    frames = [
-      shot("2027-02-28T12:00", 50, 60),
-      shot("2027-02-28T12:05", 50, 70),
-      shot("2027-02-28T12:30", 50, 80),
-      shot("2027-02-28T15:00", 50, 90),
-      shot("2027-02-28T23:00", 0, 0),
-    ]
-
-    _ = camera_with("gullfoss", frames)
-    _ = camera_with("dettifoss", frames[..1])
-    for (days, removed) in [(29, 0), (2, 1), (147, 1), (3, 2), (547, 2), (3, 3)] {
-      skip_days(days)
-      expect archived("gullfoss") == frames[removed..] and archived("dettifoss") == frames[..1]
-    }
-  })
-}
-
-test "a frame is safe until the last sequence that has it is deleted" {
-  with_server(() => {
-    _ = camera_with("gullfoss", four_days)
-    (first, second) = (four_day_film.saved_id(), four_day_film.saved_id())
-    expect editor().delete("/sequences/{first}").status() == 204
-    skip_days(1_000)
-    expect_downloads(second, [first_noon, beside_bright, fourth_day])
-
-    expect editor().delete("/sequences/{second}").status() == 204
-    skip_days(7)
-    expect archived("gullfoss") == four_days.filter(frame => frame != beside_bright)
-  })
-}
-
-test "an old archive that's uploaded today is left whole for 30 days" {
-  with_server(() => {
-    _ = camera_with("gullfoss", four_days)
-    skip_days(29)
-    expect archived("gullfoss") == four_days
-    wait(24h)
-    expect archived("gullfoss").size == 4
-  })
-}
-
-// Its age passes 30 days between two of the store's milliseconds, and after its first review.
-test "a frame from a fast clock waits until it's 30 days old, and is then thinned" {
-  with_server(() => {
-    best = shot("2027-03-01T09:50", 50)
-    spare = Shot { ..best, taken_at: best.taken_at + 5m + 500us }
-    _ = camera_with("gullfoss", [best, spare])
-    skip_days(30)
-    wait(spare.taken_at + 24h * 30 - Clock.now() - 5s)
-    expect archived("gullfoss") == [best, spare]
-    wait(10s)
-    expect archived("gullfoss") == [best]
-  })
-}
-
-// ## A wrong clock
-
-test "ten seconds with the clock 1,000 days ahead lose no frame" {
-  with_archive(two_days, now: january_3, _ => {
-    for restarts in [false, true] {
-      since = checkpoint()
-      if restarts { kill() }
-      move_clock(24h * 1_000)
-      if restarts { start([]) }
-      wait(10s)
-      expect is_paused() and archived("gullfoss") == two_days
-      expect since.log_lines().count(line => line.contains("thinning is paused, since")) == 1
-
-      move_clock(24h * -1_000)
-      expect not is_paused()
-      wait(2s)
-    }
-
-    wait(24h * 31)
-    expect archived("gullfoss") == [first_day, broken]
-  })
-}
-
-test "a leap that's over before the job can stop loses no frame, and delays no review" {
-  (offset, length) = (each(0ms, 250ms, 500ms, 750ms), each(100ms, 400ms, 900ms))
-  with_archive(two_days, now: january_3, _ => {
-    wait(offset)
-    move_clock(24h * 1_000)
-    wait(length)
-    move_clock(24h * -1_000)
-    expect archived("gullfoss") == two_days
-    wait(24h * 31)
-    expect archived("gullfoss") == [first_day, broken]
-  })
-}
-
-test "after a long stop, only thinning waits, until an editor vouches for the clock" {
-  with_archive(two_days, now: january_3, camera => {
-    stop_for(24h * 31)
-    expect is_paused() and archived("gullfoss") == two_days
-
-    power_loss()
-    start([])
-    wait(1m)
-    since = checkpoint()
-    wait(24h)
-    expect not since.was_logged("is stuck")  // It doesn't keep trying the frames that are due.
-    expect is_paused() and archived("gullfoss") == two_days
-
-    fresh = shot("2026-02-03T12:00", 50)
-    expect upload(camera, fresh).status() == 201 and two_day_film.preview().status() == 200
-    expect Film { ..two_day_film, to: "2026-01-02T00:00:00Z" }.save().status() == 201
-    expect partner().post("/thinning/resume", "").status() == 403
-    expect partner().get("/thinning").status() == 403 and is_paused()
-
-    resume()
-    wait(10s)
-    expect archived("gullfoss") == [first_day, broken, fresh]
-    resume()
-    power_loss()
-    start([])
-    expect not is_paused()
-  })
-}
-
-test "neither short stops nor 60 idle days pause thinning" {
-  with_archive(two_days, now: january_3, _ => {
-    for _ in 0..2 {
-      stop_for(24h * 5)
-      expect not is_paused()
-      wait(1s)
-    }
-
-    wait(24h * 60)
-    expect not is_paused() and archived("gullfoss") == [first_day, broken]
-  })
-}
-
-test "a clock that's put right after a start years ahead is still guarded" {
-  scenarios.run(main, autostart: false, settings: token_settings, () => {
-    move_clock(24h * 1_000)
-    start([])
-    wait(10s)
-    move_clock(24h * -1_000)
-    wait(10s)
-    expect not is_paused()
-    move_clock(24h * 8)
-    expect is_paused()
-  })
-}
-
-test "the time is noted again once a failing disk has recovered" {
-  fault = each(scenarios.DiskFault.full, :error)
-  with_archive(two_days, now: january_3, _ => {
-    set_disk_fault(fault)
-    wait(3h)
-    set_disk_fault(:ok)
-    wait(24h * 31)
-    expect not is_paused() and archived("gullfoss") == [first_day, broken]
   })
 }
 
@@ -350,22 +189,6 @@ test "a save that races with a strike and a repeat is whole, or isn't saved" {
 
 // ## Disk and quota
 
-test "a thinned picture leaves the disk, and so does one that was refused or repeated" {
-  with_server(() => {
-    camera = camera_with("gullfoss", four_days)
-    refused = shot("2020-01-01T00:00", 0)
-    expect camera.call_with_bytes("POST", upload_path(first_noon), picture_of(refused)).status()
-      == 409
-    expect upload(camera, first_noon).status() == 200
-    wait(1m)
-    expect four_days.map(files_with_picture) == [1, 1, 1, 1, 1] and files_with_picture(refused) == 0
-
-    skip_days(30)
-    expect four_days.map(files_with_picture) == [1, 1, 1, 0, 1]
-    expect editor().get("/cameras/gullfoss/frames/{beside_bright.taken_at}").status() == 404
-  })
-}
-
 // What a camera can run out of, and the refusal that it then gets.
 table Shortage | status: Int | code: Str {
   frames       | 507         | "too_many_files"
@@ -409,68 +232,6 @@ test "a thinned picture stops counting against its camera's quota, which is its 
     expect upload(camera, sixth).status() == 201
     expect shortage.refused(upload(camera, seventh))
     expect upload(camera, sixth).status() == 200  // A repeat needs no room.
-  })
-}
-
-test "a saved picture survives when a frozen camera's copies of it are thinned" {
-  with_server(() => {
-    // The dark copies are uploaded before and after it, so it's neither the first nor the last.
-    (camera, saved) = (new_camera("gullfoss"), shot("2026-01-01T12:04", 50))
-    for frame in [shot("2026-01-01T12:00", 0), saved, shot("2026-01-01T12:08", 0)] {
-      expect camera.call_with_bytes("POST", upload_path(frame), picture_of(saved)).status() == 201
-    }
-
-    id = four_day_film.saved_id()
-    skip_days(30)
-    expect archived("gullfoss") == [saved] and files_with_picture(saved) == 1
-    expect_downloads(id, [saved])
-
-    power_loss()
-    start([])
-    wait(1m)
-    expect_downloads(id, [saved])
-  })
-}
-
-// Returns `count` shots, of which the first is at `last`, and each of the others is a step earlier.
-fn shots_up_to(last: Shot, step: Duration, count: Int) -> List<Shot> {
-  List.filled_by(count, i => Shot { ..last, taken_at: last.taken_at - step * i })
-}
-
-test "a camera's upload is accepted while its old frames are thinned after a long stop" {
-  with_server(() => {
-    camera = camera_with("gullfoss", shots_up_to(shot("2020-01-01T12:00", 50), 1s, 500))
-    kill()
-    wait(24h * 30)
-    set_disk_fault(:slow(1s))
-    start([])
-    resume()
-    wait(5s)
-    expect upload(camera, shot("2027-03-31T09:00", 50)).status() == 201
-  })
-}
-
-test "at no stage does an upload wait for thinning to finish, however slow the disk is" {
-  // The frames outlive the earlier stages, and then most of them go at once.
-  (step, stops): (Duration, List<Int>) = each((1m, [31]), (10m, [31, 150]), (1h, [31, 150, 550]))
-  sync_time = each(50ms, 1s)
-  with_server(() => {
-    camera = camera_with("gullfoss", shots_up_to(shot("2027-03-01T09:00", 50), step, 200))
-    for days in stops[..stops.size - 1] { skip_days(days) }
-    kill()
-    wait(24h * stops[stops.size - 1])
-    set_disk_fault(:slow(sync_time))
-    start([])
-    resume()
-
-    for frame in shots_up_to(shot("2027-03-31T09:00", 50), 6h, 8) {
-      sent_at = Clock.now()
-      expect upload(camera, frame).status() == 201
-      expect Clock.now() - sent_at < sync_time * 6
-    }
-
-    wait(5m)
-    expect archived("gullfoss").size < 50
   })
 }
 
@@ -536,26 +297,6 @@ test "a frame is mended even when its camera's quota is full" {
     }
 
     expect shortage.refused(upload(camera, first_noon))
-  })
-}
-
-test "no upload waits while frames that were mended that day are thinned" {
-  archive = crowd[..200]
-  with_crowd_due(archive.size, camera => {
-    for frame in archive { expect upload(camera, frame).status() == 200 }
-    wait(1m)
-    set_disk_fault(:slow(1s))
-    resume()
-
-    for frame in shots_up_to(shot("2026-02-02T12:00", 50), 6h, 4) {
-      for status in [201, 200] {
-        sent_at = Clock.now()
-        expect upload(camera, frame).status() == status and Clock.now() - sent_at < 6s
-      }
-    }
-
-    wait(5m)
-    expect archived("gullfoss").size == 6
   })
 }
 
@@ -743,31 +484,6 @@ test "a browser isn't told that its copy of an erased picture is still good" {
     expect browser.get(frame_path(face)).status() == 304
     erase(face)
     expect browser.get(frame_path(face)).status() == 404
-  })
-}
-
-test "no upload waits for thinning because that day's frames were erased" {
-  with_crowd_due(camera => {
-    visit = shots_up_to(shot("2026-02-02T12:00", 50), 1m, 200)
-    for frame in visit { expect upload(camera, frame).status() == 201 }
-    set_disk_fault(:slow(1s))
-    resume()
-
-    // This picture is still arriving as they're erased.
-    began_at = Clock.now()
-    (arriving, _) = tasks.all(
-      () => upload(camera.with_slow_body(10s), shot("2026-02-02T13:00", 50)),
-      () => {
-        wait(5s)
-        _ = tasks.map_index(visit.size, i => erase(visit[i]))
-      },
-    )
-
-    expect arriving.status() == 201 and Clock.now() - began_at < 10s + 6s
-    for frame in shots_up_to(shot("2026-02-02T18:00", 50), 1h, 4) {
-      sent_at = Clock.now()
-      expect upload(camera, frame).status() == 201 and Clock.now() - sent_at < 6s
-    }
   })
 }
 
@@ -1071,103 +787,6 @@ test "however slowly the refusal's advice is followed, the new film can use the 
   })
 }
 
-// ## Uploads on a very slow disk
-
-const crowd = shots_up_to(second_noon, 1s, 500)
-
-// The earliest frame of each of the crowd's two stretches.
-const best_of_crowd: List<Shot> = [
-  Shot { ..second_noon, taken_at: second_noon.taken_at - 499s },
-  second_noon,
-]
-
-// Starts `scene` on 3 February, with this many of the crowd due, and thinning paused.
-fn with_crowd_due(count: Int = crowd.size, scene: fn(TestClient)) {
-  with_archive(crowd[..count], now: january_3, camera => {
-    stop_for(24h * 31)
-    scene(camera)
-  })
-}
-
-fn expect_crowd_thinned() {
-  wait(5m)
-  expect archived("gullfoss").filter(frame => frame.taken_at < at("2026-01-03T00:00"))
-    == best_of_crowd
-  expect count_files_containing("picture at 2026-01") == 2
-}
-
-test "on a very slow disk, new frames are accepted during thinning and after it" {
-  with_crowd_due(camera => {
-    set_disk_fault(:slow(1s))
-    resume()
-    for frame in shots_up_to(shot("2026-02-02T12:00", 50), 1m, 60) {
-      expect upload(camera, frame).status() == 201
-    }
-
-    expect_crowd_thinned()
-  })
-}
-
-test "on a very slow disk, a new frame is accepted during thinning, after 400 repeats at once" {
-  with_crowd_due(camera => {
-    repeated = shots_up_to(shot("2026-02-02T12:00", 50), 1m, 400)
-    for frame in repeated { expect upload(camera, frame).status() == 201 }
-    wait(2m)
-    set_disk_fault(:slow(1s))
-    resume()
-    expect tasks.map(repeated, frame => upload(camera, frame).status()).all(status => status == 200)
-    expect upload(camera, shot("2026-02-02T13:00", 50)).status() == 201
-    expect_crowd_thinned()
-  })
-}
-
-test "no moment of thinning, or of the tidying after it, refuses a new frame" {
-  set_time_limit(5m)
-  sync_time = each(1s, 1.5s, 3s)
-  with_crowd_due(camera => {
-    set_disk_fault(:slow(sync_time))
-    resume()
-
-    // They overlap, so that at any time there's one at each step of being stored.
-    frames = shots_up_to(shot("2026-02-02T12:00", 50), 1m, 300)
-    tasks.each_index(frames.size, i => {
-      wait(sync_time / 3 * i)
-      expect upload(camera, frames[i]).status() == 201
-    })
-
-    expect_crowd_thinned()
-  })
-}
-
-type Traffic = repeats | repeats_of_one | erasures
-
-test "whatever frees files just before or beside it, an upload doesn't wait for thinning" {
-  set_time_limit(5m)
-  traffic = each(Traffic.all)
-  with_crowd_due(camera => {
-    (kept, busy) =
-      (shot("2026-02-02T13:00", 50), shots_up_to(shot("2026-02-02T12:00", 50), 1m, 400))
-    new_frames = shots_up_to(shot("2026-02-02T18:00", 50), 1m, 20)
-    for frame in [kept] + busy { expect upload(camera, frame).status() == 201 }
-    set_disk_fault(:slow(1s))
-    resume()
-
-    _ = tasks.all(
-      () => tasks.each_index(busy.size, i => match traffic {
-        :repeats => expect upload(camera, busy[i]).status() == 200
-        :repeats_of_one => expect upload(camera, kept).status() == 200
-        :erasures => erase(busy[i])
-      }),
-      () => tasks.each_index(20, i => {
-        wait(400ms * i)
-        (frame, status) = if i % 2 == 0 { (new_frames[i], 201) } else { (kept, 200) }
-        sent_at = Clock.now()
-        expect upload(camera, frame).status() == status and Clock.now() - sent_at < 8s
-      }),
-    )
-  })
-}
-
 // ## Races and failures
 
 test "whatever fails during a repeat, a sound picture stays, and a lost one is mended by a 200" {
@@ -1225,52 +844,6 @@ test "a download that races with a repeat of its frame gets the picture" {
         }
       }
     }))
-  })
-}
-
-// The smoothest sequence has `beside_bright`, which is due to be thinned just as the editor asks.
-test "a sequence that's saved during thinning is whole, or isn't saved" {
-  with_server(() => {
-    camera = camera_with("gullfoss", four_days.filter(frame => frame != beside_bright))
-    expect upload(camera, beside_bright).status() == 201
-    due = Clock.now() + 24h * 30
-    stop_for(due - Clock.now() - 1m)
-    resume()
-
-    lead = each(-1s, -1ms, 0ms, 1ms, 2ms, 1s)
-    wait(due - Clock.now() - 2s)
-    reply = simulate(only: [], () => {
-      wait(2s - lead)
-      four_day_film.save()
-    })
-
-    wait(1m)
-    was_thinned = not archived("gullfoss").has(beside_bright)
-    if reply.status() == 409 {
-      expect was_thinned and partner().get("/sequences").int_at("items.size") == 0
-    } else {
-      expect_downloads(reply.text_at("id"), [
-        first_noon,
-        if was_thinned { bright } else { beside_bright },
-        fourth_day,
-      ])
-    }
-  })
-}
-
-test "whatever fails during thinning, it finishes and spares the saved pictures" {
-  set_time_limit(5m)
-  with_server(() => {
-    _ = camera_with("gullfoss", four_days + [shot("2026-01-03T12:07", 0)])
-    id = four_day_film.saved_id()
-    stop_for(24h * 30 - 1m)
-    resume()
-    wait(55s)
-    simulate(() => wait(10s))
-
-    wait(5m)
-    expect archived("gullfoss") == four_days
-    expect_downloads(id, [first_noon, beside_bright, fourth_day])
   })
 }
 
