@@ -1,8 +1,9 @@
 // Registering cameras, and replacing their keys.
+import json
 import tasks
 import server/scenarios { anonymous, kill, start, wait }
-import ../samples { shot }
-import ./helpers { bearer, editor, new_camera, partner, upload, with_server }
+import ../samples { shot, three_noons }
+import ./helpers { bearer, editor, new_camera, partner, upload, with_archive, with_server }
 
 with scenarios
 
@@ -16,6 +17,26 @@ test "a camera is registered once, and outlasts a crash" {
     start([])
     expect partner().get("/cameras").body
       == `{"items":[{"id":"skogafoss","title":"Skógafoss"}],"next":null}`
+  })
+}
+
+test "an id may have 64 letters, and a title 200 that aren't all blank" {
+  (longest_id, longest_title) = ("a".repeat(64), "ó".repeat(200))
+  cases: List<(Text, Text, Int)> = [
+    (longest_id, longest_title, 201),
+    ("{longest_id}a", "Dettifoss", 400),
+    ("", "Dettifoss", 400),
+    ("dettifoss", "{longest_title}ó", 400),
+    ("dettifoss", "   ", 400),
+  ]
+
+  with_archive(three_noons, _ => {
+    for (id, title, status) in cases {
+      body = json.object().put("id", id).put("title", title).finish()
+      expect editor().post("/cameras", body).status() == status
+    }
+
+    expect editor().get("/cameras").int_at("items.size") == 2
   })
 }
 

@@ -312,6 +312,20 @@ fn picture_file_count() -> Int {
   })
 }
 
+test "a folder in place of a picture's file counts as a lost picture" {
+  with_archive(three_noons, camera => {
+    (path, _) = file_of(second_noon)
+    scenarios.remove_file(path)
+    scenarios.main_host().edit_disk(disk => { disk.folders[path] = true })
+    expect scenarios.main_host().edit_disk(disk => disk.is_folder(path))
+    expect editor().get(frame_path(second_noon)).status() == 503
+    expect erasure_status(second_noon) == 503
+
+    expect upload(camera, second_noon).status() == 200
+    erase(second_noon)
+  })
+}
+
 test "whatever befalls the disk, an erased picture leaves it, and a refusal changes nothing" (
   seed: u64,
 ) {

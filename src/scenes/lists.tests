@@ -10,6 +10,10 @@ import ./helpers {
 
 with scenarios
 
+const frame_list = "/cameras/gullfoss/frames"
+
+// ## Pages
+
 test "frames outlast a power cut, and are listed by camera in order of time" {
   with_server(() => {
     camera = new_camera("gullfoss")
@@ -33,7 +37,28 @@ test "frames outlast a power cut, and are listed by camera in order of time" {
   })
 }
 
-const frame_list = "/cameras/gullfoss/frames"
+test "a page has 100 items, unless its limit is another from 1 to 1,000" {
+  archive = List.filled_by(101, i => Shot { ..first_noon, taken_at: first_noon.taken_at + 1m * i })
+  with_archive(archive, _ => {
+    (usual, largest) = (editor().get(frame_list), editor().get("{frame_list}?limit=1000"))
+    expect shots_listed(usual) == archive[..100] and usual.json_at("next") != "null"
+    expect shots_listed(largest) == archive and largest.json_at("next") == "null"
+    for list in [frame_list, "/cameras", "/sequences"] {
+      for limit in [0, 1_001] { expect editor().get("{list}?limit={limit}").status() == 400 }
+    }
+  })
+}
+
+test "a list refuses an unknown camera before its cursor, and a doubled name but no unknown one" {
+  with_archive(three_noons, _ => {
+    expect editor().get("/cameras/dettifoss/frames?cursor=zz").status() == 404
+    doubled = editor().get("{frame_list}?cursor=zz&cursor=zz")
+    expect doubled.status() == 400 and doubled.text_at("error") == "bad_request"
+    expect shots_listed(editor().get("{frame_list}?colour=red")) == three_noons
+  })
+}
+
+// ## Cursors
 
 fn expect_bad_cursor(list: Str, cursor: Str) {
   refusal = editor().get("{list}?cursor={cursor}")

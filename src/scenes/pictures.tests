@@ -46,6 +46,17 @@ test "each kind of picture is sent with its own type and extension, whatever the
   })
 }
 
+test "a download is resumed only if it names the picture's tag" {
+  with_archive(three_noons, _ => {
+    (path, picture) = ("/sequences/{three_day_film.saved_id()}/frames/2", picture_of(second_noon))
+    tag = partner().get(path).header("etag")
+    ranging = partner().with_header("range", "bytes=10-")
+    (resumed, whole) = (ranging.with_header("if-range", tag).get(path), ranging.get(path))
+    expect resumed.status() == 206 and resumed.bytes() == picture[10..]
+    expect whole.status() == 200 and whole.bytes() == picture
+  })
+}
+
 // ## Damage
 
 fn padded_picture(frame: Shot, size: Int) -> List<u8> {

@@ -4,13 +4,13 @@ import server/scenarios { Reply, anonymous, power_loss, start, wait }
 import ../main
 import ../samples {
   beside_bright, bright, broken, filled_frames, first_noon, foggy, four_days, fourth_day, january_3,
-  midday_frames, shot, two_days,
+  midday_frames, shot, three_noons, two_days,
 }
 import ../shots { Shot }
 import ./helpers {
   Film, archived, camera_with, editor, expect_downloads, filled_film, four_day_film, frames_in, gap,
-  gaps_in, new_camera, of_each_frame, partner, picture_of, token_settings, two_day_film, upload,
-  upload_path, with_archive, with_server,
+  gaps_in, new_camera, of_each_frame, partner, picture_of, three_day_film, token_settings,
+  two_day_film, upload, upload_path, with_archive, with_server,
 }
 
 with scenarios
@@ -158,6 +158,24 @@ test "a sequence is saved with the limits that the editor asked for" {
         expect saved.json_at(field) == preview.json_at(field)
       }
     }
+  })
+}
+
+test "the limits on brightness may meet but not cross, and an empty period is refused first" {
+  crossed = Film { ..three_day_film, min_brightness: 51, max_brightness: 50 }
+  cases: List<(Film, Text)> = [
+    (crossed, "empty_limits"),
+    (Film { ..crossed, to: crossed.from }, "empty_period"),
+  ]
+  with_archive(three_noons, _ => {
+    for (film, code) in cases {
+      for reply in [film.preview(), film.save()] {
+        expect reply.status() == 400 and reply.text_at("error") == code
+      }
+    }
+
+    saved = Film { ..crossed, min_brightness: 50 }.save()
+    expect saved.status() == 201 and saved.int_at("selected_count") == 3
   })
 }
 

@@ -1,10 +1,10 @@
 // Storing the frames that cameras send.
 import tasks
 import server/scenarios { anonymous, power_loss, set_disk_fault, start }
-import ../samples { first_noon, second_noon, shot }
+import ../samples { first_noon, second_noon, shot, three_noons }
 import ../shots { Shot }
 import ./helpers {
-  editor, expect_whole, frame_path, new_camera, partner, picture_of, upload, upload_path,
+  archived, editor, expect_whole, frame_path, new_camera, partner, picture_of, upload, upload_path,
   with_archive, with_server,
 }
 
@@ -18,6 +18,15 @@ test "a frame can be sent again, but not replaced" {
     expect upload(camera, Shot { ..noon, clarity: 1 }).status() == 409
     other_picture = picture_of(shot("2020-01-01T00:00", 0))
     expect camera.call_with_bytes("POST", upload_path(noon), other_picture).status() == 409
+  })
+}
+
+test "a repeat may give its time with an offset, and a name that isn't known" {
+  with_archive(three_noons, camera => {
+    path = "/frames?taken_at=2026-01-02T13:00:00%2B01:00&brightness=50&clarity=80&colour=red"
+    repeat = camera.call_with_bytes("POST", path, picture_of(second_noon))
+    expect repeat.status() == 200 and repeat.text_at("taken_at") == "2026-01-02T12:00:00.000Z"
+    expect archived("gullfoss") == three_noons
   })
 }
 

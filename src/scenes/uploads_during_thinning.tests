@@ -9,12 +9,35 @@ import ./helpers {
 
 with scenarios
 
-// ## Thinning alone
-
 // Returns `count` shots, of which the first is at `last`, and each of the others is a step earlier.
 fn shots_up_to(last: Shot, step: Duration, count: Int) -> List<Shot> {
   List.filled_by(count, i => Shot { ..last, taken_at: last.taken_at - step * i })
 }
+
+const crowd = shots_up_to(second_noon, 1s, 500)
+
+// Starts `scene` on 3 February, with this many of the crowd due, and thinning paused.
+fn with_crowd_due(count: Int = crowd.size, scene: fn(TestClient)) {
+  with_archive(crowd[..count], now: january_3, camera => {
+    stop_for(24h * 31)
+    scene(camera)
+  })
+}
+
+// The earliest frame of each of the crowd's two stretches.
+const best_of_crowd: List<Shot> = [
+  Shot { ..second_noon, taken_at: second_noon.taken_at - 499s },
+  second_noon,
+]
+
+fn expect_crowd_thinned() {
+  wait(5m)
+  expect archived("gullfoss").filter(frame => frame.taken_at < at("2026-01-03T00:00"))
+    == best_of_crowd
+  expect count_files_containing("picture at 2026-01") == 2
+}
+
+// ## Thinning alone
 
 test "a camera's upload is accepted while its old frames are thinned after a long stop" {
   with_server(() => {
@@ -51,29 +74,6 @@ test "at no stage does an upload wait for thinning to finish, however slow the d
     wait(5m)
     expect archived("gullfoss").size < 50
   })
-}
-
-const crowd = shots_up_to(second_noon, 1s, 500)
-
-// Starts `scene` on 3 February, with this many of the crowd due, and thinning paused.
-fn with_crowd_due(count: Int = crowd.size, scene: fn(TestClient)) {
-  with_archive(crowd[..count], now: january_3, camera => {
-    stop_for(24h * 31)
-    scene(camera)
-  })
-}
-
-// The earliest frame of each of the crowd's two stretches.
-const best_of_crowd: List<Shot> = [
-  Shot { ..second_noon, taken_at: second_noon.taken_at - 499s },
-  second_noon,
-]
-
-fn expect_crowd_thinned() {
-  wait(5m)
-  expect archived("gullfoss").filter(frame => frame.taken_at < at("2026-01-03T00:00"))
-    == best_of_crowd
-  expect count_files_containing("picture at 2026-01") == 2
 }
 
 test "on a very slow disk, new frames are accepted during thinning and after it" {
