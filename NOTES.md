@@ -13,7 +13,8 @@ server/attachments only says to "use `blob`" for that. These were tried or ruled
 
 The way out is for the archive to keep its pictures in files of its own. That changes the stored
 data, and it would still take server/blobs once, to copy the pictures that are there. Until you
-decide, the archive calls `blobs.read` and nothing else of that module.
+decide, src/pictures.stet calls `blobs.read`, two claims in src/main.stet name it, and nothing else
+uses that module.
 
 ## Rules that must always hold
 1. Every selected frame lies within my hours, and no other choice of one usable frame for each

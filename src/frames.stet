@@ -5,7 +5,6 @@ import json { Json }
 import settings
 import system
 import server/attachments
-import server/blobs
 import server/http { Request, Response }
 import server/saved_state
 import server/verbs { Verbs }
@@ -13,6 +12,7 @@ import ./access { CameraCaller, Editor }
 import ./paging { Page, PageSize }
 import ./patient_disk { PatientDisk }
 import ./periods { CalendarTime }
+import ./pictures
 import ./shots { Score, Shot }
 import ./state { Frame, FrameKey, PictureFormat, State, Strike, database, grace_period }
 
@@ -173,7 +173,7 @@ fn show_picture(_: Editor, edit out: http.Stream, request: Request, id: Str, tak
     }
   }
 
-  send_latest(
+  pictures.send_latest(
     edit out,
     () => error.found(database.state().frames.get((id, taken_at))),
     (stream, frame) => {
@@ -186,37 +186,6 @@ fn show_picture(_: Editor, edit out: http.Stream, request: Request, id: Str, tak
       )
     },
   )
-}
-
-// Fails with 503 if the picture is lost or damaged. A repeat may replace a frame's file, and free
-// the old one, between `find` and `send`. This then sends the new one.
-pub fn send_latest(
-  edit out: http.Stream,
-  find: fn() -> Frame fails error.Error,
-  send: fn(edit http.Stream, Frame) fails error.Error,
-) {
-  loop {
-    frame = find()
-    {
-      check_sound(frame.picture)
-      send(edit out, frame)
-    } catch e {
-      has_begun = out.status() != 0
-      if has_begun or find().picture == frame.picture { fail e }
-      continue
-    }
-
-    return
-  }
-}
-
-// The library only finds damage as it reaches it, which is too late once the reply has begun.
-fn check_sound(picture: attachments.File) {
-  blobs.read(database.upload_folder(), picture.blob, 0, picture.blob.size, _ => {}) catch e {
-    if e.cause is :damaged { fail error.with_context(e, "a picture is damaged") }
-    if e.cause is :missing { fail error.with_context(e, "a picture is missing") }
-    fail e
-  }
 }
 
 fn erase(editor: Editor, request: Request, id: Str, taken_at: Moment) -> Response {
@@ -232,20 +201,19 @@ fn erase(editor: Editor, request: Request, id: Str, taken_at: Moment) -> Respons
   })
 }
 
-// Returns none if the frame's file is there, sound or damaged. One that can't be found may be on a
-// disk that's away, and the library would take it for removed.
+// Returns none if the frame's file is there. One that can't be found may be on a disk that's away,
+// and the library would take it for removed.
 fn refusal_unless_stored(key: FrameKey) -> error.Error? {
-  loop {
-    frame = database.state().frames.get(key) else return error.not_found()
-    blobs.read(database.upload_folder(), frame.picture.blob, 0, 0, _ => {}) catch e {
-      if e.cause is :damaged { return none }
-      was_replaced = database.state().frames.get(key)?.picture != frame.picture
-      if was_replaced { continue }
-      return error.with_client_message(e, "the picture can't be found, so nothing was erased")
-    }
-
-    return none
+  pictures.with_latest(
+    () => error.found(database.state().frames.get(key)),
+    frame => pictures.check_present(frame.picture) catch e {
+      fail error.with_client_message(e, "the picture can't be found, so nothing was erased")
+    },
+  ) catch e {
+    return e
   }
+
+  none
 }
 
 fn strike(editor: Editor, request: Request, id: Str, taken_at: Moment) -> Response {

@@ -8,11 +8,11 @@ import server/http { Request, Response }
 import server/verbs { Verbs }
 import ./access { Editor, EditorOrPartner }
 import ./filling { film_of, is_film_of }
-import ./frames
 import ./hours { ClockTime, Hours }
 import ./manifest { Manifest }
 import ./paging { Page, PageQuery }
 import ./periods { CalendarTime, FrameCount, Period, micros_within }
+import ./pictures
 import ./selection { Limits, Plan, Selection, usual_limits }
 import ./shots { Score }
 import ./state { Sequence, State, Title, database }
@@ -291,7 +291,7 @@ fn download(_: EditorOrPartner, edit out: http.Stream, request: Request, id: Str
     }
   }
 
-  frames.send_latest(
+  pictures.send_latest(
     edit out,
     () => error.found(database.read(request, state => state.numbered_frame(id, number))),
     (stream, frame) => {
