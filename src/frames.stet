@@ -1,140 +1,18 @@
-// The routes that take frames from cameras, and let editors look at, strike out and erase them.
-import codec
+// The routes by which editors list a camera's frames, and look at their pictures.
 import error
-import json { Json }
-import settings
-import system
 import server/attachments
-import server/http { Request, Response }
+import server/http { Request }
 import server/saved_state
 import server/verbs { Verbs }
-import ./access { CameraCaller, Editor }
+import ./access { Editor }
 import ./paging { Page, PageSize }
-import ./patient_disk { PatientDisk }
-import ./periods { CalendarTime }
 import ./pictures
-import ./shots { Score, Shot }
-import ./state { Frame, FrameKey, PictureFormat, State, Strike, database, grace_period }
-
-const max_picture_bytes = 20 << 20
-
-// How fast a camera's clock may be.
-const max_clock_lead = 1h
-
-// The most that one camera may have in the archive.
-pub data Quota { max_bytes: Size, max_frames: Int }
+import ./shots { Shot }
+import ./state { State, database }
 
 pub fn add_routes(edit router: http.Router<Text>) {
-  uploads = http.Options {
-    caller_kinds: ["camera"],
-    max_body: max_picture_bytes,
-    stream_body: true,
-    time_limit: 30m,
-  }
-
-  router.with(uploads, group => group.write_stream("POST /frames", upload))
   router.read("GET /cameras/:id/frames", list)
   router.stream("GET /cameras/:id/frames/:taken_at", show_picture)
-  router.write("DELETE /cameras/:id/frames/:taken_at", erase)
-  router.write("PUT /cameras/:id/frames/:taken_at/struck", strike)
-  router.write("DELETE /cameras/:id/frames/:taken_at/struck", take_strike_back)
-}
-
-data Reading is http.Query { taken_at: CalendarTime, brightness: Score, clarity: Score }
-data Receipt is Json { taken_at: Moment, brightness: Score, clarity: Score }
-
-// The body is the picture. A camera can send the same frame again, if it got no reply, or to mend a
-// picture that the disk has lost or damaged.
-fn upload(caller: CameraCaller, edit out: http.Stream, request: Request, reading: Reading) {
-  Reading { taken_at, brightness, clarity } = reading
-
-  // The library holds up an upload until its owner's removed files have left the disk, and those
-  // wait behind thinning's. So no two uploads share an owner.
-  owner = codec.hex(Random.bytes(8))
-
-  // allow(bypassed-provider): it only changes syncs, and those all go through Disk.
-  with system.Disk = PatientDisk {} {
-    attachments.receive_only(
-      [:jpeg, :png, :webp],
-      request,
-      caller,
-      database.upload_folder(),
-      max_picture_bytes,
-      edit out,
-      database,
-      (_, tx) => {
-        error.check(
-          taken_at <= tx.now + max_clock_lead,
-          "taken_at is in the future",
-          code: "future_frame",
-        )
-        owner
-      },
-      (state, tx, picture, file_type) => {
-        format = format_of(file_type)
-        sent = Frame { brightness, clarity, picture, format, review_at: tx.now + grace_period }
-        is_new = store_frame(edit state, (camera_calling(tx.user_id), taken_at), sent)
-        if not is_new { tx.allow_when_full() }
-        http.json_of(if is_new { 201 } else { 200 }, Receipt { taken_at, brightness, clarity })
-      },
-    )
-  }
-}
-
-fn camera_calling(caller_id: Str) -> Str {
-  access.camera_of(caller_id) else panic("only cameras upload")
-}
-
-// Returns false for a repeat.
-fn store_frame(edit state: State, key: FrameKey, sent: Frame) -> Bool {
-  // A camera is only told that its frame is safe if the frame now has the file that just arrived.
-  claim if succeeds {
-    state.frames.row(key) is some(stored) and stored.picture == sent.picture
-  }
-
-  // A repeat is accepted however full the archive is, and anything else at that time is refused.
-  claim if old state.frames.row(key) is some(earlier) {
-    succeeds
-      == (earlier.brightness == sent.brightness
-        and earlier.clarity == sent.clarity
-        and earlier.picture.sha256 == sent.picture.sha256)
-  }
-
-  fingerprint = sent.fingerprint(key)
-  if state.frames.get(key) is some(earlier) {
-    if earlier.fingerprint(key) != fingerprint {
-      fail error.conflict("another frame has that time", code: "frame_exists")
-    }
-
-    state.frames.put(key, Frame { ..earlier, picture: sent.picture })
-    return false
-  }
-
-  check_room(state, key.0, sent.picture.blob.size)
-  state.frames.insert(key, Frame { ..sent, is_struck: state.strikes.has(fingerprint) })
-  true
-}
-
-fn check_room(state: State, camera: Str, picture_bytes: Size) {
-  quota = settings.Given<Quota>.get()
-  if picture_bytes > quota.max_bytes - state.frames.sum_by(it => it.bytes, camera) {
-    fail error.new(403, "this camera has no room for the picture", code: "over_quota")
-  }
-
-  if state.frames.count_under(camera) >= quota.max_frames {
-    fail error.new(507, "this camera has too many frames", code: "too_many_files")
-  }
-}
-
-fn format_of(file_type: attachments.FileType) -> PictureFormat {
-  claim result.media_type == file_type.media_type
-
-  match file_type {
-    :jpeg => :jpeg
-    :png => :png
-    :webp => :webp
-    else => panic("no other type is accepted")
-  }
 }
 
 data FrameQuery is http.Query {
@@ -186,55 +64,4 @@ fn show_picture(_: Editor, edit out: http.Stream, request: Request, id: Str, tak
       )
     },
   )
-}
-
-fn erase(editor: Editor, request: Request, id: Str, taken_at: Moment) -> Response {
-  // No frame is erased but the one that the editor named.
-  claim before State.erase_frame(_, key) { key == (id, taken_at) }
-
-  // A change can't look at the disk, but a retry's first reply, a 404 and a 409 have to come first.
-  refusal = refusal_unless_stored((id, taken_at))
-  database.write(request, editor, (state, _) => {
-    state.erase_frame((id, taken_at))
-    if refusal is some(reason) { fail reason }
-    http.empty(204)
-  })
-}
-
-// Returns none if the frame's file is there. One that can't be found may be on a disk that's away,
-// and the library would take it for removed.
-fn refusal_unless_stored(key: FrameKey) -> error.Error? {
-  pictures.with_latest(
-    () => error.found(database.state().frames.get(key)),
-    frame => pictures.check_present(frame.picture) catch e {
-      fail error.with_client_message(e, "the picture can't be found, so nothing was erased")
-    },
-  ) catch e {
-    return e
-  }
-
-  none
-}
-
-fn strike(editor: Editor, request: Request, id: Str, taken_at: Moment) -> Response {
-  set_struck(editor, request, (id, taken_at), true)
-}
-
-fn take_strike_back(editor: Editor, request: Request, id: Str, taken_at: Moment) -> Response {
-  set_struck(editor, request, (id, taken_at), false)
-}
-
-fn set_struck(editor: Editor, request: Request, key: FrameKey, is_struck: Bool) -> Response {
-  database.write(request, editor, (state, _) => {
-    frame = error.found(state.frames.get(key))
-    state.frames.put(key, Frame { ..frame, is_struck })
-    fingerprint = frame.fingerprint(key)
-    if is_struck {
-      state.strikes.put(fingerprint, Strike {})
-    } else {
-      state.strikes.remove(fingerprint)
-    }
-
-    http.empty(204)
-  })
 }

@@ -11,14 +11,17 @@ import server/http
 import server/saved_state
 import ./access
 import ./cameras
+import ./erasing
 import ./frames
 import ./pause
 import ./sequences
 import ./state { database }
+import ./striking
 import ./thinning
+import ./uploads
 
 // A camera that sends a megabyte every minute stays far under these, once its frames are thinned.
-const camera_quota = frames.Quota { max_bytes: 1 << 40, max_frames: 1_000_000 }
+const camera_quota = uploads.Quota { max_bytes: 1 << 40, max_frames: 1_000_000 }
 
 // No route begins to send a picture until all of it has been read back from the disk.
 claim before attachments.send(_, _, picture, _, _, _) {
@@ -31,7 +34,10 @@ claim before attachments.show(_, _, picture, _, _) {
 
 fn add_routes(edit router: http.Router<Text>) {
   cameras.add_routes(edit router)
+  uploads.add_routes(edit router)
   frames.add_routes(edit router)
+  erasing.add_routes(edit router)
+  striking.add_routes(edit router)
   sequences.add_routes(edit router)
   pause.add_routes(edit router)
   thinning.add_job(edit router)
@@ -40,7 +46,7 @@ fn add_routes(edit router: http.Router<Text>) {
 
 fn main() { serve(camera_quota) }
 
-fn serve(quota: frames.Quota) {
+fn serve(quota: uploads.Quota) {
   system.private_file_modes()  // so that this machine's other users can't read what it saves
   host = settings.host("HOST") else "127.0.0.1"
   port = settings.port("PORT") else 8080
@@ -51,7 +57,7 @@ fn serve(quota: frames.Quota) {
     logged_params: ["id"],
   }
 
-  // The library counts these for each owner, which here is one upload. src/frames.stet counts a
+  // The library counts these for each owner, which here is one upload. src/uploads.stet counts a
   // camera's whole archive.
   files = attachments.Options {
     max_bytes_per_owner: quota.max_bytes,

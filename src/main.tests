@@ -46,8 +46,8 @@ fn Shortage.refused(self, reply: Reply) -> Bool {
 fn with_room_for(count: Size, scene: fn(Shortage)) {
   shortage = each(Shortage.all)
   quota = match shortage {
-    :frames => frames.Quota { ..camera_quota, max_frames: count }
-    :bytes => frames.Quota { ..camera_quota, max_bytes: count * picture_of(broken).size }
+    :frames => uploads.Quota { ..camera_quota, max_frames: count }
+    :bytes => uploads.Quota { ..camera_quota, max_bytes: count * picture_of(broken).size }
   }
 
   scenarios.run(
