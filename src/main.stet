@@ -57,17 +57,9 @@ fn serve(quota: uploads.Quota) {
     logged_params: ["id"],
   }
 
-  // The library counts these for each owner, which here is one upload. src/uploads.stet counts a
-  // camera's whole archive.
-  files = attachments.Options {
-    max_bytes_per_owner: quota.max_bytes,
-    max_files_per_owner: quota.max_frames,
-  }
-
   // Check the settings first, since opening the data may upgrade it, and that can't be undone.
   http_config.validate(host)
-  with saved_state.Store = database.open(saved_state.Options { files }),
-      settings.Given = settings.give(quota) {
+  with saved_state.Store = database.open(), settings.Given = settings.give(quota) {
     cores.each(config.core_count(port), _ => {
       http.serve(
         host,

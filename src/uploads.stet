@@ -41,7 +41,8 @@ fn upload(caller: CameraCaller, edit out: http.Stream, request: Request, reading
   Reading { taken_at, brightness, clarity } = reading
 
   // The library holds up an upload until its owner's removed files have left the disk, and those
-  // wait behind thinning's. So no two uploads share an owner.
+  // wait behind thinning's. So no two uploads share an owner. One picture is far within an owner's
+  // default limits, and it's `check_room` that keeps a camera to its quota.
   owner = codec.hex(Random.bytes(8))
 
   // allow(bypassed-provider): it only changes syncs, and those all go through Disk.
