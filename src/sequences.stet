@@ -2,20 +2,18 @@
 import error
 import format { Flat }
 import json { Json }
-import url
 import server/attachments
 import server/http { Request, Response }
 import server/verbs { Verbs }
 import ./access { Editor, EditorOrPartner }
 import ./filling { film_of, is_film_of }
-import ./hours { ClockTime, Hours }
 import ./manifest { Manifest }
 import ./paging { Page, PageQuery }
-import ./periods { CalendarTime, FrameCount, Period, micros_within }
 import ./pictures
-import ./selection { Limits, Plan, Selection, usual_limits }
-import ./shots { Score }
+import ./plan_input { PlanInput, read_plan_input }
+import ./selection { Plan, Selection }
 import ./state { Sequence, State, Title, database }
+import ./summary { SequenceView, Summary }
 
 pub fn add_routes(edit router: http.Router<Text>) {
   // Selecting from the largest archive takes seconds. These options let a read and a write go on
@@ -30,76 +28,6 @@ pub fn add_routes(edit router: http.Router<Text>) {
   router.read("GET /sequences", list)
   router.read("GET /sequences/:id", show)
   router.stream("GET /sequences/:id/frames/:number", download)
-}
-
-data PlanInput {
-  from: CalendarTime,
-  to: CalendarTime,
-  frame_count: FrameCount,
-  min_brightness: Score = usual_limits.min_brightness,
-  max_brightness: Score = usual_limits.max_brightness,
-  min_clarity: Score = usual_limits.min_clarity,
-  daily_from: ClockTime? = none,
-  daily_to: ClockTime? = none,
-  fill_gaps: Bool = false,
-}
-
-PlanInput is http.Query { null_is_none = false }  // An empty time is a badly formed one.
-PlanInput is Json
-
-spec fn PlanInput.asks_for(self, plan: Plan) -> Bool {
-  plan.period.from == @from
-    and plan.period.to == @to
-    and plan.period.intervals == @frame_count
-    and plan.period.hours?.from == @daily_from?.minute
-    and plan.period.hours?.to == @daily_to?.minute
-    and plan.limits.min_brightness == @min_brightness
-    and plan.limits.max_brightness == @max_brightness
-    and plan.limits.min_clarity == @min_clarity
-    and plan.fills_gaps == @fill_gaps
-}
-
-fn PlanInput.hours(self) -> Hours? {
-  match (@daily_from, @daily_to) {
-    (none, none) => none
-    (some(from), some(to)) if from != to => Hours { from: from.minute, to: to.minute }
-    else => fail error.bad_request(
-      "daily_from and daily_to go together, and must differ",
-      code: "bad_hours",
-    )
-  }
-}
-
-fn PlanInput.plan(self) -> Plan {
-  claim succeeds
-    == (@from < @to and @min_brightness <= @max_brightness and match (@daily_from, @daily_to) {
-      (some(opens), some(closes)) => opens != closes
-        and micros_within(Hours { from: opens.minute, to: closes.minute }, @from, @to) > 0
-      (none, none) => true
-      else => false
-    })
-
-  claim if succeeds { @asks_for(result) }
-
-  PlanInput { from, to, frame_count, min_brightness, max_brightness, min_clarity, .. } = self
-  error.check(from < to, "from must be before to", code: "empty_period")
-  hours = @hours()
-  error.check(
-    micros_within(hours, from, to) > 0,
-    "the period has no time within those hours",
-    code: "empty_period",
-  )
-  error.check(
-    min_brightness <= max_brightness,
-    "min_brightness is over max_brightness",
-    code: "empty_limits",
-  )
-
-  Plan {
-    period: Period { from, to, intervals: frame_count, hours },
-    limits: Limits { min_brightness, max_brightness, min_clarity },
-    fills_gaps: @fill_gaps,
-  }
 }
 
 fn select(request: Request, camera: Str, plan: Plan) -> Selection {
@@ -136,66 +64,6 @@ fn preview(_: Editor, request: Request, id: Str, query: http.Later<PlanInput>) -
   plan = read_plan_input(request, query).plan()
   chosen = select(request, id, plan)
   Manifest(plan, film_of(plan, chosen), chosen.gaps, chosen.cost)
-}
-
-const plan_input_names: List<Text> =
-  format.names_of<PlanInput, http.InQuery>().map(name => copy name)
-
-// The library refuses an unknown name in a save's body, but ignores one in a query. It would also
-// take other words for true and false there.
-fn read_plan_input(request: Request, query: http.Later<PlanInput>) -> PlanInput {
-  (_, query_text) = request.target().cut('?')
-  for url.Param { name, value } in url.parse_query(query_text else "") {
-    if not plan_input_names.has(name) {
-      fail error.with_field(error.bad_request("isn't a known field", code: "unknown_name"), name)
-    }
-
-    if name == "fill_gaps" and value != "true" and value != "false" {
-      fail error.with_field(error.bad_request("must be true or false"), name)
-    }
-  }
-
-  query.read()
-}
-
-data Summary {
-  id: Text,
-  title: Text,
-  camera: Text,
-  from: Moment,
-  to: Moment,
-  frame_count: Int,
-  limits: Flat<Limits>,
-  daily_from: ClockTime?,
-  daily_to: ClockTime?,
-  fill_gaps: Bool,
-  selected_count: Int,
-  gap_count: Int,
-  film_length: Int,
-  saved_at: Moment,
-}
-
-Summary is Json { writes_null = true }
-
-fn Summary.new(id: Str, sequence: Sequence) -> Summary {
-  Plan { period, limits, fills_gaps } = sequence.plan
-  selected_count = period.intervals - sequence.gaps.size
-  Summary {
-    id,
-    title: sequence.title,
-    camera: sequence.camera,
-    from: period.from,
-    to: period.to,
-    frame_count: period.intervals,
-    limits: Flat(limits),
-    daily_from: period.hours.map(hours => ClockTime { minute: hours.from }),
-    daily_to: period.hours.map(hours => ClockTime { minute: hours.to }),
-    fill_gaps: fills_gaps,
-    selected_count,
-    gap_count: sequence.gaps.size,
-    film_length: if fills_gaps { period.intervals } else { selected_count },
-    saved_at: sequence.saved_at,
-  }
 }
 
 data NewSequence is Json { title: Title, camera: Text, input: Flat<PlanInput> }
@@ -249,25 +117,6 @@ fn list(_: EditorOrPartner, request: Request, query: PageQuery) -> Page<Summary>
       },
     )
   })
-}
-
-data SequenceView is Json { summary: Flat<Summary>, manifest: Flat<Manifest> }
-
-fn SequenceView.new(state: State, id: Str) -> SequenceView {
-  // The manifest has the sequence's own frames, period, gaps and cost.
-  claim if succeeds {
-    state.sequences.row(id) is some(saved)
-      and any State.shots_of(_, read_id) returned saved_shots {
-        read_id == id
-          and result.manifest.value == Manifest(saved.plan, saved_shots, saved.gaps, saved.cost)
-      }
-  }
-
-  sequence = error.found(state.sequences.get(id))
-  SequenceView {
-    summary: Flat(Summary(id, sequence)),
-    manifest: Flat(Manifest(sequence.plan, state.shots_of(id), sequence.gaps, sequence.cost)),
-  }
 }
 
 fn show(_: EditorOrPartner, request: Request, id: Str) -> SequenceView {
