@@ -89,10 +89,10 @@ fn save(editor: Editor, request: Request, new: NewSequence) -> Response {
   Selection { gaps, cost, .. } = chosen
   database.write(request, editor, (state, tx) => {
     // This may refuse, so it's in the change. A retry of a save that worked doesn't get this far.
-    shots = film_of(plan, chosen)
+    film = film_of(plan, chosen)
     id = tx.new_id()
     sequence = Sequence { title: new.title, camera: new.camera, plan, gaps, cost, saved_at: tx.now }
-    state.save_sequence(id, sequence, shots)
+    state.save_sequence(id, sequence, film)
     http.json_of(201, Summary(id, sequence))
   })
 }

@@ -180,25 +180,25 @@ pub fn State.erase_frame(edit self, key: FrameKey) {
 
 // Selecting takes too long to do in a change, so a chosen frame may have gone or been struck by
 // now.
-pub fn State.save_sequence(edit self, id: Str, take sequence: Sequence, shots: [Shot]) {
+pub fn State.save_sequence(edit self, id: Str, take sequence: Sequence, film: [Shot]) {
   claim succeeds
-    == every shot in shots { not shot.is_struck and @holds((old sequence).camera, shot) }
+    == every shot in film { not shot.is_struck and @holds((old sequence).camera, shot) }
 
   claim if succeeds {
-    every i in 0..shots.size {
-      @picks.row((id, i + 1)) == some(Pick { frame: ((old sequence).camera, shots[i].taken_at) })
+    every i in 0..film.size {
+      @picks.row((id, i + 1)) == some(Pick { frame: ((old sequence).camera, film[i].taken_at) })
     }
   }
 
   // The sequence is stored as it was given, and gets no other frames.
   claim if succeeds { @sequences.row(id) == some(old sequence) }
   claim every number: Int {
-    if number < 1 or number > shots.size {
+    if number < 1 or number > film.size {
       @picks.row((id, number)) == (old @picks).row((id, number))
     }
   }
 
-  for i, shot in shots {
+  for i, shot in film {
     key = (sequence.camera, shot.taken_at)
     current = @frames.get(key).map(frame => frame.shot(shot.taken_at))
     if current?.is_struck == true {
@@ -232,7 +232,7 @@ pub fn State.numbered_frame(self, id: Str, number: Int) -> Frame? {
   @frame_of(try @picks.get((id, number)))
 }
 
-pub fn State.shots_of(self, id: Str) -> List<Shot> {
+pub fn State.saved_film(self, id: Str) -> List<Shot> {
   // These are all of the sequence's frames, in the order of their numbers.
   claim result.size == @picks.count_under(id)
   claim every i, shot in result {

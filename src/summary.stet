@@ -54,15 +54,15 @@ pub fn SequenceView.new(state: State, id: Str) -> SequenceView {
   // The manifest has the sequence's own frames, period, gaps and cost.
   claim if succeeds {
     state.sequences.row(id) is some(saved)
-      and any State.shots_of(_, read_id) returned saved_shots {
+      and any State.saved_film(_, read_id) returned film {
         read_id == id
-          and result.manifest.value == Manifest(saved.plan, saved_shots, saved.gaps, saved.cost)
+          and result.manifest.value == Manifest(saved.plan, film, saved.gaps, saved.cost)
       }
   }
 
   sequence = error.found(state.sequences.get(id))
   SequenceView {
     summary: Flat(Summary(id, sequence)),
-    manifest: Flat(Manifest(sequence.plan, state.shots_of(id), sequence.gaps, sequence.cost)),
+    manifest: Flat(Manifest(sequence.plan, state.saved_film(id), sequence.gaps, sequence.cost)),
   }
 }

@@ -1,9 +1,8 @@
-// Thins old frames. Time is cut into slots, which grow as frames age, and a frame goes once its
-// slot has a better one, unless it's in a saved sequence.
+// Thins old frames. Time is cut into stretches, which grow as frames age, and a frame goes once its
+// stretch has a better one, unless it's in a saved sequence.
 import server/http
 import server/jobs
 import ./pause { is_paused }
-import ./periods { Period }
 import ./ranking { first_standing, rank_of, standing_of, tick_of }
 import ./retention { is_in_stretch_of, is_spare, outranks }
 import ./selection { usual_limits }
@@ -15,12 +14,18 @@ const day = 24h
 // A frame that's kept only for a sequence is looked at this often, in case that has been deleted.
 const saved_review_interval = day * 7
 
-// Each slot is a whole number of the one before, so a slot's best frame outlives earlier stages.
-table Stage | age: Duration | slot: Duration {
+// Each stretch is a whole number of the one before, so a stretch's best frame outlives earlier
+// stages.
+table Stage | age: Duration | length: Duration {
   month     | grace_period  | 10m
   half_year | day * 180     | 1h
   two_years | day * 730     | 6h
 }
+
+// The time within which frames compete to be kept. It includes its start, and not its end.
+data Stretch { from: Moment, to: Moment }
+
+spec fn Stretch.has(self, time: Moment) -> Bool { @from <= time < @to }
 
 pub fn add_job(edit router: http.Router<Text>) {
   router.background(() => {
@@ -87,7 +92,7 @@ spec fn can_replace(kept: Shot, removed: Shot) -> Bool {
     and (usual_limits.allow(kept) or not usual_limits.allow(removed))
 }
 
-// Returns a better shot from the same slot, or none if `shot` is the best or too young to thin.
+// Returns a better shot from the same stretch, or none if `shot` is the best or too young to thin.
 fn better_neighbor(state: State, camera: Str, shot: Shot, now: Moment) -> Shot? {
   claim if result is some(kept) {
     state.holds(camera, kept)
@@ -100,18 +105,18 @@ fn better_neighbor(state: State, camera: Str, shot: Shot, now: Moment) -> Shot? 
 
   claim if result is none { not is_spare(state, camera, shot, now) }
 
-  slot = try slot_of(shot.taken_at, now)
+  stretch = try stretch_of(shot.taken_at, now)
 
-  // A slot may have a million frames, so this asks the index, once for each ten minutes. Between
+  // A stretch may have a million frames, so this asks the index, once for each ten minutes. Between
   // equal ranks the earlier wins, whether it's from the same tick or from one before.
   if earliest_with_standing(state, camera, standing_of(shot)) is some(first)
       and first.taken_at < shot.taken_at {
     return first
   }
 
-  for tick in tick_of(slot.from)..tick_of(slot.to) {
+  for tick in tick_of(stretch.from)..tick_of(stretch.to) {
     invariant every better: Shot {
-      if slot.has(better.taken_at) and state.holds(camera, better) and outranks(better, shot) {
+      if stretch.has(better.taken_at) and state.holds(camera, better) and outranks(better, shot) {
         tick_of(better.taken_at) >= tick
       }
     }
@@ -163,21 +168,22 @@ fn shot_at(state: State, key: FrameKey) -> Shot {
   frame.shot(key.1)
 }
 
-fn slot_of(taken_at: Moment, now: Moment) -> Period? {
-  claim if result is some(slot) {
+fn stretch_of(taken_at: Moment, now: Moment) -> Stretch? {
+  claim if result is some(stretch) {
     now - taken_at >= grace_period and every time: Moment {
-      if slot.has(time) { time.round_down(6h) == taken_at.round_down(6h) }
+      if stretch.has(time) { time.round_down(6h) == taken_at.round_down(6h) }
     }
   }
 
   claim (result is none) == (now - taken_at < 24h * 30)
-  claim if result is some(slot) {
-    every time: Moment { slot.has(time) == is_in_stretch_of(time, taken_at, now) }
+  claim if result is some(stretch) {
+    every time: Moment { stretch.has(time) == is_in_stretch_of(time, taken_at, now) }
   }
 
   stage = try Stage.all.last_where(each => now - taken_at >= each.age)
-  (from, to) = (taken_at.round_down(stage.slot), (taken_at + stage.slot).round_down(stage.slot))
-  Period { from, to, intervals: 1 }
+  (from, to) =
+    (taken_at.round_down(stage.length), (taken_at + stage.length).round_down(stage.length))
+  Stretch { from, to }
 }
 
 fn next_stage_at(taken_at: Moment, now: Moment) -> Moment? {

@@ -22,13 +22,13 @@ fn state_with(archive: [Shot]) -> State {
   state
 }
 
-test "slots grow at 30, 180 and 730 days" {
+test "stretches grow at 30, 180 and 730 days" {
   taken_at = at("2026-01-01T13:47")
   edges: List<(Int, Duration?, Duration)> = [(30, none, 10m), (180, 10m, 1h), (730, 1h, 6h)]
   for (days, before, after) in edges {
     edge = taken_at + 24h * days
-    expect slot_of(taken_at, edge - 1us).map(slot => slot.to - slot.from) == before
-    expect slot_of(taken_at, edge).map(slot => slot.to - slot.from) == after
+    expect stretch_of(taken_at, edge - 1us).map(stretch => stretch.to - stretch.from) == before
+    expect stretch_of(taken_at, edge).map(stretch => stretch.to - stretch.from) == after
     expect next_stage_at(taken_at, edge - 1us) == edge
   }
 
@@ -40,9 +40,9 @@ test "a usable frame beats sharper glare" {
   expect rank_of(usable) < rank_of(glare)
 }
 
-test "in any order, reviews leave just the saved frames and the best of each slot" (seed: u64) {
+test "in any order, reviews leave just the saved frames and the best of each stretch" (seed: u64) {
   var rng = random.new(seed), archive = List<Shot>()
-  (days, slot_seconds) = [(31, 600), (181, 3_600), (731, 21_600)][rng.below(3)]
+  (days, stretch_seconds) = [(31, 600), (181, 3_600), (731, 21_600)][rng.below(3)]
   strike_odds = rng.below(5)
   var taken_at = at("2026-01-01T05:00")
   for _ in 0..30 {
@@ -52,8 +52,8 @@ test "in any order, reviews leave just the saved frames and the best of each slo
   }
 
   var state = state_with(archive), expected = Set<Moment>()
-  for slot in archive.chunks_by(one => one.taken_at.seconds() / slot_seconds) {
-    ranked = slot.sorted_by(one => {
+  for stretch in archive.chunks_by(one => one.taken_at.seconds() / stretch_seconds) {
+    ranked = stretch.sorted_by(one => {
       (one.is_struck, not (10 <= one.brightness <= 90 and one.clarity >= 50), -one.clarity)
     })
 
