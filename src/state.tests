@@ -89,7 +89,7 @@ test "only editors strike frames, and a strike doesn't move a review" {
     _ = state.frames.update(saved_key, frame => { frame.review_at = none })
   })
 
-  expect moved == "a frame is never altered, and only an old one is removed"
+  expect moved == "a frame is never altered"
 }
 
 test "a frame is marked only as editors struck it" {
@@ -302,18 +302,20 @@ test "a frame in a saved sequence is never removed" {
     == "a frame in a saved sequence is never removed"
 }
 
-test "a frame is never altered, and only an old one is removed" {
-  rule = "a frame is never altered, and only an old one is removed"
+test "a frame is never altered" {
   altered = Frame { ..sample_frame(), picture: attachments.fake_file("other") }
-  expect broken_rule("camera:gullfoss", state => state.frames.put(saved_key, altered)) == rule
+  expect broken_rule("camera:gullfoss", state => state.frames.put(saved_key, altered))
+    == "a frame is never altered"
+}
 
+test "only an old frame is thinned" {
   // The frame is a minute short of 30 days old.
   too_soon = broken_rule("editor:edda", state => {
     state.delete_sequence("film")
     state.frames.remove(saved_key)
   })
 
-  expect too_soon == rule
+  expect too_soon == "only an old frame is thinned"
 }
 
 test "a frame is left alone for 30 days, and between its reviews" {
@@ -414,7 +416,7 @@ test "an earlier erasure doesn't let its frame be removed again" {
   }
 
   expect broken_rule_from(before, each("editor:edda", ""), state => state.frames.remove(young_key))
-    == "a frame is never altered, and only an old one is removed"
+    == "only an old frame is thinned"
 }
 
 test "not even an erasure removes a frame that's in a saved sequence" {
