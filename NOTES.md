@@ -77,13 +77,9 @@ Thinning:
 - Stretches start at midnight in UTC. A frame that was its stretch's best at a review stays until
   the next stage, or after the last one for good, even if it's struck or a better one is uploaded
   later.
-- A film that's made from old frames, with intervals near a stretch's length or shorter, can have
-  gaps that it wouldn't have had earlier.
 - The spare frames of a deleted sequence are thinned within 7 days, once they're old enough.
 - The time is noted whenever the clock is an hour from the note, even behind it. So a clock that
   was over 7 days slow pauses thinning when it's put right, and an editor has to resume it.
-- A frame that's uploaded while the clock is ahead has its first review 30 days after that wrong
-  time, so it's thinned late.
 
 Striking, erasing and lost pictures:
 - A struck frame that's thinned or erased, and then sent again with the same picture and scores,
